@@ -1,0 +1,3 @@
+# Plain text paginator
+
+A TCP server that turns plain text into pages.
