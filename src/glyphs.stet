@@ -1,0 +1,78 @@
+// The characters that can go on a page, how wide they are, and how a caller's bytes become them.
+import unicode
+
+// A glyph can't end a line or move the print head, so a line of glyphs is as wide as its parts.
+pub type Glyph = Char where not it.is_unsafe_to_print()
+
+// Marks take no width, so without this limit a page could hold any amount of them.
+const max_marks_in_a_row = 8
+
+// The number of print positions that a glyph takes.
+pub fn width_of(glyph: Glyph) -> Int {
+  claim 0 <= result <= 2
+  claim if glyph is ' '..='~' { result == 1 }
+
+  // U+FE0F turns the narrow character before it into a wide emoji.
+  if glyph is ' '..='~' | '\u{fe0f}' { 1 } else { unicode.char_width(glyph) }
+}
+
+pub spec fn width(text: [Glyph]) -> Int { text.sum(glyph => width_of(glyph)) }
+
+// What a reader sees of some text, which is everything but its spaces.
+pub spec fn ink(text: [Glyph]) -> [Glyph] { text.filter(glyph => glyph != ' ') }
+
+pub fn measure(text: [Glyph]) -> Int {
+  claim result == width(text)
+
+  text.sum(glyph => width_of(glyph))
+}
+
+// The size of the longest start of `text` that is no wider than `room`.
+pub fn fitting_size(text: [Glyph], room: Size) -> Size {
+  claim result <= text.size and width(text[..result]) <= room
+  claim result == text.size or width(text[..result + 1]) > room
+
+  var used = 0
+  for at, glyph in text {
+    invariant used == width(text[..at]) and used <= room
+
+    used += width_of(glyph)
+    if used > room { return at }
+  }
+
+  text.size
+}
+
+// Reads UTF-8. What can't be printed is spelled out, as <E9> for a stray byte or <U+001B> for a
+// character, so that nothing is lost.
+pub fn decode(bytes: [u8]) -> List<Glyph> {
+  var text = List<Glyph>(), at = 0, marks_in_a_row = 0
+  while at < bytes.size {
+    (character, size) = bytes.decode_char(at) else {
+      spell_out(edit text, bytes[at].hex(2))
+      at += 1
+      continue
+    }
+
+    at += size
+    glyph = Glyph.of(character)
+    marks_in_a_row = if glyph is some(g) and width_of(g) == 0 { marks_in_a_row + 1 } else { 0 }
+    if glyph is some(printable) and marks_in_a_row <= max_marks_in_a_row {
+      text.push(printable)
+    } else {
+      spell_out(edit text, "U+{Int(character).hex(4)}")
+    }
+  }
+
+  text
+}
+
+fn spell_out(edit text: List<Glyph>, code: Str) {
+  for character in "<{code.upper_ascii()}>".chars { text.push(character) }
+}
+
+pub fn encode(text: [Glyph]) -> Text {
+  var encoded = ""
+  for glyph in text { encoded.push_char(glyph) }
+  encoded
+}
