@@ -1,0 +1,87 @@
+// Holds lines until it's clear where their column ends.
+import ./breaks { keeps_headings, keeps_paragraphs, lookahead }
+import ./glyphs { ink, width }
+import ./layout { PageSize }
+import ./lines { Line, all_fit, ink_of_lines }
+
+pub type Column = List<Line>
+
+pub type Flow {
+  pub readonly room: PageSize,  // the width of a column
+  pub readonly rows: PageSize,
+  pub readonly held: List<Line>,
+}
+  // However long the text is, little more than a column of it waits here.
+  claim @held.size < @rows + lookahead
+  claim all_fit(@held, @room)
+
+pub fn Flow.new(room: PageSize, rows: PageSize) -> Flow { Flow { room, rows, held: [] } }
+
+// Adds a line, and returns the column that it completes, if any.
+pub fn Flow.add(edit self, take line: Line) -> Column? {
+  proved require width(line.text) <= @room
+  spec waiting = old @held + [old line]
+  claim if result is some(column) {
+    is_next_column(column, waiting, @rows) and all_fit(column, @room)
+  }
+
+  claim ink_of_lines(result else []) + ink_of_lines(@held)
+    == ink_of_lines(old @held) + ink(old line.text)
+
+  if @held.is_empty() and line.kind() is :blank { return none }
+  @held.push(line)
+  if @held.size < @rows + lookahead { return none }
+  take_column(edit @held, @rows)
+}
+
+// For when no more lines are coming. Returns the next column, or none once nothing is left.
+pub fn Flow.drain(edit self) -> Column? {
+  claim if result is some(column) {
+    is_next_column(column, without_trailing_blanks(old @held), @rows) and all_fit(column, @room)
+  }
+
+  claim ink_of_lines(result else []) + ink_of_lines(@held) == ink_of_lines(old @held)
+  claim if result is none { @held.is_empty() } else { @held.size < (old @held).size }
+
+  @held.truncate(without_trailing_blanks(@held).size)
+  if @held.is_empty() { return none }
+  take_column(edit @held, @rows)
+}
+
+// The column is the start of `waiting`. It's all of it, or else its break keeps the rules.
+spec fn is_next_column(column: [Line], waiting: [Line], rows: Int) -> Bool {
+  1 <= column.size <= rows
+    and column.is_prefix_of(waiting)
+    and if waiting.size <= rows {
+      column.size == waiting.size
+    } else {
+      keeps_headings(waiting, rows, column.size) and keeps_paragraphs(waiting, rows, column.size)
+    }
+}
+
+// Removes a column from the front of `held`, and the blank lines that would top the next one.
+fn take_column(edit held: List<Line>, rows: PageSize) -> Column {
+  require not held.is_empty()
+  claim is_next_column(result, old held, rows)
+  claim held.size <= (old held).size - result.size
+  claim held == (old held)[(old held).size - held.size..]
+  claim ink_of_lines(result) + ink_of_lines(held) == ink_of_lines(old held)
+
+  size = if held.size <= rows { held.size } else { breaks.choose(held, rows) }
+  rest = held.split_off(size)
+  replace(edit held, copy without_leading_blanks(rest))
+}
+
+fn without_leading_blanks(lines: [Line]) -> [Line] {
+  claim ink_of_lines(result) == ink_of_lines(lines)
+
+  first = lines.find_where(line => line.kind() is not :blank) else lines.size
+  lines[first..]
+}
+
+fn without_trailing_blanks(lines: [Line]) -> [Line] {
+  claim ink_of_lines(result) == ink_of_lines(lines)
+
+  last = lines.find_last_where(line => line.kind() is not :blank) else return lines[..0]
+  lines[..last + 1]
+}
