@@ -1,4 +1,5 @@
 // These tests run the real main on a simulated network and clock.
+import tasks
 import server/scenarios { checkpoint, send_sigterm, write_bytes }
 
 fn with_server(scenario: fn()) {
@@ -23,6 +24,43 @@ test "a line that isn't a command closes the connection" with scenarios {
     reply = write_bytes("a", "{line}\nlayout 72x60\n", 1s)
     expect reply.bytes() == "error unknown command\n"
     expect reply.is_closed()
+  })
+}
+
+test "pages come back while the text is still arriving" with scenarios {
+  with_server(() => {
+    expect send("a", "layout 5x3\ntext END\n1\n2\n3\n4\n") == "ok width=5 rows=3\n"
+    expect send("a", "too long\n") == "page 1\n1\n2\n3\n"
+    expect send("a", "# Two\nEND\n") == "page 2\n4\ntoo l\nong\npage 3\n# Two\n\n\ndone pages=3\n"
+  })
+}
+
+test "a layout lasts for later texts, which start at page 1" with scenarios {
+  with_server(() => {
+    expect send("a", "layout 9x1\ntext .\na\r\n.\r\n").ends_with("page 1\na\ndone pages=1\n")
+    expect send("a", "text END\n.\nEND\n") == "page 1\n.\ndone pages=1\n"
+    expect send("a", "text END\nEND\n") == "done pages=0\n"
+  })
+}
+
+test "text is refused unless the latest layout was agreed" with scenarios {
+  with_server(() => {
+    _ = send("a", each("", "layout 72x60\nlayout 1x60\n"))
+    reply = write_bytes("a", "text END\nlayout 72x60\nEND\n", 1s)
+    expect reply.bytes() == "error no layout has been agreed\n"
+    expect reply.is_closed()
+  })
+}
+
+test "callers at the same time each get their own pages" with scenarios {
+  with_server(() => {
+    replies = simulate(only: [], () => tasks.map_index(3, i => {
+      send("c{i}", "layout {i + 2}x2\ntext END\n{i}\n") + send("c{i}", "{i}\nEND\n")
+    }))
+
+    for i, reply in replies {
+      expect reply == "ok width={i + 2} rows=2\npage 1\n{i}\n{i}\ndone pages=1\n"
+    }
   })
 }
 

@@ -1,7 +1,10 @@
 // Handles one connection: it reads each command, and sends the reply.
 import net
 import server/listener
+import ./glyphs
 import ./layout { Layout }
+import ./paginator { Page, Paginator }
+import ./render
 import ./request
 
 const max_line_size = 64 << 10
@@ -11,7 +14,7 @@ pub const options: listener.Options = listener.Options {
   files_per_connection: 0,
 }
 
-type Command = layout(arguments: Text)
+type Command = layout(arguments: Text) | text(end_mark: Text)
 
 fn parse_command(line: [u8]) -> Command? {
   text = try line.utf8()
@@ -19,11 +22,13 @@ fn parse_command(line: [u8]) -> Command? {
   (name, arguments) = text.cut(' ')
   match name {
     "layout" => :layout(arguments else "")
+    "text" if arguments is some(mark) and not mark.is_blank() => :text(mark.trim())
     else => none
   }
 }
 
 pub fn handle_connection(edit connection: listener.Connection) {
+  var agreed: Layout? = none
   loop {
     connection.mark_idle()
     line = connection.read_line(max_line_size)
@@ -31,7 +36,12 @@ pub fn handle_connection(edit connection: listener.Connection) {
     // A bad line closes the connection, since the client may be speaking some other protocol.
     command = parse_command(line) else return connection.send("error unknown command\n")
     match command {
-      :layout(arguments) => _ = negotiate(edit connection, arguments)
+      :layout(arguments) => agreed = negotiate(edit connection, arguments)
+      :text(end_mark) => {
+        // This closes the connection too, or the text that follows would be read as commands.
+        chosen = agreed else return connection.send("error no layout has been agreed\n")
+        paginate(edit connection, chosen, end_mark)
+      }
     }
   }
 }
@@ -45,6 +55,27 @@ fn negotiate(edit connection: listener.Connection, arguments: Str) -> Layout? {
 
   connection.send("ok width={agreed.text_width} rows={agreed.rows}\n")
   agreed
+}
+
+// Reads one text, and sends each page as soon as it's finished.
+fn paginate(edit connection: listener.Connection, agreed: Layout, end_mark: Str) {
+  var paginator = Paginator(agreed)
+  loop {
+    line = connection.read_line(max_line_size)
+    if line == end_mark.bytes { break }
+    send_pages(edit connection, paginator.add(glyphs.decode(line)), agreed)
+  }
+
+  send_pages(edit connection, paginator.finish(), agreed)
+  connection.send("done pages={paginator.page_count}\n")
+}
+
+fn send_pages(edit connection: listener.Connection, pages: [Page], agreed: Layout) {
+  for page in pages {
+    var reply = "page {page.number}\n"
+    for line in render.page(page, agreed) { reply.add("{glyphs.encode(line)}\n") }
+    connection.send(reply)
+  }
 }
 
 // The listener calls this whenever a connection ends, unless handle_connection returned normally.
