@@ -1,6 +1,6 @@
 // These tests run the real main on a simulated network and clock.
 import tasks
-import server/scenarios { checkpoint, send_sigterm, write_bytes }
+import server/scenarios { checkpoint, send_sigterm, wait, write_bytes }
 
 fn with_server(scenario: fn()) {
   scenarios.run(main, settings: ["--listen", "127.0.0.1:8090"], scenario)
@@ -72,5 +72,43 @@ test "a shutdown doesn't wait for an idle caller" with scenarios {
     expect since.exit_codes() == [0]
     elapsed_ms = checkpoint().at - since.at
     expect elapsed_ms < 1000
+  })
+}
+
+const held_text = "layout 9x3\ntext END\nheld\n"
+const held_page = "page 1\nheld\n\n\n"
+
+test "a shutdown sends the text that was held, and doesn't say done" with scenarios {
+  with_server(() => {
+    _ = send("a", held_text + each("", "half a li"))
+    send_sigterm()
+    wait(4s)
+    expect send("a", "") == "{held_page}error the server is shutting down\n"
+  })
+}
+
+test "a text may be quiet for an hour, and then what was held is sent" with scenarios {
+  with_server(() => {
+    _ = send("a", held_text)
+    wait(59m)
+    expect send("a", "") == ""
+    wait(2m)
+    expect send("a", "") == "{held_page}error nothing arrived for too long\n"
+  })
+}
+
+test "a line that's too long ends the text, after the lines before it" with scenarios {
+  with_server(() => {
+    _ = send("a", held_text)
+    long_line = "x".repeat(65_537)
+    expect send("a", "{long_line}\nEND\n") == "{held_page}error a line is longer than 65536 bytes\n"
+  })
+}
+
+test "text that looks like HTTP is still text" with scenarios {
+  with_server(() => {
+    _ = send("a", "layout 20x2\ntext END\n")
+    expect send("a", "POST / HTTP/1.1\r\nHost: a\r\nEND\n")
+      == "page 1\nPOST / HTTP/1.1\nHost: a\ndone pages=1\n"
   })
 }

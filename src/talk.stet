@@ -9,20 +9,24 @@ import ./request
 
 const max_line_size = 64 << 10
 
+// A feed may be quiet for a long while, and it loses its page numbers if it has to reconnect.
+const text_timeout = 1h
+
 pub const options: listener.Options = listener.Options {
   shutdown_timeout: 4s,
   files_per_connection: 0,
 }
 
-type Command = layout(arguments: Text) | text(end_mark: Text)
+type Command = layout(arguments: Text) | text(end_mark: Text?)
 
 fn parse_command(line: [u8]) -> Command? {
   text = try line.utf8()
   if text.char_list().any(c => c.is_unsafe_to_print()) { return none }
-  (name, arguments) = text.cut(' ')
+  (name, rest) = text.cut(' ')
+  arguments = rest else ""
   match name {
-    "layout" => :layout(arguments else "")
-    "text" if arguments is some(mark) and not mark.is_blank() => :text(mark.trim())
+    "layout" => :layout(arguments)
+    "text" => :text(if arguments.is_blank() { none } else { arguments.trim() })
     else => none
   }
 }
@@ -57,17 +61,50 @@ fn negotiate(edit connection: listener.Connection, arguments: Str) -> Layout? {
   agreed
 }
 
-// Reads one text, and sends each page as soon as it's finished.
-fn paginate(edit connection: listener.Connection, agreed: Layout, end_mark: Str) {
-  var paginator = Paginator(agreed)
+// Reads one text, and sends each page as soon as it's finished. If the text is cut short, this
+// sends the pages for what arrived, and then fails.
+fn paginate(edit connection: listener.Connection, agreed: Layout, end_mark: Text?) {
+  var paginator = Paginator(agreed), interruption: listener.EndReason? = none
+  connection.idle_timeout = text_timeout
   loop {
-    line = connection.read_line(max_line_size)
-    if line == end_mark.bytes { break }
+    connection.mark_idle()  // A shutdown can't wait for the end of an endless text.
+    next = read_text_line(edit connection, end_mark) catch reason {
+      if reason is :aborted { fail reason }
+      interruption = reason
+      break
+    }
+
+    line = next else break
     send_pages(edit connection, paginator.add(glyphs.decode(line)), agreed)
   }
 
   send_pages(edit connection, paginator.finish(), agreed)
+  if interruption is some(reason) {
+    if reason is :closed {
+      connection.send("error the text stopped before its end mark\n")
+    }
+
+    connection.flush()
+    connection.mark_idle()  // Otherwise the listener would reset the connection.
+    fail reason
+  }
+
   connection.send("done pages={paginator.page_count}\n")
+  connection.idle_timeout = options.idle_timeout
+}
+
+// Returns none at the end mark, or if there isn't one, when the caller has stopped sending.
+fn read_text_line(edit connection: listener.Connection, end_mark: Text?) -> List<u8>? {
+  line = connection.read_line(max_line_size) catch :closed {
+    if connection.buffered_size() == 0 {
+      if end_mark is none { return none }
+      fail listener.EndReason.closed
+    }
+
+    connection.read_some(connection.buffered_size())  // The last line needs no line ending.
+  }
+
+  if end_mark is some(mark) and line == mark.bytes { none } else { line }
 }
 
 fn send_pages(edit connection: listener.Connection, pages: [Page], agreed: Layout) {
