@@ -27,6 +27,12 @@ pub fn measure(text: [Glyph]) -> Int {
   text.sum(glyph => width_of(glyph))
 }
 
+pub fn spaces(count: Size) -> List<Glyph> {
+  claim result.size == count and width(result) == count and ink(result).is_empty()
+
+  List.filled(count, ' ')
+}
+
 // The size of the longest start of `text` that is no wider than `room`.
 pub fn fitting_size(text: [Glyph], room: Size) -> Size {
   claim result <= text.size and width(text[..result]) <= room

@@ -7,7 +7,12 @@ pub const min_text_width = 2
 
 pub type PageSize = Int where 1 <= it <= max_page_size
 
-pub data Request { width: PageSize, height: PageSize }
+pub data Request {
+  width: PageSize,
+  height: PageSize,
+  wraps: Bool = false,
+  heading_mark: Text = "#",  // If it's empty, no line is a heading.
+}
 
 // Why a request was refused, in words for the caller.
 pub data Conflict { reason: Text }

@@ -7,18 +7,29 @@ import ./wrapping
 
 pub data Page { number: Int, lines: Column }
 
-pub type Paginator { pub readonly layout: Layout, flow: Flow, pub readonly page_count: Int = 0 }
+pub type Paginator {
+  pub readonly layout: Layout,
+  heading_mark: List<Glyph>,
+  flow: Flow,
+  pub readonly page_count: Int = 0,
+}
   claim @flow.room == @layout.text_width and @flow.rows == @layout.rows
 
 pub fn Paginator.new(layout: Layout) -> Paginator {
-  Paginator { layout, flow: Flow(layout.text_width, layout.rows) }
+  Paginator {
+    layout,
+    heading_mark: glyphs.decode(layout.request.heading_mark),
+    flow: Flow(layout.text_width, layout.rows),
+  }
 }
 
 // Adds a line of the caller's text, and returns the pages that it completes.
 pub fn Paginator.add(edit self, line: [Glyph]) -> List<Page> {
-  is_heading = line.first() == '#'
+  is_heading = not @heading_mark.is_empty() and line.starts_with(@heading_mark)
+  room = @layout.text_width
+  pieces = if @layout.request.wraps { wrapping.wrap(line, room) } else { wrapping.fold(line, room) }
   var pages = List<Page>()
-  for text in take wrapping.fold(line, @layout.text_width) {
+  for text in take pieces {
     if @flow.add(Line { text, is_heading }) is some(column) { pages.push(@page_of(column)) }
   }
 

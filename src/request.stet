@@ -1,10 +1,27 @@
-// Reads the arguments of the `layout` command.
+// Reads the arguments of the `layout` command: a page size, and then stages in any order.
 import ./layout { Conflict, PageSize, Request, max_page_size }
 
+type Stage = wrap | headings
+
 pub fn parse(arguments: Str) -> Request fails Conflict {
-  parse_page_size(arguments.trim()) else fail Conflict {
+  words = split_words(arguments)
+  var request = parse_page_size(words.first() else "") else fail Conflict {
     reason: "a layout begins with WIDTHxHEIGHT, each from 1 to {max_page_size}",
   }
+
+  var seen = List<Stage>()
+  for word in words[1..] {
+    (name, value) = word.cut('=')
+    stage = Stage.from_name(name) else fail Conflict {
+      reason: "{name} isn't a stage: choose from {Stage.all.map(each => copy each.name).join(", ")}",
+    }
+
+    if seen.has(stage) { fail Conflict { reason: "{name} is asked for twice" } }
+    seen.push(stage)
+    add_stage(edit request, stage, value)
+  }
+
+  request
 }
 
 fn parse_page_size(word: Str) -> Request? {
@@ -15,10 +32,35 @@ fn parse_page_size(word: Str) -> Request? {
   }
 }
 
-expect parse("72x60") == Request { width: 72, height: 60 }
-
-test "a page size has two numbers in range" {
-  expect parse(each("", "72", "72x", "x60", "0x60", "72x501", "-1x9", "7x6x5")) fails Conflict {
-    ..,
+fn add_stage(edit request: Request, stage: Stage, value: Str?) {
+  match stage {
+    :wrap => {
+      refuse_value(stage, value)
+      request.wraps = true
+    }
+    :headings => request.heading_mark = value else fail Conflict { reason: "headings needs a mark" }
   }
+}
+
+fn refuse_value(stage: Stage, value: Str?) {
+  if value is not none { fail Conflict { reason: "{stage.name} takes no value" } }
+}
+
+// Splits at the spaces that are outside double quotes, and removes the quotes.
+fn split_words(arguments: Str) -> List<Text> {
+  var words = List<Text>(), word = "", is_quoted = false
+  for character in arguments.chars {
+    if character == '"' {
+      is_quoted = not is_quoted
+    } else if character != ' ' or is_quoted {
+      word.push_char(character)
+    } else {
+      words.push(replace(edit word, ""))
+    }
+  }
+
+  if is_quoted { fail Conflict { reason: "a quote isn't closed" } }
+  words.push(word)
+  words.retain(each => not each.is_empty())
+  words
 }

@@ -12,3 +12,24 @@ test "folding splits neither a wide character nor a letter from its accent" {
   expect folded("a日本", 2) == ["a", "日", "本"]
   expect folded("abe\u{301}c", 3) == ["abe\u{301}", "c"]
 }
+
+fn wrapped(line: Str, room: Size) -> List<Text> {
+  wrap(glyphs.decode(line), room).map(piece => glyphs.encode(piece))
+}
+
+test "wrapping fills each line with whole words" {
+  expect wrapped("pay the sum  due   by May", 7) == ["pay the", "sum", "due", "by May"]
+  expect wrapped("   a   b ", 8) == ["   a   b"]
+  expect wrapped(each("", "          "), 4) == [""]
+}
+
+test "only a word that's too wide by itself is cut" {
+  expect wrapped("an overpayment of", 6) == ["an", "overpa", "yment", "of"]
+  expect wrapped("日本語 ok", 5) == ["日本", "語 ok"]
+}
+
+test "a wrapped line keeps its indent, up to under half the width" {
+  expect wrapped("  net of all tax", 9) == ["  net of", "  all tax"]
+  expect wrapped("            Total due", 9) == ["    Total", "    due"]
+  expect wrapped("  日本", 2) == ["日", "本"]
+}

@@ -1,0 +1,26 @@
+import ./paginator { Paginator }
+import ./request
+
+// Runs `text` through the stages, and returns each page with a bar after each of its lines.
+fn pages(arguments: Str, text: Str) -> List<Text> {
+  agreed = layout.agree(request.parse(arguments))
+  var paginator = Paginator(agreed), finished = List<Page>()
+  for line in text.lines() { finished.append(paginator.add(glyphs.decode(line))) }
+  finished.append(paginator.finish())
+  finished.map(each => page(each, agreed).map(line => "{glyphs.encode(line)}|").join(""))
+}
+
+test "a long line is folded unless wrapping was asked for" {
+  expect pages("6x3", "net amount") == ["net am|ount||"]
+  expect pages("6x3 wrap", "net amount") == ["net|amount||"]
+}
+
+test "the caller chooses what a heading is" {
+  text = "a\nb\nPart 2\nc\nd"
+  expect pages("9x3 headings=Part", text) == ["a|b||", "Part 2|c|d|"]
+  expect pages(each("9x3", "9x3 headings="), text) == ["a|b|Part 2|", "c|d||"]
+}
+
+test "a wrapped heading moves as a whole" {
+  expect pages("6x4 wrap", "a\nb\n# Late fees\nc\nd") == ["a|b|||", "# Late|fees|c|d|"]
+}

@@ -1,0 +1,23 @@
+fn refusal(arguments: Str) -> Text {
+  _ = parse(arguments) catch conflict { return conflict.reason }
+  "none"
+}
+
+test "a page size has two numbers in range" {
+  expect parse("72x60") == Request { width: 72, height: 60 }
+  size = each("", "72", "72x", "x60", "0x60", "72x501", "-1x9", "7x6x5", "wrap")
+  expect refusal(size) == "a layout begins with WIDTHxHEIGHT, each from 1 to 500"
+}
+
+test "stages come in any order, and a value may be quoted" {
+  arguments = each(`9x9 wrap headings="Part "`, ` 9x9  headings="Part "  wrap `)
+  expect parse(arguments) == Request { width: 9, height: 9, wraps: true, heading_mark: "Part " }
+}
+
+test "a bad stage is explained" {
+  expect refusal("9x9 staple").starts_with("staple isn't a stage: choose from ")
+  expect refusal("9x9 wrap wrap") == "wrap is asked for twice"
+  expect refusal("9x9 wrap=40") == "wrap takes no value"
+  expect refusal("9x9 headings") == "headings needs a mark"
+  expect refusal(`9x9 headings="Part`) == "a quote isn't closed"
+}
