@@ -1,5 +1,6 @@
 // The characters that can go on a page, how wide they are, and how a caller's bytes become them.
 import unicode
+import ./layout { TabStop }
 
 // A glyph can't end a line or move the print head, so a line of glyphs is as wide as its parts.
 pub type Glyph = Char where not it.is_unsafe_to_print()
@@ -49,10 +50,26 @@ pub fn fitting_size(text: [Glyph], room: Size) -> Size {
   text.size
 }
 
-// Reads UTF-8. What can't be printed is spelled out, as <E9> for a stray byte or <U+001B> for a
-// character, so that nothing is lost.
-pub fn decode(bytes: [u8]) -> List<Glyph> {
-  var text = List<Glyph>(), at = 0, marks_in_a_row = 0
+// Reads UTF-8, and replaces each tab with spaces up to the next multiple of `tab_stop`.
+pub fn decode(bytes: [u8], tab_stop: TabStop = 1) -> List<Glyph> {
+  var text = List<Glyph>(), is_first = true, last_stop = 0
+  for field in bytes.split('\t') {
+    if not is_first {
+      text.append(spaces(tab_stop - measure(text[last_stop..]) % tab_stop))
+      last_stop = text.size
+    }
+
+    is_first = false
+    decode_field(edit text, field)
+  }
+
+  text
+}
+
+// What can't be printed is spelled out, as <E9> for a stray byte or <U+001B> for a character, so
+// that nothing is lost.
+fn decode_field(edit text: List<Glyph>, bytes: [u8]) {
+  var at = 0, marks_in_a_row = 0
   while at < bytes.size {
     (character, size) = bytes.decode_char(at) else {
       spell_out(edit text, bytes[at].hex(2))
@@ -69,8 +86,6 @@ pub fn decode(bytes: [u8]) -> List<Glyph> {
       spell_out(edit text, "U+{Int(character).hex(4)}")
     }
   }
-
-  text
 }
 
 fn spell_out(edit text: List<Glyph>, code: Str) {

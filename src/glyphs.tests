@@ -28,3 +28,9 @@ test "no text is wider on a terminal than it measures" (bytes: List<u8>, text: T
   glyphs = decode(concat([bytes, text, each("", "\u{2764}\u{fe0f}", "👩\u{200d}🔧", "🇳🇴", "👍🏽")]))
   expect unicode.display_width(encode(glyphs)) <= measure(glyphs)
 }
+
+test "a tab goes to the next stop, counted in print positions" {
+  expect encode(decode("\ta\tabcd\t\tb", 4)) == "    a   abcd        b"
+  expect encode(decode("日\te\u{301}\tb", 4)) == "日  e\u{301}   b"
+  expect shown("a\t\tb") == "a  b"
+}

@@ -1,15 +1,18 @@
 // What a caller asks for, and the layout that the server agrees to.
 
 pub const max_page_size = 500
+pub const max_tab_stop = 16
 
 // The widest character takes two positions, and it has to fit on a line.
 pub const min_text_width = 2
 
 pub type PageSize = Int where 1 <= it <= max_page_size
+pub type TabStop = Int where 1 <= it <= max_tab_stop
 
 pub data Request {
   width: PageSize,
   height: PageSize,
+  tab_stop: TabStop = 1,  // So by default, a tab is one space.
   wraps: Bool = false,
   heading_mark: Text = "#",  // If it's empty, no line is a heading.
 }

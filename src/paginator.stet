@@ -24,7 +24,8 @@ pub fn Paginator.new(layout: Layout) -> Paginator {
 }
 
 // Adds a line of the caller's text, and returns the pages that it completes.
-pub fn Paginator.add(edit self, line: [Glyph]) -> List<Page> {
+pub fn Paginator.add(edit self, bytes: [u8]) -> List<Page> {
+  line = glyphs.decode(bytes, @layout.request.tab_stop)
   is_heading = not @heading_mark.is_empty() and line.starts_with(@heading_mark)
   room = @layout.text_width
   pieces = if @layout.request.wraps { wrapping.wrap(line, room) } else { wrapping.fold(line, room) }

@@ -5,7 +5,7 @@ import ./request
 fn pages(arguments: Str, text: Str) -> List<Text> {
   agreed = layout.agree(request.parse(arguments))
   var paginator = Paginator(agreed), finished = List<Page>()
-  for line in text.lines() { finished.append(paginator.add(glyphs.decode(line))) }
+  for line in text.lines() { finished.append(paginator.add(line)) }
   finished.append(paginator.finish())
   finished.map(each => page(each, agreed).map(line => "{glyphs.encode(line)}|").join(""))
 }
@@ -23,4 +23,8 @@ test "the caller chooses what a heading is" {
 
 test "a wrapped heading moves as a whole" {
   expect pages("6x4 wrap", "a\nb\n# Late fees\nc\nd") == ["a|b|||", "# Late|fees|c|d|"]
+}
+
+test "tabs are expanded before lines are cut" {
+  expect pages("8x3 tabs=4 wrap", "a\tb\n\tlong line") == ["a   b|   long|   line|"]
 }

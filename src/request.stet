@@ -1,7 +1,7 @@
 // Reads the arguments of the `layout` command: a page size, and then stages in any order.
-import ./layout { Conflict, PageSize, Request, max_page_size }
+import ./layout { Conflict, PageSize, Request, max_page_size, max_tab_stop }
 
-type Stage = wrap | headings
+type Stage = tabs | wrap | headings
 
 pub fn parse(arguments: Str) -> Request fails Conflict {
   words = split_words(arguments)
@@ -34,12 +34,20 @@ fn parse_page_size(word: Str) -> Request? {
 
 fn add_stage(edit request: Request, stage: Stage, value: Str?) {
   match stage {
+    :tabs => request.tab_stop = parse_number(stage, value, max_tab_stop)
     :wrap => {
       refuse_value(stage, value)
       request.wraps = true
     }
     :headings => request.heading_mark = value else fail Conflict { reason: "headings needs a mark" }
   }
+}
+
+fn parse_number(stage: Stage, value: Str?, most: Int) -> Int {
+  claim if succeeds { 1 <= result <= most }
+
+  if value?.parse_digits(10) is some(number) and 1 <= number <= most { return number }
+  fail Conflict { reason: "{stage.name} needs a number from 1 to {most}" }
 }
 
 fn refuse_value(stage: Stage, value: Str?) {

@@ -18,6 +18,8 @@ test "a bad stage is explained" {
   expect refusal("9x9 staple").starts_with("staple isn't a stage: choose from ")
   expect refusal("9x9 wrap wrap") == "wrap is asked for twice"
   expect refusal("9x9 wrap=40") == "wrap takes no value"
+  expect refusal(each("9x9 tabs", "9x9 tabs=0", "9x9 tabs=17"))
+    == "tabs needs a number from 1 to 16"
   expect refusal("9x9 headings") == "headings needs a mark"
   expect refusal(`9x9 headings="Part`) == "a quote isn't closed"
 }

@@ -75,7 +75,7 @@ fn paginate(edit connection: listener.Connection, agreed: Layout, end_mark: Text
     }
 
     line = next else break
-    send_pages(edit connection, paginator.add(glyphs.decode(line)), agreed)
+    send_pages(edit connection, paginator.add(line), agreed)
   }
 
   send_pages(edit connection, paginator.finish(), agreed)
