@@ -13,7 +13,7 @@ fn send(connection: Str, text: Str) -> Text {
 
 test "a caller can ask again after a conflict" with scenarios {
   with_server(() => {
-    expect send("a", "layout 1x60\n") == "conflict text needs a width of 2, but the page has 1\n"
+    expect send("a", "layout 1x60\n") == "conflict the width is 1, but 2 is needed: 2 for text\n"
     expect send("a", "layout 72x60\r\n") == "ok width=72 rows=60\n"
   })
 }

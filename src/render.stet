@@ -1,10 +1,36 @@
 // Draws a page as the lines that the caller gets.
-import ./glyphs { Glyph }
+import ./flow { Column }
+import ./glyphs { Glyph, measure, spaces, width }
 import ./layout { Layout }
-import ./paginator { Page }
+import ./lines { all_fit }
+import ./paginator { Page, page_fits }
 
 pub fn page(source: Page, layout: Layout) -> List<List<Glyph>> {
+  proved require page_fits(source, layout)
   claim result.size == layout.request.height
+  claim every line in result { width(line) <= layout.request.width }
 
-  List.filled_by(layout.rows, row => copy source.lines.get(row)?.text else [])
+  List.filled_by(layout.rows, row => draw_row(source.columns, row, layout))
+}
+
+// Sets one row of each column side by side.
+fn draw_row(columns: [Column], row: Size, layout: Layout) -> List<Glyph> {
+  proved require columns.size <= layout.request.columns
+  proved require every column in columns { all_fit(column, layout.text_width) }
+  claim width(result) <= layout.request.width
+
+  var drawn = List<Glyph>(), used = 0
+  for at, column in columns {
+    invariant used == width(drawn) and used <= layout.column_start(at)
+    invariant used <= layout.request.width
+
+    line = column.get(row) else continue
+    if line.text.is_empty() { continue }
+    start = layout.column_start(at)
+    drawn.append(spaces(start - used))
+    drawn.extend(line.text)
+    used = start + measure(line.text)
+  }
+
+  drawn
 }

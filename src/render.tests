@@ -28,3 +28,11 @@ test "a wrapped heading moves as a whole" {
 test "tabs are expanded before lines are cut" {
   expect pages("8x3 tabs=4 wrap", "a\tb\n\tlong line") == ["a   b|   long|   line|"]
 }
+
+test "text runs down each column, and then onto the next page" {
+  expect pages("7x2 columns=2 gap=1", "a\n日\nc\nddd\ne\nf") == ["a   c|日  ddd|", "e|f|"]
+}
+
+test "a heading moves to the next column" {
+  expect pages("8x3 columns=2", "a\nb\n# H\nc\nd") == ["a    # H|b    c|     d|"]
+}

@@ -1,7 +1,7 @@
 // Reads the arguments of the `layout` command: a page size, and then stages in any order.
 import ./layout { Conflict, PageSize, Request, max_page_size, max_tab_stop }
 
-type Stage = tabs | wrap | headings
+type Stage = tabs | wrap | columns | gap | headings
 
 pub fn parse(arguments: Str) -> Request fails Conflict {
   words = split_words(arguments)
@@ -21,6 +21,7 @@ pub fn parse(arguments: Str) -> Request fails Conflict {
     add_stage(edit request, stage, value)
   }
 
+  if seen.has(:gap) and not seen.has(:columns) { fail Conflict { reason: "gap needs columns" } }
   request
 }
 
@@ -39,6 +40,8 @@ fn add_stage(edit request: Request, stage: Stage, value: Str?) {
       refuse_value(stage, value)
       request.wraps = true
     }
+    :columns => request.columns = parse_number(stage, value, max_page_size)
+    :gap => request.gap = parse_number(stage, value, max_page_size)
     :headings => request.heading_mark = value else fail Conflict { reason: "headings needs a mark" }
   }
 }

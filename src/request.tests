@@ -20,6 +20,7 @@ test "a bad stage is explained" {
   expect refusal("9x9 wrap=40") == "wrap takes no value"
   expect refusal(each("9x9 tabs", "9x9 tabs=0", "9x9 tabs=17"))
     == "tabs needs a number from 1 to 16"
+  expect refusal("9x9 gap=3") == "gap needs columns"
   expect refusal("9x9 headings") == "headings needs a mark"
   expect refusal(`9x9 headings="Part`) == "a quote isn't closed"
 }

@@ -3,7 +3,7 @@ import net
 import server/listener
 import ./glyphs
 import ./layout { Layout }
-import ./paginator { Page, Paginator }
+import ./paginator { Page, Paginator, page_fits }
 import ./render
 import ./request
 
@@ -108,6 +108,8 @@ fn read_text_line(edit connection: listener.Connection, end_mark: Text?) -> List
 }
 
 fn send_pages(edit connection: listener.Connection, pages: [Page], agreed: Layout) {
+  proved require every page in pages { page_fits(page, agreed) }
+
   for page in pages {
     var reply = "page {page.number}\n"
     for line in render.page(page, agreed) { reply.add("{glyphs.encode(line)}\n") }

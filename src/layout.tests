@@ -1,0 +1,17 @@
+fn reply(arguments: Request) -> Text {
+  agreed = agree(arguments) catch conflict { return conflict.reason }
+  "{agreed.text_width} by {agreed.rows}"
+}
+
+const page = Request { width: 72, height: 60 }
+
+test "columns share what the gaps leave" {
+  expect reply(page) == "72 by 60"
+  expect reply(Request { ..page, columns: 2 }) == "35 by 60"
+  expect reply(Request { ..page, columns: 3, gap: 4 }) == "21 by 60"
+}
+
+test "a conflict says what takes up the width" {
+  expect reply(Request { ..page, columns: 20 })
+    == "the width is 72, but 78 is needed: 40 for text, 38 for gaps"
+}
