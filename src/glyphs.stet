@@ -92,6 +92,14 @@ fn spell_out(edit text: List<Glyph>, code: Str) {
   for character in "<{code.upper_ascii()}>".chars { text.push(character) }
 }
 
+// A number's digits, each of which is one position wide.
+pub fn digits(number: Int) -> List<Glyph> {
+  require number >= 0
+  claim width(result) == result.size and result.size == decimal(number).size
+
+  "{number}".bytes.map(digit => Char(digit))
+}
+
 pub fn encode(text: [Glyph]) -> Text {
   var encoded = ""
   for glyph in text { encoded.push_char(glyph) }

@@ -6,6 +6,9 @@ pub const max_tab_stop = 16
 // The widest character takes two positions, and it has to fit on a line.
 pub const min_text_width = 2
 
+// The spaces between a line's number and its text.
+pub const number_gap = 2
+
 pub type PageSize = Int where 1 <= it <= max_page_size
 pub type TabStop = Int where 1 <= it <= max_tab_stop
 
@@ -14,6 +17,7 @@ pub data Request {
   height: PageSize,
   tab_stop: TabStop = 1,  // So by default, a tab is one space.
   wraps: Bool = false,
+  numbers_lines: Bool = false,
   columns: PageSize = 1,
   gap: PageSize = 2,         // the spaces between columns
   heading_mark: Text = "#",  // If it's empty, no line is a heading.
@@ -25,12 +29,14 @@ pub data Conflict { reason: Text }
 // A request that leaves room for text.
 pub type Layout {
   pub readonly request: Request,
+  pub readonly margin: Size,          // the room for a line's number, at the left of each column
   pub readonly text_width: PageSize,  // the usable width of a column
   pub readonly rows: PageSize,        // the lines of text in a column
 }
   claim @text_width >= min_text_width
-  claim @request.columns * (@text_width + @request.gap) - @request.gap <= @request.width
-  claim @rows == @request.height
+  claim page_width_for(@request, @text_width) <= @request.width
+  claim @margin == margin_for(@request)
+  claim @rows == rows_for(@request)
 
 pub fn agree(request: Request) -> Layout fails Conflict {
   claim if succeeds { result.request == request }
@@ -42,20 +48,37 @@ pub fn agree(request: Request) -> Layout fails Conflict {
 
   claim fails == (page_width_for(request, min_text_width) > request.width)
 
+  margin = margin_for(request)
+  text = request.columns * min_text_width
+  margins = request.columns * margin
   gaps = (request.columns - 1) * request.gap
-  needed = gaps + request.columns * min_text_width
-  if needed > request.width {
-    text = "{request.columns * min_text_width} for text"
-    parts = if gaps > 0 { "{text}, {gaps} for gaps" } else { text }
-    fail Conflict { reason: "the width is {request.width}, but {needed} is needed: {parts}" }
+  if text + margins + gaps > request.width {
+    fail too_narrow(request, [("text", text), ("line numbers", margins), ("gaps", gaps)])
   }
 
-  Layout { request, text_width: (request.width - gaps) / request.columns, rows: request.height }
+  text_width = (request.width - margins - gaps) / request.columns
+  Layout { request, margin, text_width, rows: rows_for(request) }
+}
+
+fn too_narrow(request: Request, needs: [(Str, Int)]) -> Conflict {
+  total = needs.sum(((_, size)) => size)
+  parts = needs.filter(((_, size)) => size > 0).map(((purpose, size)) => "{size} for {purpose}")
+  Conflict { reason: "the width is {request.width}, but {total} is needed: {parts.join(", ")}" }
+}
+
+fn rows_for(request: Request) -> Int { request.height }
+
+// Numbers start again on each page, so the largest is the count of the page's rows.
+fn margin_for(request: Request) -> Size {
+  if not request.numbers_lines { return 0 }
+  "{request.columns * rows_for(request)}".size + number_gap
 }
 
 spec fn page_width_for(request: Request, text_width: Int) -> Int {
-  request.columns * text_width + (request.columns - 1) * request.gap
+  request.columns * (margin_for(request) + text_width) + (request.columns - 1) * request.gap
 }
 
+pub fn Layout.column_width(self) -> Int { @margin + @text_width }
+
 // The print position where a column begins, counting both from 0.
-pub fn Layout.column_start(self, column: Int) -> Int { column * (@text_width + @request.gap) }
+pub fn Layout.column_start(self, column: Int) -> Int { column * (@column_width() + @request.gap) }

@@ -15,3 +15,12 @@ test "a conflict says what takes up the width" {
   expect reply(Request { ..page, columns: 20 })
     == "the width is 72, but 78 is needed: 40 for text, 38 for gaps"
 }
+
+test "line numbers take room from each column, by the most lines that a page can have" {
+  numbered = Request { ..page, numbers_lines: true }
+  expect reply(numbered) == "68 by 60"
+  expect reply(Request { ..numbered, columns: 2, height: 49 }) == "31 by 49"
+  expect reply(Request { ..numbered, columns: 2, height: 50 }) == "30 by 50"
+  expect reply(Request { ..numbered, columns: 9 })
+    == "the width is 72, but 79 is needed: 18 for text, 45 for line numbers, 16 for gaps"
+}

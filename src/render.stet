@@ -3,6 +3,7 @@ import ./flow { Column }
 import ./glyphs { Glyph, measure, spaces, width }
 import ./layout { Layout }
 import ./lines { all_fit }
+import ./numbering
 import ./paginator { Page, page_fits }
 
 pub fn page(source: Page, layout: Layout) -> List<List<Glyph>> {
@@ -10,13 +11,14 @@ pub fn page(source: Page, layout: Layout) -> List<List<Glyph>> {
   claim result.size == layout.request.height
   claim every line in result { width(line) <= layout.request.width }
 
-  List.filled_by(layout.rows, row => draw_row(source.columns, row, layout))
+  columns = numbering.columns_of(source, layout)
+  List.filled_by(layout.rows, row => draw_row(columns, row, layout))
 }
 
 // Sets one row of each column side by side.
 fn draw_row(columns: [Column], row: Size, layout: Layout) -> List<Glyph> {
   proved require columns.size <= layout.request.columns
-  proved require every column in columns { all_fit(column, layout.text_width) }
+  proved require every column in columns { all_fit(column, layout.column_width()) }
   claim width(result) <= layout.request.width
 
   var drawn = List<Glyph>(), used = 0

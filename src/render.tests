@@ -36,3 +36,12 @@ test "text runs down each column, and then onto the next page" {
 test "a heading moves to the next column" {
   expect pages("8x3 columns=2", "a\nb\n# H\nc\nd") == ["a    # H|b    c|     d|"]
 }
+
+test "numbers skip blank lines, run on through the columns, and start again on each page" {
+  expect pages("11x3 number columns=2 gap=1", "a\n\nb\n\nccc\nd\n\ne")
+    == ["1  a  3  cc|      4  c|2  b  5  d|", "1  e|||"]
+}
+
+test "numbers line up at the right" {
+  expect pages("6x10 number", "x\n".repeat(10))[0].ends_with("| 8  x| 9  x|10  x|")
+}

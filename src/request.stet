@@ -1,7 +1,7 @@
 // Reads the arguments of the `layout` command: a page size, and then stages in any order.
 import ./layout { Conflict, PageSize, Request, max_page_size, max_tab_stop }
 
-type Stage = tabs | wrap | columns | gap | headings
+type Stage = tabs | wrap | number | columns | gap | headings
 
 pub fn parse(arguments: Str) -> Request fails Conflict {
   words = split_words(arguments)
@@ -36,10 +36,8 @@ fn parse_page_size(word: Str) -> Request? {
 fn add_stage(edit request: Request, stage: Stage, value: Str?) {
   match stage {
     :tabs => request.tab_stop = parse_number(stage, value, max_tab_stop)
-    :wrap => {
-      refuse_value(stage, value)
-      request.wraps = true
-    }
+    :wrap => request.wraps = parse_flag(stage, value)
+    :number => request.numbers_lines = parse_flag(stage, value)
     :columns => request.columns = parse_number(stage, value, max_page_size)
     :gap => request.gap = parse_number(stage, value, max_page_size)
     :headings => request.heading_mark = value else fail Conflict { reason: "headings needs a mark" }
@@ -53,8 +51,9 @@ fn parse_number(stage: Stage, value: Str?, most: Int) -> Int {
   fail Conflict { reason: "{stage.name} needs a number from 1 to {most}" }
 }
 
-fn refuse_value(stage: Stage, value: Str?) {
+fn parse_flag(stage: Stage, value: Str?) -> Bool {
   if value is not none { fail Conflict { reason: "{stage.name} takes no value" } }
+  true
 }
 
 // Splits at the spaces that are outside double quotes, and removes the quotes.
