@@ -3,7 +3,7 @@ import ./flow { Column, Flow }
 import ./glyphs { Glyph, ink }
 import ./layout { Layout }
 import ./lines { Line, all_fit, ink_of_lines }
-import ./wrapping { ink_of_pieces }
+import ./wrapping { Pieces }
 
 pub data Page { number: Int, columns: List<Column> }
 
@@ -21,84 +21,132 @@ spec fn ink_of_columns(columns: [Column]) -> [Glyph] {
   columns.flat_map(column => ink_of_lines(column))
 }
 
-// All that the pages hold, in the order that it's read.
-spec fn ink_of_pages(pages: [Page]) -> [Glyph] {
-  pages.flat_map(page => ink_of_columns(page.columns))
-}
+// All that a page holds, in the order that it's read.
+spec fn ink_of_page(page: Page?) -> [Glyph] { ink_of_columns(page?.columns else []) }
 
+// After each call of `add` or `end`, call `next_page` until it returns none.
 pub type Paginator {
   pub readonly layout: Layout,
   heading_mark: List<Glyph>,
+  pieces: Pieces,  // what's left of the latest line
+  is_in_heading: Bool = false,
   flow: Flow,
   columns: List<Column> = [],  // the finished columns of the current page
+  is_ending: Bool = false,
   pub readonly page_count: Int = 0,
 }
+  claim @pieces.room == @layout.text_width
   claim @flow.room == @layout.text_width and @flow.rows == @layout.rows
+  claim if @is_ending { @pieces.is_done }
   // A page is handed over as soon as its last column is finished.
   claim @columns.size < @layout.request.columns and columns_fit(@columns, @layout)
 
 // The text that has been added, but isn't yet on a finished page.
-spec fn Paginator.pending(self) -> [Glyph] { ink_of_columns(@columns) + ink_of_lines(@flow.held) }
+pub spec fn Paginator.pending(self) -> [Glyph] {
+  ink_of_columns(@columns) + ink_of_lines(@flow.held) + @pieces.pending()
+}
+
+pub spec fn Paginator.needs_text(self) -> Bool { @pieces.is_done and not @is_ending }
 
 pub fn Paginator.new(layout: Layout) -> Paginator {
-  claim result.layout == layout and result.pending().is_empty()
+  claim result.layout == layout and result.needs_text() and result.pending().is_empty()
 
   Paginator {
     layout,
     heading_mark: glyphs.decode(layout.request.heading_mark),
+    pieces: wrapping.empty(layout.text_width),
     flow: Flow(layout.text_width, layout.rows),
   }
 }
 
-// Adds a line of the caller's text, and returns the pages that it completes.
-pub fn Paginator.add(edit self, bytes: [u8]) -> List<Page> {
-  claim @layout == old @layout and every page in result { page_fits(page, @layout) }
-  claim ink_of_pages(result) + @pending()
-    == (old self).pending() + ink(glyphs.decode(bytes, @layout.request.tab_stop))
+// Adds a line of the caller's text.
+pub fn Paginator.add(edit self, bytes: [u8]) {
+  proved require @needs_text()
+  claim @layout == old @layout
+  claim @pending() == (old self).pending() + ink(glyphs.decode(bytes, @layout.request.tab_stop))
 
   line = glyphs.decode(bytes, @layout.request.tab_stop)
-  is_heading = not @heading_mark.is_empty() and line.starts_with(@heading_mark)
+  @is_in_heading = not @heading_mark.is_empty() and line.starts_with(@heading_mark)
   room = @layout.text_width
-  pieces = if @layout.request.wraps { wrapping.wrap(line, room) } else { wrapping.fold(line, room) }
-  var pages = List<Page>()
-  for at, text in pieces {
-    invariant @layout == old @layout and every page in pages { page_fits(page, @layout) }
-    invariant ink_of_pages(pages) + @pending() == (old self).pending() + ink_of_pieces(pieces[..at])
-
-    if @flow.add(Line { text, is_heading }) is some(column) { pages.append(@place(column)) }
+  @pieces = if @layout.request.wraps {
+    wrapping.wrap(line, room)
+  } else {
+    wrapping.fold(line, room)
   }
-
-  pages
 }
 
-// Returns the pages that remain at the end of the text.
-pub fn Paginator.finish(edit self) -> List<Page> {
-  claim @layout == old @layout and every page in result { page_fits(page, @layout) }
-  claim ink_of_pages(result) == (old self).pending() and @pending().is_empty()
+// Says that the text has ended, so that all that's held becomes pages.
+pub fn Paginator.end(edit self) {
+  proved require @needs_text()
+  claim @layout == old @layout and @pending() == (old self).pending() and @is_ending
 
-  var pages = List<Page>()
-  while not @flow.held.is_empty() {
-    invariant @layout == old @layout and every page in pages { page_fits(page, @layout) }
-    invariant ink_of_pages(pages) + @pending() == (old self).pending()
+  @is_ending = true
+}
 
-    if @flow.drain() is some(column) { pages.append(@place(column)) }
+// Returns the next finished page, or none if that takes more text.
+pub fn Paginator.next_page(edit self) -> Page? {
+  claim @layout == old @layout
+  claim if result is some(page) { page_fits(page, @layout) } else { @needs_text() }
+  claim ink_of_page(result) + @pending() == (old self).pending()
+  claim if old @is_ending {
+    if result is none { @pending().is_empty() } else { @is_ending }
   }
 
-  if not @columns.is_empty() { pages.push(@page_of(replace(edit @columns, []))) }
-  pages
+  claim terminates
+
+  if @is_ending { @drain_page() } else { @fill_page() }
+}
+
+fn Paginator.fill_page(edit self) -> Page? {
+  proved require not @is_ending
+  claim @layout == old @layout
+  claim if result is some(page) { page_fits(page, @layout) } else { @needs_text() }
+  claim ink_of_page(result) + @pending() == (old self).pending()
+
+  loop {
+    invariant @layout == old @layout and not @is_ending and @pending() == (old self).pending()
+    decreases @pieces.most_left()
+
+    text = @pieces.next() else return none
+    column = @flow.add(Line { text, is_heading: @is_in_heading }) else continue
+    if @place(column) is some(page) { return page }
+  }
+}
+
+fn Paginator.drain_page(edit self) -> Page? {
+  proved require @is_ending
+  claim @layout == old @layout
+  claim if result is some(page) {
+    page_fits(page, @layout) and @is_ending
+  } else {
+    @needs_text() and @pending().is_empty()
+  }
+
+  claim ink_of_page(result) + @pending() == (old self).pending()
+
+  loop {
+    invariant @layout == old @layout and @is_ending and @pending() == (old self).pending()
+    decreases @flow.held.size
+
+    column = @flow.drain() else break
+    if @place(column) is some(page) { return page }
+  }
+
+  if not @columns.is_empty() { return @page_of(replace(edit @columns, [])) }
+  @is_ending = false
+  none
 }
 
 // Puts a column on the current page, and returns that page if it's now full.
-fn Paginator.place(edit self, take column: Column) -> List<Page> {
+fn Paginator.place(edit self, take column: Column) -> Page? {
   proved require column.size <= @layout.rows and all_fit(column, @layout.text_width)
-  claim @layout == old @layout and @flow == old @flow
-  claim every page in result { page_fits(page, @layout) }
-  claim ink_of_pages(result) + ink_of_columns(@columns)
+  claim if result is some(page) { page_fits(page, @layout) }
+  claim ink_of_page(result) + ink_of_columns(@columns)
     == ink_of_columns(old @columns) + ink_of_lines(old column)
 
   @columns.push(column)
-  if @columns.size < @layout.request.columns { return [] }
-  [@page_of(replace(edit @columns, []))]
+  if @columns.size < @layout.request.columns { return none }
+  @page_of(replace(edit @columns, []))
 }
 
 fn Paginator.page_of(edit self, take columns: List<Column>) -> Page {

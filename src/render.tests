@@ -3,11 +3,21 @@ import ./request
 
 // Runs `text` through the stages, and returns each page with a bar after each of its lines.
 fn pages(arguments: Str, text: Str) -> List<Text> {
-  agreed = layout.agree(request.parse(arguments))
-  var paginator = Paginator(agreed), finished = List<Page>()
-  for line in text.lines() { finished.append(paginator.add(line)) }
-  finished.append(paginator.finish())
-  finished.map(each => page(each, agreed).map(line => "{glyphs.encode(line)}|").join(""))
+  var paginator = Paginator(layout.agree(request.parse(arguments))), finished = List<Text>()
+  for line in text.lines() {
+    paginator.add(line)
+    collect(edit paginator, edit finished)
+  }
+
+  paginator.end()
+  collect(edit paginator, edit finished)
+  finished
+}
+
+fn collect(edit paginator: Paginator, edit finished: List<Text>) {
+  while paginator.next_page() is some(next) {
+    finished.push(page(next, paginator.layout).map(line => "{glyphs.encode(line)}|").join(""))
+  }
 }
 
 test "a long line is folded unless wrapping was asked for" {

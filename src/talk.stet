@@ -3,7 +3,7 @@ import net
 import server/listener
 import ./glyphs
 import ./layout { Layout }
-import ./paginator { Page, Paginator, page_fits }
+import ./paginator { Paginator }
 import ./render
 import ./request
 
@@ -75,10 +75,12 @@ fn paginate(edit connection: listener.Connection, agreed: Layout, end_mark: Text
     }
 
     line = next else break
-    send_pages(edit connection, paginator.add(line), agreed)
+    paginator.add(line)
+    send_pages(edit connection, edit paginator)
   }
 
-  send_pages(edit connection, paginator.finish(), agreed)
+  paginator.end()
+  send_pages(edit connection, edit paginator)
   if interruption is some(reason) {
     if reason is :closed {
       connection.send("error the text stopped before its end mark\n")
@@ -107,12 +109,12 @@ fn read_text_line(edit connection: listener.Connection, end_mark: Text?) -> List
   if end_mark is some(mark) and line == mark.bytes { none } else { line }
 }
 
-fn send_pages(edit connection: listener.Connection, pages: [Page], agreed: Layout) {
-  proved require every page in pages { page_fits(page, agreed) }
+fn send_pages(edit connection: listener.Connection, edit paginator: Paginator) {
+  claim if succeeds { paginator.needs_text() }
 
-  for page in pages {
+  while paginator.next_page() is some(page) {
     var reply = "page {page.number}\n"
-    for line in render.page(page, agreed) { reply.add("{glyphs.encode(line)}\n") }
+    for line in render.page(page, paginator.layout) { reply.add("{glyphs.encode(line)}\n") }
     connection.send(reply)
   }
 }

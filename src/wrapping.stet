@@ -1,64 +1,79 @@
-// Cuts a line of the caller's text into pieces that fit a column.
+// Cuts a line of the caller's text into pieces that fit a column. They're made one at a time, since
+// a long line may fill thousands of pages.
 import ./glyphs { Glyph, fitting_size, ink, spaces, width }
 import ./layout { min_text_width }
 
-pub spec fn ink_of_pieces(pieces: [List<Glyph>]) -> [Glyph] { pieces.flat_map(piece => ink(piece)) }
+pub type Pieces {
+  pub readonly room: Size,
+  text: List<Glyph>,
+  at: Size = 0,
+  keeps_words: Bool = false,
+  indent: Size = 0,
+  pub readonly is_done: Bool = false,
+} where at <= text.size and room - indent >= min_text_width
+  claim if @is_done { @at == @text.size }
+
+// What hasn't been handed out yet.
+pub spec fn Pieces.pending(self) -> [Glyph] { ink(@text[@at..]) }
+
+pub spec fn Pieces.most_left(self) -> Int {
+  if @is_done { 0 } else { @text.size - @at + 1 }
+}
+
+pub fn empty(room: Size) -> Pieces {
+  require room >= min_text_width
+
+  Pieces { room, text: [], is_done: true }
+}
 
 // Cuts at the column's edge, even inside a word. A blank line gives one empty piece.
-pub fn fold(line: [Glyph], room: Size) -> List<List<Glyph>> {
+pub fn fold(line: [Glyph], room: Size) -> Pieces {
   require room >= min_text_width
-  claim every piece in result { width(piece) <= room }
-  claim ink_of_pieces(result) == ink(line)
-  claim terminates
+  claim result.room == room and result.pending() == ink(line)
 
-  text = without_trailing_spaces(line)
-  var pieces = List<List<Glyph>>(), at = 0
-  loop {
-    invariant 0 <= at <= text.size and ink_of_pieces(pieces) == ink(text[..at])
-    decreases text.size - at
-
-    rest = text[at..]
-    size = fitting_size(rest, room)
-    pieces.push(without_trailing_spaces(rest[..size]))
-    at += size
-    if at == text.size { return pieces }
-  }
+  Pieces { room, text: without_trailing_spaces(line) }
 }
 
 // Cuts between words, and gives each piece the line's indent. It cuts inside a word only if that
 // is too wide by itself. A blank line gives one empty piece.
-pub fn wrap(line: [Glyph], room: Size) -> List<List<Glyph>> {
+pub fn wrap(line: [Glyph], room: Size) -> Pieces {
   require room >= min_text_width
-  claim every piece in result { width(piece) <= room }
-  claim ink_of_pieces(result) == ink(line)
-  claim terminates
+  claim result.room == room and result.pending() == ink(line)
 
   text = without_trailing_spaces(line)
-  if fitting_size(text, room) == text.size { return [copy text] }
+  if fitting_size(text, room) == text.size { return Pieces { room, text } }
 
-  var pieces = List<List<Glyph>>(), at = leading_spaces(text)
+  at = leading_spaces(text)
   indent = min(at, (room - 1) / 2)  // A deep indent mustn't crowd out the words.
-  while at < text.size {
-    invariant 0 <= at <= text.size and ink_of_pieces(pieces) == ink(text[..at])
-    decreases text.size - at
+  Pieces { room, text, at, keeps_words: true, indent }
+}
 
-    rest = text[at..]
-    size = size_in_whole_words(rest, room - indent)
-    piece = spaces(indent) + without_trailing_spaces(rest[..size])
-    gap = leading_spaces(rest[size..])
-    prove ink(piece) == ink(rest[..size])
-    prove text[..at + size + gap] == text[..at] + rest[..size] + rest[size..][..gap]
-    prove ink(text[..at + size + gap]) == ink(text[..at]) + ink(piece)
-    pieces.push(piece)
-    at += size + gap
+pub fn Pieces.next(edit self) -> List<Glyph>? {
+  claim @room == old @room and (result is none) == old @is_done
+  claim if result is some(piece) {
+    width(piece) <= @room and @most_left() < (old self).most_left()
   }
 
-  pieces
+  claim if result is none { self == old self }
+  claim ink(result else []) + @pending() == (old self).pending()
+
+  if @is_done { return none }
+  rest = @text[@at..]
+  room = @room - @indent
+  size = if @keeps_words { size_in_whole_words(rest, room) } else { fitting_size(rest, room) }
+  gap = if @keeps_words { leading_spaces(rest[size..]) } else { 0 }
+  piece = spaces(@indent) + without_trailing_spaces(rest[..size])
+  prove ink(piece) == ink(rest[..size])
+  prove rest == rest[..size] + rest[size..][..gap] + rest[size + gap..]
+  prove ink(rest) == ink(piece) + ink(rest[size + gap..])
+  @at += size + gap
+  @is_done = @at == @text.size
+  piece
 }
 
 fn size_in_whole_words(text: [Glyph], room: Size) -> Size {
-  require room >= min_text_width and not text.is_empty()
-  claim 1 <= result <= text.size and width(text[..result]) <= room
+  require room >= min_text_width
+  claim min(text.size, 1) <= result <= text.size and width(text[..result]) <= room
 
   size = fitting_size(text, room)
   if size == text.size or text[size] == ' ' { return size }

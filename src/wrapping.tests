@@ -1,6 +1,10 @@
-fn folded(line: Str, room: Size) -> List<Text> {
-  fold(glyphs.decode(line), room).map(piece => glyphs.encode(piece))
+fn all_of(take pieces: Pieces) -> List<Text> {
+  var found = List<Text>()
+  while pieces.next() is some(piece) { found.push(glyphs.encode(piece)) }
+  found
 }
+
+fn folded(line: Str, room: Size) -> List<Text> { all_of(fold(glyphs.decode(line), room)) }
 
 test "folding cuts at the edge, and keeps spaces that line things up" {
   expect folded("Total   12.50", 6) == ["Total", "  12.5", "0"]
@@ -13,9 +17,7 @@ test "folding splits neither a wide character nor a letter from its accent" {
   expect folded("abe\u{301}c", 3) == ["abe\u{301}", "c"]
 }
 
-fn wrapped(line: Str, room: Size) -> List<Text> {
-  wrap(glyphs.decode(line), room).map(piece => glyphs.encode(piece))
-}
+fn wrapped(line: Str, room: Size) -> List<Text> { all_of(wrap(glyphs.decode(line), room)) }
 
 test "wrapping fills each line with whole words" {
   expect wrapped("pay the sum  due   by May", 7) == ["pay the", "sum", "due", "by May"]
