@@ -1,4 +1,5 @@
 // What a caller asks for, and the layout that the server agrees to.
+import ./glyphs
 
 pub const max_page_size = 500
 pub const max_tab_stop = 16
@@ -8,6 +9,10 @@ pub const min_text_width = 2
 
 // The spaces between a line's number and its text.
 pub const number_gap = 2
+
+// A header is a line of its own and a blank one. It keeps room for "  Page 9999999".
+pub const header_rows = 2
+pub const page_label_width = 14
 
 pub type PageSize = Int where 1 <= it <= max_page_size
 pub type TabStop = Int where 1 <= it <= max_tab_stop
@@ -21,6 +26,7 @@ pub data Request {
   columns: PageSize = 1,
   gap: PageSize = 2,         // the spaces between columns
   heading_mark: Text = "#",  // If it's empty, no line is a heading.
+  header: Text? = none,      // its title, which may be empty
 }
 
 // Why a request was refused, in words for the caller.
@@ -46,27 +52,53 @@ pub fn agree(request: Request) -> Layout fails Conflict {
     page_width_for(request, result.text_width + 1) > request.width
   }
 
-  claim fails == (page_width_for(request, min_text_width) > request.width)
+  claim fails
+    == (rows_for(request) < 1
+      or header_width_for(request) > request.width
+      or page_width_for(request, min_text_width) > request.width)
+
+  if rows_for(request) < 1 {
+    fail too_small("height", request.height, [("text", 1), ("the header", header_rows)])
+  }
+
+  if header_width_for(request) > request.width {
+    title = header_width_for(request) - page_label_width
+    fail too_small("width", request.width, [
+      ("the title", title),
+      ("the page number", page_label_width),
+    ])
+  }
 
   margin = margin_for(request)
   text = request.columns * min_text_width
   margins = request.columns * margin
   gaps = (request.columns - 1) * request.gap
   if text + margins + gaps > request.width {
-    fail too_narrow(request, [("text", text), ("line numbers", margins), ("gaps", gaps)])
+    fail too_small("width", request.width, [
+      ("text", text),
+      ("line numbers", margins),
+      ("gaps", gaps),
+    ])
   }
 
   text_width = (request.width - margins - gaps) / request.columns
   Layout { request, margin, text_width, rows: rows_for(request) }
 }
 
-fn too_narrow(request: Request, needs: [(Str, Int)]) -> Conflict {
+fn too_small(dimension: Str, given: Int, needs: [(Str, Int)]) -> Conflict {
   total = needs.sum(((_, size)) => size)
   parts = needs.filter(((_, size)) => size > 0).map(((purpose, size)) => "{size} for {purpose}")
-  Conflict { reason: "the width is {request.width}, but {total} is needed: {parts.join(", ")}" }
+  Conflict { reason: "the {dimension} is {given}, but {total} is needed: {parts.join(", ")}" }
 }
 
-fn rows_for(request: Request) -> Int { request.height }
+fn rows_for(request: Request) -> Int {
+  if request.header is none { request.height } else { request.height - header_rows }
+}
+
+fn header_width_for(request: Request) -> Int {
+  title = request.header else return 0
+  glyphs.measure(glyphs.decode(title)) + page_label_width
+}
 
 // Numbers start again on each page, so the largest is the count of the page's rows.
 fn margin_for(request: Request) -> Size {

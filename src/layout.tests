@@ -24,3 +24,13 @@ test "line numbers take room from each column, by the most lines that a page can
   expect reply(Request { ..numbered, columns: 9 })
     == "the width is 72, but 79 is needed: 18 for text, 45 for line numbers, 16 for gaps"
 }
+
+test "a header takes two rows, and its title has to fit beside the page number" {
+  titled = Request { ..page, header: "Ledger" }
+  expect reply(titled) == "72 by 58"
+  expect reply(Request { ..titled, width: 20, height: 3 }) == "20 by 1"
+  expect reply(Request { ..titled, height: 2 })
+    == "the height is 2, but 3 is needed: 1 for text, 2 for the header"
+  expect reply(Request { ..titled, width: 19 })
+    == "the width is 19, but 20 is needed: 6 for the title, 14 for the page number"
+}

@@ -3,7 +3,11 @@ import ./glyphs { Glyph, ink, width }
 
 pub type Kind = blank | heading | body
 
-pub data Line { text: List<Glyph>, is_heading: Bool = false }
+pub data Line {
+  text: List<Glyph>,
+  is_heading: Bool = false,
+  section: Frozen<List<Glyph>>? = none,  // the name of the heading that this line is in or under
+}
 
 pub fn Line.kind(self) -> Kind {
   if @text.is_empty() { :blank } else if @is_heading { :heading } else { :body }

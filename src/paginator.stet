@@ -1,11 +1,12 @@
 // Runs one text through the agreed stages, a line at a time.
 import ./flow { Column, Flow }
 import ./glyphs { Glyph, ink }
+import ./header
 import ./layout { Layout }
 import ./lines { Line, all_fit, ink_of_lines }
 import ./wrapping { Pieces }
 
-pub data Page { number: Int, columns: List<Column> }
+pub data Page { number: Size, columns: List<Column> }
 
 pub spec fn page_fits(page: Page, layout: Layout) -> Bool {
   page.columns.size <= layout.request.columns and columns_fit(page.columns, layout)
@@ -30,10 +31,11 @@ pub type Paginator {
   heading_mark: List<Glyph>,
   pieces: Pieces,  // what's left of the latest line
   is_in_heading: Bool = false,
+  section: Frozen<List<Glyph>>? = none,
   flow: Flow,
   columns: List<Column> = [],  // the finished columns of the current page
   is_ending: Bool = false,
-  pub readonly page_count: Int = 0,
+  pub readonly page_count: Size = 0,
 }
   claim @pieces.room == @layout.text_width
   claim @flow.room == @layout.text_width and @flow.rows == @layout.rows
@@ -67,6 +69,10 @@ pub fn Paginator.add(edit self, bytes: [u8]) {
 
   line = glyphs.decode(bytes, @layout.request.tab_stop)
   @is_in_heading = not @heading_mark.is_empty() and line.starts_with(@heading_mark)
+  if @is_in_heading {
+    @section = Frozen.of(header.section_name(line, @heading_mark, @layout.request.width))
+  }
+
   room = @layout.text_width
   @pieces = if @layout.request.wraps {
     wrapping.wrap(line, room)
@@ -108,7 +114,7 @@ fn Paginator.fill_page(edit self) -> Page? {
     decreases @pieces.most_left()
 
     text = @pieces.next() else return none
-    column = @flow.add(Line { text, is_heading: @is_in_heading }) else continue
+    column = @flow.add(Line { text, is_heading: @is_in_heading, section: @section }) else continue
     if @place(column) is some(page) { return page }
   }
 }

@@ -1,6 +1,7 @@
 // Draws a page as the lines that the caller gets.
 import ./flow { Column }
 import ./glyphs { Glyph, measure, spaces, width }
+import ./header
 import ./layout { Layout }
 import ./lines { all_fit }
 import ./numbering
@@ -12,7 +13,14 @@ pub fn page(source: Page, layout: Layout) -> List<List<Glyph>> {
   claim every line in result { width(line) <= layout.request.width }
 
   columns = numbering.columns_of(source, layout)
-  List.filled_by(layout.rows, row => draw_row(columns, row, layout))
+  draw_header(source, layout) + List.filled_by(layout.rows, row => draw_row(columns, row, layout))
+}
+
+// The header names the section that the page begins in.
+fn draw_header(source: Page, layout: Layout) -> List<List<Glyph>> {
+  title = layout.request.header else return []
+  section = source.columns.first()?.first()?.section?.value else []
+  [header.draw(title, section, source.number, layout.request.width), []]
 }
 
 // Sets one row of each column side by side.

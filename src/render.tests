@@ -55,3 +55,11 @@ test "numbers skip blank lines, run on through the columns, and start again on e
 test "numbers line up at the right" {
   expect pages("6x10 number", "x\n".repeat(10))[0].ends_with("| 8  x| 9  x|10  x|")
 }
+
+test "the header names the section that each page begins in" {
+  expect pages("18x5 header=Tax", "a\n# One\nb\n\nc\nd\n# Two\ne\nf") == [
+    "Tax         Page 1||a|# One|b|",
+    "Tax: One    Page 2||c|d||",
+    "Tax: Two    Page 3||# Two|e|f|",
+  ]
+}

@@ -1,7 +1,7 @@
 // Reads the arguments of the `layout` command: a page size, and then stages in any order.
 import ./layout { Conflict, PageSize, Request, max_page_size, max_tab_stop }
 
-type Stage = tabs | wrap | number | columns | gap | headings
+type Stage = tabs | wrap | number | columns | gap | header | headings
 
 pub fn parse(arguments: Str) -> Request fails Conflict {
   words = split_words(arguments)
@@ -40,6 +40,7 @@ fn add_stage(edit request: Request, stage: Stage, value: Str?) {
     :number => request.numbers_lines = parse_flag(stage, value)
     :columns => request.columns = parse_number(stage, value, max_page_size)
     :gap => request.gap = parse_number(stage, value, max_page_size)
+    :header => request.header = value else ""
     :headings => request.heading_mark = value else fail Conflict { reason: "headings needs a mark" }
   }
 }

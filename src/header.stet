@@ -1,0 +1,50 @@
+// The running header: the title and the current section at the left, and the page number at the
+// right.
+import unicode
+import ./glyphs { Glyph, decode, fitting_size, measure, spaces, width }
+import ./layout { PageSize }
+
+// The least room between the text at the left and the page number.
+const label_gap = 2
+
+// What the header calls the section that `heading` begins. A mark such as ## is left out, but one
+// such as "Chapter" is part of the name.
+pub fn section_name(heading: [Glyph], mark: [Glyph], room: PageSize) -> List<Glyph> {
+  is_word = mark.any(glyph => unicode.is_letter(glyph) or glyph.is_digit())
+  start = if is_word {
+    0
+  } else {
+    heading.find_where(glyph => not mark.has(glyph)) else heading.size
+  }
+
+  words = heading[start..].split_where(glyph => glyph == ' ').filter(word => not word.is_empty())
+  shortened(words.join([' ']), room)
+}
+
+pub fn draw(title: Str, section: [Glyph], page_number: Size, room: PageSize) -> List<Glyph> {
+  claim width(result) <= room
+
+  label = shortened(decode("Page {page_number}"), room)
+  left = left_side(title, section, max(room - measure(label) - label_gap, 0))
+  left + spaces(room - measure(left) - measure(label)) + label
+}
+
+// The section's name only gets the room that the title leaves.
+fn left_side(title: Str, section: [Glyph], room: Size) -> List<Glyph> {
+  claim width(result) <= room
+
+  lead = if title.is_empty() { [] } else { decode("{title}: ") }
+  name = shortened(section, max(room - measure(lead), 0))
+  if name.is_empty() { shortened(decode(title), room) } else { shortened(lead + name, room) }
+}
+
+// Cuts text that's wider than `room`, and ends it with dots. If only those would fit, it's left
+// out.
+fn shortened(text: [Glyph], room: Size) -> List<Glyph> {
+  claim width(result) <= room
+
+  if fitting_size(text, room) == text.size { return copy text }
+  dots: List<Glyph> = ['.', '.', '.']
+  if room <= dots.size { return [] }
+  text[..fitting_size(text, room - dots.size)] + dots
+}
