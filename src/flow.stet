@@ -6,6 +6,9 @@ import ./lines { Line, all_fit, ink_of_lines }
 
 pub type Column = List<Line>
 
+// What is ending: just the page, as at a form feed, or the whole text.
+pub type Ending = page | text
+
 pub type Flow {
   pub readonly room: PageSize,  // the width of a column
   pub readonly rows: PageSize,
@@ -31,21 +34,36 @@ pub fn Flow.add(edit self, take line: Line) -> Column? {
   if @held.is_empty() and line.kind() is :blank { return none }
   @held.push(line)
   if @held.size < @rows + lookahead { return none }
-  take_column(edit @held, @rows)
+  take_column(edit @held, @held.size, @rows)
 }
 
-// For when no more lines are coming. Returns the next column, or none once nothing is left.
-pub fn Flow.drain(edit self) -> Column? {
+// Returns the next column before `ending`, or none once there are no more.
+pub fn Flow.drain(edit self, ending: Ending) -> Column? {
+  spec due = (old @held)[..due_count(old @held, ending)]
   claim if result is some(column) {
-    is_next_column(column, without_trailing_blanks(old @held), @rows) and all_fit(column, @room)
+    is_next_column(column, due, @rows) and all_fit(column, @room)
   }
 
   claim ink_of_lines(result else []) + ink_of_lines(@held) == ink_of_lines(old @held)
-  claim if result is none { @held.is_empty() } else { @held.size < (old @held).size }
+  claim if result is not none { @held.size < (old @held).size }
+  claim if result is none and ending is :text { ink_of_lines(@held).is_empty() }
 
-  @held.truncate(without_trailing_blanks(@held).size)
-  if @held.is_empty() { return none }
-  take_column(edit @held, @rows)
+  count = due_count(@held, ending)
+  if count == 0 { return none }
+  take_column(edit @held, count, @rows)
+}
+
+// How many lines go before `ending`. Headings just above a page break wait for the next page.
+fn due_count(held: [Line], ending: Ending) -> Size {
+  claim result <= held.size
+  claim if ending is :page and result > 0 { held[result - 1].kind() is :body }
+
+  last = match ending {
+    :page => held.find_last_where(line => line.kind() is :body)
+    :text => held.find_last_where(line => line.kind() is not :blank)
+  }
+
+  if last is some(at) { at + 1 } else { 0 }
 }
 
 // The column is the start of `waiting`. It's all of it, or else its break keeps the rules.
@@ -59,15 +77,15 @@ spec fn is_next_column(column: [Line], waiting: [Line], rows: Int) -> Bool {
     }
 }
 
-// Removes a column from the front of `held`, and the blank lines that would top the next one.
-fn take_column(edit held: List<Line>, rows: PageSize) -> Column {
-  require not held.is_empty()
-  claim is_next_column(result, old held, rows)
+// Removes a column from the first `count` lines, and the blank lines that would top the next one.
+fn take_column(edit held: List<Line>, count: Size, rows: PageSize) -> Column {
+  require 1 <= count <= held.size
+  claim is_next_column(result, (old held)[..count], rows)
   claim held.size <= (old held).size - result.size
   claim held == (old held)[(old held).size - held.size..]
   claim ink_of_lines(result) + ink_of_lines(held) == ink_of_lines(old held)
 
-  size = if held.size <= rows { held.size } else { breaks.choose(held, rows) }
+  size = if count <= rows { count } else { breaks.choose(held[..count], rows) }
   rest = held.split_off(size)
   replace(edit held, copy without_leading_blanks(rest))
 }
@@ -77,11 +95,4 @@ fn without_leading_blanks(lines: [Line]) -> [Line] {
 
   first = lines.find_where(line => line.kind() is not :blank) else lines.size
   lines[first..]
-}
-
-fn without_trailing_blanks(lines: [Line]) -> [Line] {
-  claim ink_of_lines(result) == ink_of_lines(lines)
-
-  last = lines.find_last_where(line => line.kind() is not :blank) else return lines[..0]
-  lines[..last + 1]
 }

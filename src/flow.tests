@@ -13,7 +13,7 @@ fn columns(sketch: Str, rows: PageSize) -> Text {
     if flow.add(line_for(mark)) is some(column) { found.push(sketch_of(column)) }
   }
 
-  while flow.drain() is some(column) { found.push(sketch_of(column)) }
+  while flow.drain(:text) is some(column) { found.push(sketch_of(column)) }
   found.join("|")
 }
 

@@ -112,3 +112,20 @@ test "text that looks like HTTP is still text" with scenarios {
       == "page 1\nPOST / HTTP/1.1\nHost: a\ndone pages=1\n"
   })
 }
+
+test "a form feed sends the page at once, and never makes an empty one" with scenarios {
+  with_server(() => {
+    _ = send("a", "layout 8x2 columns=2\ntext END\n\u{c}a\n")
+    expect send("a", each("\u{c}\nb\n", "\n\u{c}\u{c}b\n")) == "page 1\na\n\n"
+    expect send("a", "c\u{c}d\u{c}\nEND\n") == "page 2\nb\nc\npage 3\nd\n\ndone pages=3\n"
+  })
+}
+
+test "a heading just above a form feed goes to the next page" with scenarios {
+  with_server(() => {
+    _ = send("a", "layout 8x3\ntext END\n")
+    heading = each("# H", "\u{feff}# H")
+    expect send("a", "a\n{heading}\n\u{c}\nb\nEND\n")
+      == "page 1\na\n\n\npage 2\n# H\nb\n\ndone pages=2\n"
+  })
+}

@@ -1,5 +1,5 @@
 // Runs one text through the agreed stages, a line at a time.
-import ./flow { Column, Flow }
+import ./flow { Column, Ending, Flow }
 import ./glyphs { Glyph, ink }
 import ./header
 import ./layout { Layout }
@@ -34,12 +34,12 @@ pub type Paginator {
   section: Frozen<List<Glyph>>? = none,
   flow: Flow,
   columns: List<Column> = [],  // the finished columns of the current page
-  is_ending: Bool = false,
+  ending: Ending? = none,
   pub readonly page_count: Size = 0,
 }
   claim @pieces.room == @layout.text_width
   claim @flow.room == @layout.text_width and @flow.rows == @layout.rows
-  claim if @is_ending { @pieces.is_done }
+  claim if @ending is not none { @pieces.is_done }
   // A page is handed over as soon as its last column is finished.
   claim @columns.size < @layout.request.columns and columns_fit(@columns, @layout)
 
@@ -48,7 +48,7 @@ pub spec fn Paginator.pending(self) -> [Glyph] {
   ink_of_columns(@columns) + ink_of_lines(@flow.held) + @pieces.pending()
 }
 
-pub spec fn Paginator.needs_text(self) -> Bool { @pieces.is_done and not @is_ending }
+pub spec fn Paginator.needs_text(self) -> Bool { @pieces.is_done and @ending is none }
 
 pub fn Paginator.new(layout: Layout) -> Paginator {
   claim result.layout == layout and result.needs_text() and result.pending().is_empty()
@@ -81,12 +81,12 @@ pub fn Paginator.add(edit self, bytes: [u8]) {
   }
 }
 
-// Says that the text has ended, so that all that's held becomes pages.
-pub fn Paginator.end(edit self) {
+// Ends the page or the text, so that what's held becomes pages.
+pub fn Paginator.end(edit self, ending: Ending) {
   proved require @needs_text()
-  claim @layout == old @layout and @pending() == (old self).pending() and @is_ending
+  claim @layout == old @layout and @pending() == (old self).pending() and @ending == ending
 
-  @is_ending = true
+  @ending = ending
 }
 
 // Returns the next finished page, or none if that takes more text.
@@ -94,23 +94,21 @@ pub fn Paginator.next_page(edit self) -> Page? {
   claim @layout == old @layout
   claim if result is some(page) { page_fits(page, @layout) } else { @needs_text() }
   claim ink_of_page(result) + @pending() == (old self).pending()
-  claim if old @is_ending {
-    if result is none { @pending().is_empty() } else { @is_ending }
-  }
-
+  claim if result is not none { @ending == old @ending }
+  claim if result is none and old @ending == :text { @pending().is_empty() }
   claim terminates
 
-  if @is_ending { @drain_page() } else { @fill_page() }
+  if @ending is some(ending) { @drain_page(ending) } else { @fill_page() }
 }
 
 fn Paginator.fill_page(edit self) -> Page? {
-  proved require not @is_ending
+  proved require @ending is none
   claim @layout == old @layout
   claim if result is some(page) { page_fits(page, @layout) } else { @needs_text() }
   claim ink_of_page(result) + @pending() == (old self).pending()
 
   loop {
-    invariant @layout == old @layout and not @is_ending and @pending() == (old self).pending()
+    invariant @layout == old @layout and @ending is none and @pending() == (old self).pending()
     decreases @pieces.most_left()
 
     text = @pieces.next() else return none
@@ -119,27 +117,28 @@ fn Paginator.fill_page(edit self) -> Page? {
   }
 }
 
-fn Paginator.drain_page(edit self) -> Page? {
-  proved require @is_ending
+fn Paginator.drain_page(edit self, ending: Ending) -> Page? {
+  proved require @ending == ending
   claim @layout == old @layout
   claim if result is some(page) {
-    page_fits(page, @layout) and @is_ending
+    page_fits(page, @layout) and @ending == ending
   } else {
-    @needs_text() and @pending().is_empty()
+    @needs_text()
   }
 
+  claim if result is none and ending is :text { @pending().is_empty() }
   claim ink_of_page(result) + @pending() == (old self).pending()
 
   loop {
-    invariant @layout == old @layout and @is_ending and @pending() == (old self).pending()
+    invariant @layout == old @layout and @ending == ending and @pending() == (old self).pending()
     decreases @flow.held.size
 
-    column = @flow.drain() else break
+    column = @flow.drain(ending) else break
     if @place(column) is some(page) { return page }
   }
 
   if not @columns.is_empty() { return @page_of(replace(edit @columns, [])) }
-  @is_ending = false
+  @ending = none
   none
 }
 

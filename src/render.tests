@@ -9,7 +9,7 @@ fn pages(arguments: Str, text: Str) -> List<Text> {
     collect(edit paginator, edit finished)
   }
 
-  paginator.end()
+  paginator.end(:text)
   collect(edit paginator, edit finished)
   finished
 }

@@ -8,6 +8,8 @@ import ./render
 import ./request
 
 const max_line_size = 64 << 10
+const form_feed: u8 = 0x0c
+const byte_order_mark = "\u{feff}"
 
 // A feed may be quiet for a long while, and it loses its page numbers if it has to reconnect.
 const text_timeout = 1h
@@ -74,12 +76,10 @@ fn paginate(edit connection: listener.Connection, agreed: Layout, end_mark: Text
       break
     }
 
-    line = next else break
-    paginator.add(line)
-    send_pages(edit connection, edit paginator)
+    print_line(edit connection, edit paginator, next else break)
   }
 
-  paginator.end()
+  paginator.end(:text)
   send_pages(edit connection, edit paginator)
   if interruption is some(reason) {
     if reason is :closed {
@@ -107,6 +107,26 @@ fn read_text_line(edit connection: listener.Connection, end_mark: Text?) -> List
   }
 
   if end_mark is some(mark) and line == mark.bytes { none } else { line }
+}
+
+fn print_line(edit connection: listener.Connection, edit paginator: Paginator, line: [u8]) {
+  proved require paginator.needs_text()
+  claim if succeeds { paginator.needs_text() }
+
+  var is_first = true
+  for part in (line.strip_prefix(byte_order_mark) else line).split(form_feed) {
+    invariant paginator.needs_text()
+
+    if not is_first {
+      paginator.end(:page)
+      send_pages(edit connection, edit paginator)
+    }
+
+    is_first = false
+    if part.is_empty() and line.has(form_feed) { continue }
+    paginator.add(part)
+    send_pages(edit connection, edit paginator)
+  }
 }
 
 fn send_pages(edit connection: listener.Connection, edit paginator: Paginator) {
