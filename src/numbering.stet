@@ -4,17 +4,29 @@ import ./glyphs { Glyph, digits, spaces, width }
 import ./layout { Layout, number_gap }
 import ./lines { Line, all_fit }
 import ./paginator { Page, page_fits }
+import ./placement { shows }
 
 // Returns the page's columns, with each line's number in front of it if those were asked for.
 pub fn columns_of(page: Page, layout: Layout) -> List<Column> {
   proved require page_fits(page, layout)
   claim result.size == page.columns.size
   claim every column in result { all_fit(column, layout.column_width()) }
+  claim every at, column in page.columns { keeps_text(result[at], column, layout.margin) }
 
-  if not layout.request.numbers_lines { return page.columns }
+  if not layout.request.numbers_lines {
+    prove every column in page.columns {
+      every line in column { shows(line.text, line.text, 0) }
+    } by {
+      placement.shows_at_end([], line.text)
+    }
+
+    return page.columns
+  }
+
   var numbered = List<Column>(), count = 0
   for at, column in page.columns {
     invariant numbered.size == at and 0 <= count <= at * layout.rows
+    invariant every i in 0..at { keeps_text(numbered[i], page.columns[i], layout.margin) }
     invariant every done in numbered { all_fit(done, layout.column_width()) }
 
     numbered.push(number_column(column, count, layout))
@@ -24,20 +36,29 @@ pub fn columns_of(page: Page, layout: Layout) -> List<Column> {
   numbered
 }
 
+// Each line is still in its row, just after the margin.
+pub spec fn keeps_text(numbered: [Line], column: [Line], margin: Int) -> Bool {
+  numbered.size == column.size
+    and every row, line in column { shows(numbered[row].text, line.text, margin) }
+}
+
 fn number_column(column: [Line], earlier: Size, layout: Layout) -> Column {
   proved require layout.request.numbers_lines and all_fit(column, layout.text_width)
   proved require earlier + column.size <= layout.request.columns * layout.rows
-  claim all_fit(result, layout.column_width())
+  claim all_fit(result, layout.column_width()) and keeps_text(result, column, layout.margin)
 
   var numbered = Column(), number = earlier
   for at, line in column {
     invariant 0 <= number <= earlier + at and all_fit(numbered, layout.column_width())
+    invariant keeps_text(numbered, column[..at], layout.margin)
 
     if line.kind() is :blank {
       numbered.push(line)
     } else {
       number += 1
-      numbered.push(Line { ..line, text: label(number, layout) + line.text })
+      prefix = label(number, layout)
+      proof placement.shows_at_end(prefix, line.text)
+      numbered.push(Line { ..line, text: prefix + line.text })
     }
   }
 

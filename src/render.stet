@@ -1,19 +1,43 @@
 // Draws a page as the lines that the caller gets.
 import ./flow { Column }
-import ./glyphs { Glyph, measure, spaces, width }
+import ./glyphs { Glyph, ink, measure, spaces, width }
 import ./header
 import ./layout { Layout }
-import ./lines { all_fit }
+import ./lines { Line, all_fit }
 import ./numbering
 import ./paginator { Page, page_fits }
+import ./placement { shows }
 
 pub fn page(source: Page, layout: Layout) -> List<List<Glyph>> {
   proved require page_fits(source, layout)
   claim result.size == layout.request.height
   claim every line in result { width(line) <= layout.request.width }
 
+  // Each line of the body is printed whole, in its own row and column.
+  spec top = layout.request.height - layout.rows
+  claim every at, column in source.columns {
+    every row, line in column {
+      shows(result[top + row], line.text, layout.column_start(at) + layout.margin)
+    }
+  }
+
   columns = numbering.columns_of(source, layout)
-  draw_header(source, layout) + List.filled_by(layout.rows, row => draw_row(columns, row, layout))
+  body = List.filled_by(layout.rows, row => draw_row(columns, row, layout))
+  prove every at, column in source.columns {
+    every row, line in column {
+      shows(body[row], line.text, layout.column_start(at) + layout.margin)
+    }
+  } by {
+    placement.shows_inner(
+      body[row],
+      columns[at][row].text,
+      layout.column_start(at),
+      line.text,
+      layout.margin,
+    )
+  }
+
+  draw_header(source, layout) + body
 }
 
 // The header names the section that the page begins in.
@@ -28,19 +52,41 @@ fn draw_row(columns: [Column], row: Size, layout: Layout) -> List<Glyph> {
   proved require columns.size <= layout.request.columns
   proved require every column in columns { all_fit(column, layout.column_width()) }
   claim width(result) <= layout.request.width
+  claim every at, column in columns { shows(result, text_in(column, row), layout.column_start(at)) }
+
+  // It has nothing else, so no text is repeated.
+  claim ink(result) == columns.flat_map(column => ink(text_in(column, row)))
 
   var drawn = List<Glyph>(), used = 0
   for at, column in columns {
     invariant used == width(drawn) and used <= layout.column_start(at)
     invariant used <= layout.request.width
+    invariant every i in 0..at {
+      shows(drawn, text_in(columns[i], row), layout.column_start(i))
+    }
 
-    line = column.get(row) else continue
-    if line.text.is_empty() { continue }
+    invariant ink(drawn) == columns[..at].flat_map(each => ink(text_in(each, row)))
+
+    text = text_in(column, row)
+    if text.is_empty() { continue }
     start = layout.column_start(at)
-    drawn.append(spaces(start - used))
-    drawn.extend(line.text)
-    used = start + measure(line.text)
+    padding = spaces(start - used)
+    proof placement.shows_at_end(drawn + padding, text)
+    prove drawn + padding + text == drawn + (padding + text)
+    prove every i in 0..at {
+      shows(drawn + padding + text, text_in(columns[i], row), layout.column_start(i))
+    } by {
+      placement.still_shows(drawn, text_in(columns[i], row), layout.column_start(i), padding + text)
+    }
+
+    drawn.append(padding)
+    drawn.extend(text)
+    used = start + measure(text)
   }
 
   drawn
+}
+
+fn text_in(column: [Line], row: Size) -> [Glyph] {
+  if row < column.size { column[row].text } else { [] }
 }
