@@ -33,3 +33,26 @@ test "a column is finished two lines after its last row" {
   for _ in 0..4 { expect flow.add(line_for('b')) is none }
   expect flow.add(line_for('b')) is some(column) and column.size == 3
 }
+
+// The rules from NOTES.md, applied to a whole text at once.
+fn model(sketch: Str, rows: Int) -> Text {
+  text = sketch.trim_chars(".")
+  if text.size <= rows { return text }
+  size = List.filled_by(rows, i => rows - i).min_by(n => badness(text[..n], text[n..])) else rows
+  "{text[..size]}|{model(text[size..], rows)}"
+}
+
+fn badness(above: Str, below: Str) -> Int {
+  if above.ends_with("H") { return 3 }
+  if above.trim_chars(".").ends_with("H") { return 2 }
+  if not above.ends_with("b") or not below.starts_with("b") { return 0 }
+  if above.ends_with("bb") and below.starts_with("bb") { 0 } else { 1 }
+}
+
+test "holding one column gives the same breaks as seeing the whole text" {
+  rows = each(1, 2, 3, 4, 5)
+  for code in 0..3.pow(8) {
+    sketch = code.to_radix(3, 8).replace("0", ".").replace("1", "b").replace("2", "H") + "b"
+    expect columns(sketch, rows) == model(sketch, rows)
+  }
+}

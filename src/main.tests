@@ -129,3 +129,80 @@ test "a heading just above a form feed goes to the next page" with scenarios {
       == "page 1\na\n\n\npage 2\n# H\nb\n\ndone pages=2\n"
   })
 }
+
+type Few = Int where 0 <= it <= 9
+type Block = heading(words: Few) | paragraph(words: Few) | indented(words: Few) | blank | form_feed
+
+// Headings are in capitals and the rest isn't, so that a piece of either can be told on the page.
+fn document(blocks: [Block]) -> Text {
+  var text = ""
+  for at, block in blocks {
+    text.add(match block {
+      :heading(words) => "# H{" HEAD".repeat(words)}\n"
+      :paragraph(words) => "p{at}x{List.filled_by(words, i => " w{i}{"z".repeat(i)}").join("")}\n"
+      :indented(words) => "\ti{at}x{"\tab".repeat(words)}\n"
+      :blank => "\n"
+      :form_feed => "\u{c}"
+    })
+  }
+
+  text + "last\n"
+}
+
+fn is_heading(cell: Str) -> Bool { cell.bytes.any(byte => byte is '#' | 'A'..='Z') }
+
+fn without_spaces(text: Str) -> Text { text.replace("\u{c}", "").words().list().join("") }
+
+// Reads the pages as a person would, and knows nothing of how they were made.
+test "any text keeps the rules under any stages" (
+  blocks: List<Block>,
+  extra_width: Few,
+  extra_rows: Few,
+  extra_columns: Few,
+  wraps: Bool,
+  numbers: Bool,
+  has_header: Bool,
+) with scenarios {
+  column_count = 1 + extra_columns % 3
+  rows = 1 + extra_rows
+  top = if has_header { 2 } else { 0 }
+  width = 24 + extra_width
+  margin = if not numbers { 0 } else if rows * column_count < 10 { 3 } else { 4 }
+  column_width = (width - 2 * (column_count - 1)) / column_count
+  var stages = "{width}x{top + rows} tabs=4 columns={column_count}"
+  for (is_on, stage) in [(wraps, " wrap"), (numbers, " number"), (has_header, " header=T")] {
+    if is_on { stages.add(stage) }
+  }
+
+  with_server(() => {
+    expect send("a", "layout {stages}\n") == "ok width={column_width - margin} rows={rows}\n"
+    lines = send("a", "text END\n{document(blocks)}END\n").lines().map(line => copy line)
+    pages = lines[..lines.size - 1].chunks(1 + top + rows).list()
+    expect lines.last() == "done pages={pages.size}"
+
+    var body = ""
+    for at, page in pages {
+      expect page[0] == "page {at + 1}" and page.size == 1 + top + rows
+      expect page.all(line => line.size <= width)
+      if has_header { expect page[1].ends_with("Page {at + 1}") and page[2] == "" }
+
+      var count = 0
+      for column in 0..column_count {
+        start = column * (column_width + 2)
+        cells = page[1 + top..].map(line => copy line.pad_end(width)[start..start + column_width])
+        filled = cells.filter(cell => not cell.is_blank())
+        for cell in filled {
+          count += 1
+          if numbers { expect cell[..margin].trim() == "{count}" }
+          body.add(cell[margin..])
+        }
+
+        if filled.last() is some(last) and is_heading(last) {
+          expect filled.all(cell => is_heading(cell))
+        }
+      }
+    }
+
+    expect without_spaces(body) == without_spaces(document(blocks))
+  })
+}
