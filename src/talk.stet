@@ -1,5 +1,6 @@
 // Handles one connection: it reads each command, and sends the reply.
 import net
+import tasks
 import server/listener
 import ./glyphs
 import ./layout { Layout }
@@ -14,9 +15,14 @@ const byte_order_mark = "\u{feff}"
 // A feed may be quiet for a long while, and it loses its page numbers if it has to reconnect.
 const text_timeout = 1h
 
+// An ordinary page takes well under a megabyte. The largest, full of combining marks, took 42 MB.
+const largest_session = 48 << 20
+
 pub const options: listener.Options = listener.Options {
   shutdown_timeout: 4s,
   files_per_connection: 0,
+  memory_per_connection: largest_session,
+  limits: tasks.Limits { ..tasks.request_limits, memory: 2 * largest_session },
 }
 
 type Command = layout(arguments: Text) | text(end_mark: Text?)
@@ -113,6 +119,7 @@ fn print_line(edit connection: listener.Connection, edit paginator: Paginator, l
   proved require paginator.needs_text()
   claim if succeeds { paginator.needs_text() }
 
+  has_page_break = line.has(form_feed)
   var is_first = true
   for part in (line.strip_prefix(byte_order_mark) else line).split(form_feed) {
     invariant paginator.needs_text()
@@ -123,7 +130,7 @@ fn print_line(edit connection: listener.Connection, edit paginator: Paginator, l
     }
 
     is_first = false
-    if part.is_empty() and line.has(form_feed) { continue }
+    if part.is_empty() and has_page_break { continue }
     paginator.add(part)
     send_pages(edit connection, edit paginator)
   }

@@ -1,0 +1,87 @@
+// Runs the built server, for what a simulation can't show: a caller that closes only its sending
+// side, the largest sizes under the real memory limit, and many callers at once.
+import exec
+import net
+import settings
+import tasks
+
+fn main() {
+  program = Env.get("PROGRAM") else panic("PROGRAM isn't set")
+  port = settings.port("PORT") else panic("PORT isn't set")
+  command = exec.any_program(program, ["--listen", "127.0.0.1:{port}"])
+  :started(server) = exec.start(command, exec.Start { output: :pipe, error: :inherit })
+    else panic("the server didn't start")
+  if Exec.stream(server, :output)?.next() is none { panic("the server didn't start") }
+
+  check_endings(port)
+  check_largest(port)
+  check_endless(port)
+  check_many_callers(port)
+  if exec.stop(server, :term, 10s) is not :exited(0) { panic("the server didn't stop cleanly") }
+}
+
+fn check_endings(port: net.Port) {
+  pages = "ok width=9 rows=2\npage 1\na\nb\n"
+  for text in ["text\na\nb\n", "text\na\nb", "text END\na\nb\nEND"] {
+    check(exchange(port, "layout 9x2\n{text}") == "{pages}done pages=1\n", "a whole text")
+  }
+
+  reply = exchange(port, "layout 9x2\ntext END\na\nb")
+  check(reply == "{pages}error the text stopped before its end mark\n", "a text that's cut short")
+}
+
+fn check_largest(port: net.Port) {
+  // This is the most bytes that one print position can hold.
+  heavy = "\u{1d400}" + "\u{e0100}".repeat(8)
+  full_line = heavy.repeat(500) + "\n"
+  reply = exchange(port, "layout 500x500\ntext\n", full_line, 1000)
+  page = full_line.repeat(500)
+  check(reply == "ok width=500 rows=500\npage 1\n{page}page 2\n{page}done pages=2\n", "heavy pages")
+
+  columns = "layout 500x500 columns=167 gap=1 header\ntext\n"
+  headings = exchange(port, columns, "#{heavy}\n".repeat(498), 2 * 167)
+  check(headings.ends_with("done pages=2\n"), "the most headings")
+
+  escapes = exchange(port, "layout 2x1\ntext\n", "\u{1}".repeat(65_536) + "\n")
+  check(escapes.ends_with("done pages={65_536 * 4}\n"), "the most pages from one line")
+
+  tabs = exchange(port, "layout 500x500 tabs=16\ntext\n", "#{"\t".repeat(65_534)}x\n", 3)
+  check(tabs.count("#") == 3 and tabs.count("x") == 3 and tabs.contains("\ndone "), "the most tabs")
+}
+
+// As glyphs, this text is larger than a session's memory limit.
+fn check_endless(port: net.Port) {
+  block = "The amount falls due on the last day of the month.\n".repeat(1000)
+  reply = exchange(port, "layout 72x52 wrap number columns=2 header=Ledger\ntext\n", block, 600)
+  check(reply.count("month.") == 600_000 and reply.ends_with("done pages=12000\n"), "a long text")
+}
+
+fn check_many_callers(port: net.Port) {
+  replies = tasks.map_index(20, i => exchange(port, "layout 9x500\ntext\n", "{i}\n", 500))
+  for i, reply in replies {
+    page = "{i}\n".repeat(500)
+    check(reply == "ok width=9 rows=500\npage 1\n{page}done pages=1\n", "caller {i}")
+  }
+}
+
+// Sends `opening` and then `block` some number of times, and returns all of the reply.
+fn exchange(port: net.Port, opening: Str, block: Str = "", times: Int = 1) -> Text {
+  socket = net.connect("127.0.0.1", port)
+  (_, reply) = tasks.all(
+    () => {
+      socket.add(opening.bytes)
+      for _ in 0..times { socket.add(block.bytes) }
+      Net.shutdown(socket)
+    },
+    () => {
+      var received = List<u8>()
+      while socket.next() is some(chunk) { received.extend(chunk) }
+      received
+    },
+  )
+  reply.into_text() else panic("the reply isn't UTF-8")
+}
+
+fn check(is_right: Bool, what: Str) {
+  if not is_right { panic("wrong reply for {what}") }
+}
