@@ -34,7 +34,7 @@ pub type Paginator {
   section: Frozen<List<Glyph>>? = none,
   flow: Flow,
   columns: List<Column> = [],  // the finished columns of the current page
-  ending: Ending? = none,
+  pub readonly ending: Ending? = none,
   pub readonly page_count: Size = 0,
 }
   claim @pieces.room == @layout.text_width

@@ -139,7 +139,12 @@ fn print_line(edit connection: listener.Connection, edit paginator: Paginator, l
 fn send_pages(edit connection: listener.Connection, edit paginator: Paginator) {
   claim if succeeds { paginator.needs_text() }
 
+  // Nothing is still held once the end of a text has been sent.
+  claim if succeeds and (old paginator).ending == :text { paginator.pending().is_empty() }
+
   while paginator.next_page() is some(page) {
+    invariant paginator.ending == (old paginator).ending
+
     var reply = "page {page.number}\n"
     for line in render.page(page, paginator.layout) { reply.add("{glyphs.encode(line)}\n") }
     connection.send(reply)
