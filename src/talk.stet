@@ -15,8 +15,8 @@ const byte_order_mark = "\u{feff}"
 // A feed may be quiet for a long while, and it loses its page numbers if it has to reconnect.
 const text_timeout = 1h
 
-// An ordinary page takes well under a megabyte. The largest, full of combining marks, took 42 MB.
-const largest_session = 48 << 20
+// An ordinary page takes well under a megabyte. The largest, full of combining marks, took 62 MB.
+const largest_session = 64 << 20
 
 pub const options: listener.Options = listener.Options {
   shutdown_timeout: 4s,

@@ -42,6 +42,10 @@ fn check_largest(port: net.Port) {
   headings = exchange(port, columns, "#{heavy}\n".repeat(498), 2 * 167)
   check(headings.ends_with("done pages=2\n"), "the most headings")
 
+  long_heading = "#{heavy.repeat(497)}\n"
+  named = exchange(port, "layout 500x500 columns=2 gap=1 header\ntext\n", long_heading, 2000)
+  check(named.ends_with("done pages=5\n"), "the heaviest section names")
+
   escapes = exchange(port, "layout 2x1\ntext\n", "\u{1}".repeat(65_536) + "\n")
   check(escapes.ends_with("done pages={65_536 * 4}\n"), "the most pages from one line")
 
