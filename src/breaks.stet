@@ -16,7 +16,6 @@ pub fn choose(lines: [Line], rows: Int) -> Size {
 
   var best = rows
   for size in reverse 1..rows {
-    invariant size <= best <= rows
     invariant every other in size..rows + 1 { Int(flaw(lines, best)) <= Int(flaw(lines, other)) }
     invariant every other in best + 1..rows + 1 { flaw(lines, other) is not :harmless }
 

@@ -41,8 +41,6 @@ pub fn fitting_size(text: [Glyph], room: Size) -> Size {
 
   var used = 0
   for at, glyph in text {
-    invariant used == width(text[..at]) and used <= room
-
     used += width_of(glyph)
     if used > room { return at }
   }

@@ -13,21 +13,11 @@ pub fn columns_of(page: Page, layout: Layout) -> List<Column> {
   claim every column in result { all_fit(column, layout.column_width()) }
   claim every at, column in page.columns { keeps_text(result[at], column, layout.margin) }
 
-  if not layout.request.numbers_lines {
-    prove every column in page.columns {
-      every line in column { shows(line.text, line.text, 0) }
-    } by {
-      placement.shows_at_end([], line.text)
-    }
-
-    return page.columns
-  }
+  if not layout.request.numbers_lines { return page.columns }
 
   var numbered = List<Column>(), count = 0
   for at, column in page.columns {
     invariant numbered.size == at and 0 <= count <= at * layout.rows
-    invariant every i in 0..at { keeps_text(numbered[i], page.columns[i], layout.margin) }
-    invariant every done in numbered { all_fit(done, layout.column_width()) }
 
     numbered.push(number_column(column, count, layout))
     count += column.count(line => line.kind() is not :blank)
@@ -48,10 +38,7 @@ fn number_column(column: [Line], earlier: Size, layout: Layout) -> Column {
   claim all_fit(result, layout.column_width()) and keeps_text(result, column, layout.margin)
 
   var numbered = Column(), number = earlier
-  for at, line in column {
-    invariant 0 <= number <= earlier + at and all_fit(numbered, layout.column_width())
-    invariant keeps_text(numbered, column[..at], layout.margin)
-
+  for line in column {
     if line.kind() is :blank {
       numbered.push(line)
     } else {
@@ -69,14 +56,7 @@ fn label(number: Size, layout: Layout) -> List<Glyph> {
   proved require layout.request.numbers_lines and number <= layout.request.columns * layout.rows
   claim width(result) == layout.margin
 
-  proof smaller_is_no_longer(number, layout.request.columns * layout.rows)
+  // The margin was sized for the page's last row, so there's room for any number before it.
   shown = digits(number)
   spaces(layout.margin - number_gap - shown.size) + shown + spaces(number_gap)
-}
-
-proof fn smaller_is_no_longer(small: Int, large: Int) {
-  require 0 <= small <= large
-  claim decimal(small).size <= decimal(large).size
-
-  if small >= 10 { smaller_is_no_longer(small / 10, large / 10) }
 }

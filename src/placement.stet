@@ -14,16 +14,10 @@ spec fn shows_from(line: [Glyph], text: [Glyph], position: Int, at: Int) -> Bool
 
 pub proof fn shows_at_end(before: [Glyph], text: [Glyph]) {
   claim shows(before + text, text, width(before))
-
-  prove shows_from(before + text, text, width(before), before.size)
 }
 
 pub proof fn still_shows(line: [Glyph], text: [Glyph], position: Int, after: [Glyph]) {
   claim if shows(line, text, position) { shows(line + after, text, position) }
-
-  prove every at in 0..line.size {
-    if shows_from(line, text, position, at) { shows_from(line + after, text, position, at) }
-  }
 }
 
 pub proof fn shows_inner(

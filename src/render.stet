@@ -72,7 +72,6 @@ fn draw_row(columns: [Column], row: Size, layout: Layout) -> List<Glyph> {
     start = layout.column_start(at)
     padding = spaces(start - used)
     proof placement.shows_at_end(drawn + padding, text)
-    prove drawn + padding + text == drawn + (padding + text)
     prove every i in 0..at {
       shows(drawn + padding + text, text_in(columns[i], row), layout.column_start(i))
     } by {

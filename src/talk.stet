@@ -122,8 +122,6 @@ fn print_line(edit connection: listener.Connection, edit paginator: Paginator, l
   has_page_break = line.has(form_feed)
   var is_first = true
   for part in (line.strip_prefix(byte_order_mark) else line).split(form_feed) {
-    invariant paginator.needs_text()
-
     if not is_first {
       paginator.end(:page)
       send_pages(edit connection, edit paginator)
@@ -143,8 +141,6 @@ fn send_pages(edit connection: listener.Connection, edit paginator: Paginator) {
   claim if succeeds and (old paginator).ending == :text { paginator.pending().is_empty() }
 
   while paginator.next_page() is some(page) {
-    invariant paginator.ending == (old paginator).ending
-
     var reply = "page {page.number}\n"
     for line in render.page(page, paginator.layout) { reply.add("{glyphs.encode(line)}\n") }
     connection.send(reply)

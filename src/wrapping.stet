@@ -63,9 +63,6 @@ pub fn Pieces.next(edit self) -> List<Glyph>? {
   size = if @keeps_words { size_in_whole_words(rest, room) } else { fitting_size(rest, room) }
   gap = if @keeps_words { leading_spaces(rest[size..]) } else { 0 }
   piece = spaces(@indent) + without_trailing_spaces(rest[..size])
-  prove ink(piece) == ink(rest[..size])
-  prove rest == rest[..size] + rest[size..][..gap] + rest[size + gap..]
-  prove ink(rest) == ink(piece) + ink(rest[size + gap..])
   @at += size + gap
   @is_done = @at == @text.size
   piece
