@@ -13,6 +13,7 @@ pub type Flow {
   pub readonly room: PageSize,  // the width of a column
   pub readonly rows: PageSize,
   pub readonly held: List<Line>,
+  pub readonly blanks: Size = 0,  // blank lines after `held`, which only count if more text follows
 }
   // However long the text is, little more than a column of it waits here.
   claim @held.size < @rows + lookahead
@@ -23,6 +24,7 @@ pub fn Flow.new(room: PageSize, rows: PageSize) -> Flow { Flow { room, rows, hel
 // Adds a line, and returns the column that it completes, if any.
 pub fn Flow.add(edit self, take line: Line) -> Column? {
   proved require width(line.text) <= @room
+  proved require @blanks == 0 or line.kind() is :blank
   spec waiting = old @held + [old line]
   claim if result is some(column) {
     is_next_column(column, waiting, @rows) and all_fit(column, @room)
@@ -31,10 +33,48 @@ pub fn Flow.add(edit self, take line: Line) -> Column? {
   claim ink_of_lines(result else []) + ink_of_lines(@held)
     == ink_of_lines(old @held) + ink(old line.text)
 
-  if @held.is_empty() and line.kind() is :blank { return none }
+  if line.kind() is :blank {
+    if @held.is_empty() { return none }
+    if @blanks > 0 or is_undecided(@held, @rows) {
+      @blanks += 1
+      return none
+    }
+  }
+
+  @hold(line)
+}
+
+// Before adding a line that isn't blank, call this until `blanks` is 0. It lets in one of those,
+// and returns the column that it completes, if any.
+pub fn Flow.release_blank(edit self) -> Column? {
+  proved require @blanks > 0
+  claim if result is some(column) {
+    is_next_column(column, old @held + [Line { text: [] }], @rows) and all_fit(column, @room)
+  }
+
+  claim ink_of_lines(result else []) + ink_of_lines(@held) == ink_of_lines(old @held)
+  claim @blanks < old @blanks
+
+  @blanks -= 1
+  @hold(Line { text: [] })
+}
+
+fn Flow.hold(edit self, take line: Line) -> Column? {
+  proved require width(line.text) <= @room
+
   @held.push(line)
   if @held.size < @rows + lookahead { return none }
-  take_column(edit @held, @held.size, @rows)
+  column = take_column(edit @held, @held.size, @rows)
+  if @held.is_empty() { @blanks = 0 }
+  column
+}
+
+// The text so far fits in the column and ends with a heading, and one more line would force a
+// break. The heading has to move if more text follows, but not if there are only blank lines.
+fn is_undecided(held: [Line], rows: Int) -> Bool {
+  if held.size + 1 < rows + lookahead { return false }
+  count = due_count(held, :text)
+  1 <= count <= rows and held[count - 1].kind() is :heading
 }
 
 // Returns the next column before `ending`, or none once there are no more.
@@ -50,7 +90,9 @@ pub fn Flow.drain(edit self, ending: Ending) -> Column? {
 
   count = due_count(@held, ending)
   if count == 0 { return none }
-  take_column(edit @held, count, @rows)
+  column = take_column(edit @held, count, @rows)
+  if @held.is_empty() { @blanks = 0 }
+  column
 }
 
 // How many lines go before `ending`. Headings just above a page break wait for the next page.

@@ -10,6 +10,10 @@ fn sketch_of(column: [Line]) -> Text {
 fn columns(sketch: Str, rows: PageSize) -> Text {
   var flow = Flow(2, rows), found = List<Text>()
   for mark in sketch.chars {
+    while mark != '.' and flow.blanks > 0 {
+      if flow.release_blank() is some(column) { found.push(sketch_of(column)) }
+    }
+
     if flow.add(line_for(mark)) is some(column) { found.push(sketch_of(column)) }
   }
 
@@ -26,12 +30,28 @@ test "blank lines are dropped only at the top of a column and the end of the tex
   expect columns(each("", "........"), 3) == ""
 }
 
-test "a heading that ends the text stays where it is" { expect columns("bb.H.", 4) == "bb.H" }
+test "a heading that ends the text stays where it is" {
+  expect columns("bb.H" + ".".repeat(each(0..12)), 4) == "bb.H"
+}
+
+test "blank lines below a heading are kept once more text follows" {
+  expect columns("bbbbH...b", 5) == "bbbb|H...b"
+  expect columns("bbbbH" + ".".repeat(1000) + "b", 5) == "bbbb|H....|b"
+}
 
 test "a column is finished two lines after its last row" {
   var flow = Flow(2, 3)
   for _ in 0..4 { expect flow.add(line_for('b')) is none }
   expect flow.add(line_for('b')) is some(column) and column.size == 3
+}
+
+test "blank lines finish a column too, unless a heading ends it" {
+  var flow = Flow(2, 3)
+  for mark in each("bbb.", "b...", "Hb..", "bbbH", "bbHH").chars {
+    expect flow.add(line_for(mark)) is none
+  }
+
+  expect flow.add(line_for('.')) is not none
 }
 
 // The rules from NOTES.md, applied to a whole text at once.
@@ -52,7 +72,10 @@ fn badness(above: Str, below: Str) -> Int {
 test "holding one column gives the same breaks as seeing the whole text" {
   rows = each(1, 2, 3, 4, 5)
   for code in 0..3.pow(8) {
-    sketch = code.to_radix(3, 8).replace("0", ".").replace("1", "b").replace("2", "H") + "b"
-    expect columns(sketch, rows) == model(sketch, rows)
+    sketch = code.to_radix(3, 8).replace("0", ".").replace("1", "b").replace("2", "H")
+    expect columns(sketch + "b", rows) == model(sketch + "b", rows)
+
+    // Blank lines below the last of the text look the same as empty rows.
+    expect columns(sketch, rows).trim_chars(".") == model(sketch, rows)
   }
 }

@@ -130,6 +130,14 @@ test "a heading just above a form feed goes to the next page" with scenarios {
   })
 }
 
+test "blank lines at the end of a text don't move its last heading" with scenarios {
+  with_server(() => {
+    _ = send("a", "layout 9x3\ntext END\n")
+    blanks = "\n".repeat(each(0, 1, 2, 9))
+    expect send("a", "a\nb\n# H\n{blanks}END\n") == "page 1\na\nb\n# H\ndone pages=1\n"
+  })
+}
+
 type Few = Int where 0 <= it <= 9
 type Block = heading(words: Few) | paragraph(words: Few) | indented(words: Few) | blank | form_feed
 

@@ -109,11 +109,16 @@ fn Paginator.fill_page(edit self) -> Page? {
 
   loop {
     invariant @layout == old @layout and @ending is none and @pending() == (old self).pending()
-    decreases @pieces.most_left()
+    decreases (@pieces.most_left(), @flow.blanks)
 
-    text = @pieces.next() else return none
-    column = @flow.add(Line { text, is_heading: @is_in_heading, section: @section }) else continue
-    if @place(column) is some(page) { return page }
+    finished = if @flow.blanks > 0 and @pieces.has_text() {
+      @flow.release_blank()
+    } else {
+      text = @pieces.next() else return none
+      @flow.add(Line { text, is_heading: @is_in_heading, section: @section })
+    }
+
+    if finished is some(column) and @place(column) is some(page) { return page }
   }
 }
 

@@ -12,6 +12,7 @@ pub type Pieces {
   pub readonly is_done: Bool = false,
 } where at <= text.size and room - indent >= min_text_width
   claim if @is_done { @at == @text.size }
+  claim if not @is_done and @at == @text.size { @indent == 0 }
 
 // What hasn't been handed out yet.
 pub spec fn Pieces.pending(self) -> [Glyph] { ink(@text[@at..]) }
@@ -48,6 +49,9 @@ pub fn wrap(line: [Glyph], room: Size) -> Pieces {
   Pieces { room, text, at, keeps_words: true, indent }
 }
 
+// Whether a piece that isn't blank is still to come.
+pub fn Pieces.has_text(self) -> Bool { @at < @text.size }
+
 pub fn Pieces.next(edit self) -> List<Glyph>? {
   claim @room == old @room and (result is none) == old @is_done
   claim if result is some(piece) {
@@ -55,6 +59,7 @@ pub fn Pieces.next(edit self) -> List<Glyph>? {
   }
 
   claim if result is none { self == old self }
+  claim if result is some(piece) and not (old self).has_text() { piece.is_empty() }
   claim ink(result else []) + @pending() == (old self).pending()
 
   if @is_done { return none }
