@@ -1,3 +1,5 @@
+import ./model
+
 // A sketch has a character for each line: H for a heading, b for body text and . for a blank.
 fn line_for(mark: Char) -> Line {
   Line { text: if mark == '.' { [] } else { [mark] }, is_heading: mark == 'H' }
@@ -54,28 +56,15 @@ test "blank lines finish a column too, unless a heading ends it" {
   expect flow.add(line_for('.')) is not none
 }
 
-// The rules from NOTES.md, applied to a whole text at once.
-fn model(sketch: Str, rows: Int) -> Text {
-  text = sketch.trim_chars(".")
-  if text.size <= rows { return text }
-  size = List.filled_by(rows, i => rows - i).min_by(n => badness(text[..n], text[n..])) else rows
-  "{text[..size]}|{model(text[size..], rows)}"
-}
-
-fn badness(above: Str, below: Str) -> Int {
-  if above.ends_with("H") { return 3 }
-  if above.trim_chars(".").ends_with("H") { return 2 }
-  if not above.ends_with("b") or not below.starts_with("b") { return 0 }
-  if above.ends_with("bb") and below.starts_with("bb") { 0 } else { 1 }
-}
+fn modeled(sketch: Str, rows: Int) -> Text { model.columns_of(sketch, rows).join("|") }
 
 test "holding one column gives the same breaks as seeing the whole text" {
   rows = each(1, 2, 3, 4, 5)
   for code in 0..3.pow(8) {
     sketch = code.to_radix(3, 8).replace("0", ".").replace("1", "b").replace("2", "H")
-    expect columns(sketch + "b", rows) == model(sketch + "b", rows)
+    expect columns(sketch + "b", rows) == modeled(sketch + "b", rows)
 
     // Blank lines below the last of the text look the same as empty rows.
-    expect columns(sketch, rows).trim_chars(".") == model(sketch, rows)
+    expect columns(sketch, rows).trim_chars(".") == modeled(sketch, rows)
   }
 }

@@ -1,0 +1,55 @@
+import ./layout { Request }
+import ./model
+
+// The columns on each page of a sketch, as model.tests describes one.
+fn pages_of(sketch: Str, agreed: Layout) -> List<List<Text>> {
+  var paginator = Paginator(agreed), found = List<List<Text>>()
+  for mark in sketch.bytes {
+    match mark {
+      'f' => paginator.end(:page)
+      '.' => paginator.add("")
+      else => paginator.add([mark])
+    }
+
+    collect(edit paginator, edit found)
+  }
+
+  paginator.end(:text)
+  collect(edit paginator, edit found)
+  found
+}
+
+fn collect(edit paginator: Paginator, edit found: List<List<Text>>) {
+  while paginator.next_page() is some(page) {
+    found.push(page.columns.map(column => {
+      glyphs.encode(column.map(line => line.text.first() else '.'))
+    }))
+  }
+}
+
+// Blank lines at the foot of a column look the same as empty rows.
+fn shown(pages: [List<Text>]) -> Text {
+  pages.map(page => page.map(column => copy column.trim_chars(".")).join("|")).join(" / ")
+}
+
+fn layout_of(rows: Int, columns: Int) -> Layout {
+  layout.agree(Request { width: 20, height: rows, columns, heading_mark: "H" })
+}
+
+test "headings above a form feed move, apart from columns that they've filled" {
+  agreed = layout_of(3, 3)
+  expect shown(pages_of("bH.....fb", agreed)) == "b / H|b"
+  expect shown(pages_of("bHHHHfb", agreed)) == "b / HHH|Hb"
+  expect shown(pages_of("bHHHHHfb", agreed)) == "b|HHH / HHb"
+}
+
+test "every short text with form feeds gets the model's pages" {
+  set_time_limit(120s)
+  (rows, columns) = each((1, 1), (1, 3), (2, 2), (3, 1), (3, 2), (4, 2))
+  agreed = layout_of(rows, columns)
+  for code in 0..4.pow(8) {
+    sketch = code.to_radix(4, 8).replace("0", ".").replace("1", "b").replace("2", "H")
+    text = sketch.replace("3", "f")
+    expect shown(pages_of(text, agreed)) == shown(model.pages_of(text, rows, columns))
+  }
+}
