@@ -1,13 +1,15 @@
 // These tests run the real main on a simulated network and clock.
+import random
 import tasks
 import server/scenarios { checkpoint, send_sigterm, wait, write_bytes }
+import ./model { Stages }
 
 fn with_server(scenario: fn()) {
   scenarios.run(main, settings: ["--listen", "127.0.0.1:8090"], scenario)
 }
 
 // Sends text on the named connection, which stays open, and returns what arrives within a second.
-fn send(connection: Str, text: Str) -> Text {
+fn send(connection: Str, text: [u8]) -> Text {
   write_bytes(connection, text, 1s).bytes().utf8_lossy()
 }
 
@@ -213,4 +215,73 @@ test "any text keeps the rules under any stages" (
 
     expect without_spaces(body) == without_spaces(document(blocks))
   })
+}
+
+const marks: List<Text> = ["#", "§", "==", "Part ", "  ", "日", ""]
+const titles: List<Text> = ["", "Tax", "税 due"]
+
+const vocabulary: List<Text> = [
+  "a",
+  "to",
+  "12.50",
+  "overpayments",
+  "cafe\u{301}",
+  "日本語",
+  "🙂",
+  "#",
+  "==",
+]
+
+const spacing: List<Text> = [" ", " ", " ", "", "   ", "\t", "             "]
+const oddities: List<List<u8>> = [[0xe9], [0x1b], ['\r'], [0x0c], [0x0c]]
+const line_starts: List<Text> = ["", "", "", "", "", " ", "\t", "\u{feff}", "\u{c}"]
+const line_ends: List<Text> = ["\n", "\n", "\n", "\r\n", "\n\n", "\n \n\n\n\n"]
+
+fn pick<T: Copy>(edit rng: random.Rng, choices: [T]) -> T { choices[rng.below(choices.size)] }
+
+fn random_stages(edit rng: random.Rng) -> Stages {
+  var stages = Stages {
+    width: 20 + rng.below(12),
+    rows: 1 + rng.below(8),
+    columns: 1 + rng.below(4),
+    gap: 1 + rng.below(5),
+    tab_stop: 1 + rng.below(16),
+    mark: pick(edit rng, marks),
+    wraps: rng.below(2) == 0,
+    numbers: rng.below(2) == 0,
+    title: if rng.below(2) == 0 { pick(edit rng, titles) } else { none },
+  }
+
+  while stages.room() < 2 { stages.width += 1 }
+  stages
+}
+
+fn random_text(edit rng: random.Rng, mark: Str) -> List<u8> {
+  var text = List<u8>()
+  for _ in 0..rng.below(30) {
+    text.extend(pick(edit rng, line_starts))
+    if rng.below(4) == 0 { text.extend(mark) }
+    for _ in 0..rng.below(5) {
+      text.extend(pick(edit rng, vocabulary) + pick(edit rng, spacing))
+      if rng.below(30) == 0 { text.extend(pick(edit rng, oddities)) }
+    }
+
+    text.extend(pick(edit rng, line_ends))
+  }
+
+  text
+}
+
+test "every byte of the pages is as the model has it, spaces and blank lines included" (seed: u64)
+    with scenarios {
+  set_time_limit(120s)
+  var rng = random.new(seed)
+  with_server(
+    () => for _ in 0..20 {
+      stages = random_stages(edit rng)
+      text = random_text(edit rng, stages.mark)
+      expect send("a", stages.command()) == "ok width={stages.room()} rows={stages.rows}\n"
+      expect send("a", concat(["text END\n", text, "END\n"])) == model.reply_to(text, stages)
+    }
+  )
 }

@@ -1,6 +1,175 @@
 // A slow, plain model of NOTES.md, which sees a whole text at once and shares no code with the
 // server. A sketch has a character for each line: H for a heading, b for body text and . for a
 // blank. An f is a form feed.
+import unicode
+
+pub data Stages {
+  width: Int,
+  rows: Int,
+  columns: Int,
+  gap: Int,
+  tab_stop: Int,
+  mark: Text,
+  wraps: Bool,
+  numbers: Bool,
+  title: Text?,
+}
+
+pub fn Stages.top(self) -> Int {
+  if @title is none { 0 } else { 2 }
+}
+
+pub fn Stages.margin(self) -> Int {
+  if @numbers { "{@rows * @columns}".size + 2 } else { 0 }
+}
+
+pub fn Stages.column_width(self) -> Int { (@width + @gap) / @columns - @gap }
+
+pub fn Stages.room(self) -> Int { @column_width() - @margin() }
+
+pub fn Stages.command(self) -> Text {
+  var line = "layout {@width}x{@top() + @rows} columns={@columns} gap={@gap} tabs={@tab_stop}"
+  if @wraps { line.add(" wrap") }
+  if @numbers { line.add(" number") }
+  if @title is some(title) { line.add(" header=\"{title}\"") }
+  "{line} headings=\"{@mark}\"\n"
+}
+
+// A line as it's printed, or a form feed. `kind` is its character in a sketch.
+data Printed { kind: Text, text: Text = "", section: Text = "" }
+
+// All that the server sends for a text.
+pub fn reply_to(text: [u8], stages: Stages) -> Text {
+  lines = printed_lines(text, stages)
+  var unset = lines.filter(line => line.kind == "b" or line.kind == "H").reversed(), reply = ""
+  pages = pages_of(sketch_of(text, stages), stages.rows, stages.columns)
+  for at, page in pages {
+    reply.add("page {at + 1}\n")
+    if stages.title is some(title) {
+      reply.add("{header(title, unset[unset.size - 1].section, at + 1, stages.width)}\n\n")
+    }
+
+    var rows: List<Text> = List.filled(stages.rows, ""), count = 0
+    for position, column in page {
+      for row, kind in column.bytes {
+        if kind == '.' { continue }
+        count += 1
+        number = if stages.numbers { "{count}  ".pad_start(stages.margin()) } else { "" }
+        line = unset.pop() else panic("the sketch has too many lines")
+        start = position * (stages.column_width() + stages.gap)
+        rows[row] = padded(rows[row], start) + number + line.text
+      }
+    }
+
+    for row in rows { reply.add("{row}\n") }
+  }
+
+  "{reply}done pages={pages.size}\n"
+}
+
+pub fn sketch_of(text: [u8], stages: Stages) -> Text {
+  printed_lines(text, stages).map(line => copy line.kind).join("")
+}
+
+fn printed_lines(text: [u8], stages: Stages) -> List<Printed> {
+  var printed = List<Printed>(), section = ""
+  for whole in text.utf8_lossy().lines() {
+    parts = whole.trim_prefix("\u{feff}").split(0x0c).list()
+    for at, part in parts {
+      if at > 0 { printed.push(Printed { kind: "f" }) }
+      if part.is_empty() and parts.size > 1 { continue }
+
+      line = with_tabs_expanded(spelled_out(part), stages.tab_stop)
+      is_heading =
+        not stages.mark.is_empty() and line.starts_with(stages.mark) and not line.is_blank()
+      if is_heading { section = section_name(line, stages.mark) }
+      for piece in pieces_of(line.trim_end(), stages) {
+        kind = if piece.is_empty() { "." } else if is_heading { "H" } else { "b" }
+        printed.push(Printed { kind, text: piece, section })
+      }
+    }
+  }
+
+  printed
+}
+
+// These are all that the tests send of what can't be printed. The only stray byte is E9.
+fn spelled_out(text: Str) -> Text {
+  text.replace("\u{fffd}", "<E9>").replace("\u{1b}", "<U+001B>").replace("\r", "<U+000D>")
+}
+
+fn with_tabs_expanded(text: Str, stop: Int) -> Text {
+  var line = ""
+  for character in text.chars {
+    if character == '\t' {
+      line = padded(line, (width(line) / stop + 1) * stop)
+    } else {
+      line.push_char(character)
+    }
+  }
+
+  line
+}
+
+fn pieces_of(line: Str, stages: Stages) -> List<Text> {
+  room = stages.room()
+  if width(line) <= room { return [line] }
+  if not stages.wraps {
+    first = start_within(line, room)
+    return [copy first.trim_end()] + pieces_of(line[first.size..], stages)
+  }
+
+  indent = " ".repeat(min(line.skip(0, " "), (room - 1) / 2))
+  wrapped(line.trim(), room - indent.size).map(piece => indent + piece)
+}
+
+// Each piece ends at the last space that it can.
+fn wrapped(text: Str, room: Int) -> List<Text> {
+  if width(text) <= room { return [text] }
+  ends = List.filled_by(text.size, at => at).filter(at => text[at] == ' ')
+  end = ends.last_where(at => width(text[..at]) <= room) else start_within(text, room).size
+  [copy text[..end].trim()] + wrapped(text[end..].trim(), room)
+}
+
+fn section_name(heading: Str, mark: Str) -> Text {
+  var name = heading.char_list()
+  if not mark.char_list().any(each => unicode.is_letter(each) or each.is_digit()) {
+    while name.first() is some(first) and mark.contains("{first}") { name.remove(0) }
+  }
+
+  name.map(character => "{character}").join("").words().list().join(" ")
+}
+
+fn header(title: Str, section: Str, number: Int, page_width: Int) -> Text {
+  label = "Page {number}"
+  lead = if title.is_empty() { "" } else { "{title}: " }
+  room = page_width - label.size - 2 - width(lead)
+  left = if not section.is_empty() and width(section) <= room {
+    lead + section
+  } else if not section.is_empty() and room > 3 {
+    "{lead}{start_within(section, room - 3)}..."
+  } else {
+    copy title
+  }
+
+  padded(left, page_width - label.size) + label
+}
+
+pub fn width(text: Str) -> Int {
+  text.char_list().sum(character => unicode.char_width(character))
+}
+
+fn padded(text: Str, to_width: Int) -> Text { text + " ".repeat(to_width - width(text)) }
+
+fn start_within(text: Str, room: Int) -> Text {
+  var start = ""
+  for character in text.chars {
+    if width("{start}{character}") > room { break }
+    start.push_char(character)
+  }
+
+  start
+}
 
 // The columns of a sketch that has no form feeds.
 pub fn columns_of(sketch: Str, rows: Int) -> List<Text> {

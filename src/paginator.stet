@@ -68,7 +68,7 @@ pub fn Paginator.add(edit self, bytes: [u8]) {
   claim @pending() == (old self).pending() + ink(glyphs.decode(bytes, @layout.request.tab_stop))
 
   line = glyphs.decode(bytes, @layout.request.tab_stop)
-  @is_in_heading = not @heading_mark.is_empty() and line.starts_with(@heading_mark)
+  @is_in_heading = is_heading(line, @heading_mark)
   if @is_in_heading {
     @section = Frozen.of(header.section_name(line, @heading_mark, @layout.request.width))
   }
@@ -79,6 +79,11 @@ pub fn Paginator.add(edit self, bytes: [u8]) {
   } else {
     wrapping.fold(line, room)
   }
+}
+
+// A blank line is never a heading, even if the mark is an indent.
+fn is_heading(line: [Glyph], mark: [Glyph]) -> Bool {
+  not mark.is_empty() and line.starts_with(mark) and line.any(glyph => glyph != ' ')
 }
 
 // Ends the page or the text, so that what's held becomes pages.

@@ -63,3 +63,7 @@ test "the header names the section that each page begins in" {
     "Tax: Two    Page 3||# Two|e|f|",
   ]
 }
+
+test "a line of spaces doesn't begin a section, even if the mark is an indent" {
+  expect pages(`18x4 header headings=" "`, " One\na\n  \nb")[1] == "One         Page 2||b||"
+}
