@@ -143,14 +143,20 @@ test "blank lines at the end of a text don't move its last heading" with scenari
 type Few = Int where 0 <= it <= 9
 type Block = heading(words: Few) | paragraph(words: Few) | indented(words: Few) | blank | form_feed
 
+table Mark | text: Str {
+  hash     | "#"
+  section  | "§"
+  word     | "PART "
+}
+
 // Headings are in capitals and the rest isn't, so that a piece of either can be told on the page.
-fn document(blocks: [Block]) -> Text {
+fn document(blocks: [Block], mark: Mark) -> Text {
   var text = ""
   for at, block in blocks {
     text.add(match block {
-      :heading(words) => "# H{" HEAD".repeat(words)}\n"
+      :heading(words) => "{mark.text} H{" HEADＨ".repeat(words)}\n"
       :paragraph(words) => "p{at}x{List.filled_by(words, i => " w{i}{"z".repeat(i)}").join("")}\n"
-      :indented(words) => "\ti{at}x{"\tab".repeat(words)}\n"
+      :indented(words) => "\ti{at}x{"\t日e\u{301}".repeat(words)}\n"
       :blank => "\n"
       :form_feed => "\u{c}"
     })
@@ -159,47 +165,67 @@ fn document(blocks: [Block]) -> Text {
   text + "last\n"
 }
 
-fn is_heading(cell: Str) -> Bool { cell.bytes.any(byte => byte is '#' | 'A'..='Z') }
+fn is_heading(cell: Str) -> Bool { cell.char_list().any(c => c is '#' | '§' | 'Ｈ' | 'A'..='Z') }
 
 fn without_spaces(text: Str) -> Text { text.replace("\u{c}", "").words().list().join("") }
 
-// Reads the pages as a person would, and knows nothing of how they were made.
+// What's printed in a column of a row, with the gap after it.
+fn cell_of(row: Str, column: Int, stages: Stages) -> Text {
+  pitch = stages.column_width() + stages.gap
+  var cell = "", position = 0
+  for character in row.chars {
+    if position / pitch == column { cell.push_char(character) }
+    position += model.width("{character}")
+  }
+
+  cell
+}
+
+// Reads the pages as a person would, and knows nothing of how their breaks were chosen.
 test "any text keeps the rules under any stages" (
   blocks: List<Block>,
   extra_width: Few,
   extra_rows: Few,
   extra_columns: Few,
+  extra_gap: Few,
+  mark: Mark,
   wraps: Bool,
   numbers: Bool,
   has_header: Bool,
 ) with scenarios {
-  column_count = 1 + extra_columns % 3
-  rows = 1 + extra_rows
-  top = if has_header { 2 } else { 0 }
-  width = 24 + extra_width
-  margin = if not numbers { 0 } else if rows * column_count < 10 { 3 } else { 4 }
-  column_width = (width - 2 * (column_count - 1)) / column_count
-  var stages = "{width}x{top + rows} tabs=4 columns={column_count}"
-  for (is_on, stage) in [(wraps, " wrap"), (numbers, " number"), (has_header, " header=T")] {
-    if is_on { stages.add(stage) }
+  stages = Stages {
+    width: 24 + extra_width,
+    rows: 1 + extra_rows,
+    columns: 1 + extra_columns % 3,
+    gap: 1 + extra_gap % 3,
+    tab_stop: 4,
+    mark: mark.text,
+    wraps,
+    numbers,
+    title: if has_header { "T" } else { none },
   }
 
+  (top, rows, margin) = (stages.top(), stages.rows, stages.margin())
+  text = document(blocks, mark)
+  sketch = model.sketch_of(text, stages).replace("f", "")
+  printed_at = List.filled_by(sketch.size, at => at).filter(at => sketch[at] != '.')
+
   with_server(() => {
-    expect send("a", "layout {stages}\n") == "ok width={column_width - margin} rows={rows}\n"
-    lines = send("a", "text END\n{document(blocks)}END\n").lines().map(line => copy line)
+    expect send("a", stages.command()) == "ok width={stages.room()} rows={rows}\n"
+    reply = send("a", "text END\n{text}END\n")
+    lines = reply.lines().map(line => copy line)
     pages = lines[..lines.size - 1].chunks(1 + top + rows).list()
     expect lines.last() == "done pages={pages.size}"
 
-    var body = ""
+    var body = "", earlier = 0
     for at, page in pages {
       expect page[0] == "page {at + 1}" and page.size == 1 + top + rows
-      expect page.all(line => line.size <= width)
+      expect page.all(line => model.width(line) <= stages.width)
       if has_header { expect page[1].ends_with("Page {at + 1}") and page[2] == "" }
 
       var count = 0
-      for column in 0..column_count {
-        start = column * (column_width + 2)
-        cells = page[1 + top..].map(line => copy line.pad_end(width)[start..start + column_width])
+      for column in 0..stages.columns {
+        cells = page[1 + top..].map(row => cell_of(row, column, stages))
         filled = cells.filter(cell => not cell.is_blank())
         for cell in filled {
           count += 1
@@ -207,13 +233,18 @@ test "any text keeps the rules under any stages" (
           body.add(cell[margin..])
         }
 
+        // No line of a stranded heading's paragraph would have fitted in its column.
         if filled.last() is some(last) and is_heading(last) {
           expect filled.all(cell => is_heading(cell))
+          expect not sketch[printed_at[earlier]..].first_bytes(rows).has('b')
         }
+
+        earlier += filled.size
       }
     }
 
-    expect without_spaces(body) == without_spaces(document(blocks))
+    expect without_spaces(body) == without_spaces(text)
+    expect reply == model.reply_to(text, stages)
   })
 }
 
