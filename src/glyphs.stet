@@ -22,6 +22,14 @@ pub spec fn width(text: [Glyph]) -> Int { text.sum(glyph => width_of(glyph)) }
 // What a reader sees of some text, which is everything but its spaces.
 pub spec fn ink(text: [Glyph]) -> [Glyph] { text.filter(glyph => glyph != ' ') }
 
+pub spec fn blank_run(count: Int) -> [Glyph] { range_list(0, count).map(_ => ' ') }
+
+pub spec fn numeral(number: Int) -> [Glyph] {
+  require number >= 0
+
+  decimal(number).map(digit => Char(digit))
+}
+
 pub fn measure(text: [Glyph]) -> Int {
   claim result == width(text)
 
@@ -30,6 +38,7 @@ pub fn measure(text: [Glyph]) -> Int {
 
 pub fn spaces(count: Size) -> List<Glyph> {
   claim result.size == count and width(result) == count and ink(result).is_empty()
+  claim result == blank_run(count)
 
   List.filled(count, ' ')
 }
@@ -93,7 +102,7 @@ fn spell_out(edit text: List<Glyph>, code: Str) {
 // A number's digits, each of which is one position wide.
 pub fn digits(number: Int) -> List<Glyph> {
   require number >= 0
-  claim width(result) == result.size and result.size == decimal(number).size
+  claim width(result) == result.size and result == numeral(number)
 
   "{number}".bytes.map(digit => Char(digit))
 }

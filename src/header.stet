@@ -1,7 +1,7 @@
 // The running header: the title and the current section at the left, and the page number at the
 // right.
 import unicode
-import ./glyphs { Glyph, decode, fitting_size, measure, spaces, width }
+import ./glyphs { Glyph, decode, digits, fitting_size, measure, numeral, spaces, width }
 import ./layout { PageSize }
 
 // The least room between the text at the left and the page number.
@@ -22,11 +22,19 @@ pub fn section_name(heading: [Glyph], mark: [Glyph], room: PageSize) -> List<Gly
 }
 
 pub fn draw(title: Str, section: [Glyph], page_number: Size, room: PageSize) -> List<Glyph> {
-  claim width(result) <= room
+  claim width(result) <= room and shows_number(result, page_number, room)
 
-  label = shortened(decode("Page {page_number}"), room)
+  word: List<Glyph> = ['P', 'a', 'g', 'e', ' ']
+  label = shortened(word + digits(page_number), room)
   left = left_side(title, section, max(room - measure(label) - label_gap, 0))
   left + spaces(room - measure(left) - measure(label)) + label
+}
+
+// The line ends with the page's number, at the right edge, unless the page is too narrow for it.
+pub spec fn shows_number(line: [Glyph], page_number: Size, room: Int) -> Bool {
+  label: [Glyph] = ['P', 'a', 'g', 'e', ' '] + numeral(page_number)
+  label.size > room
+    or (width(line) == room and line.size >= label.size and line[line.size - label.size..] == label)
 }
 
 // The section's name only gets the room that the title leaves.
@@ -42,6 +50,7 @@ fn left_side(title: Str, section: [Glyph], room: Size) -> List<Glyph> {
 // out.
 fn shortened(text: [Glyph], room: Size) -> List<Glyph> {
   claim width(result) <= room
+  claim if width(text) <= room { result == text }
 
   if fitting_size(text, room) == text.size { return copy text }
   dots: List<Glyph> = ['.', '.', '.']

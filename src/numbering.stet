@@ -1,10 +1,30 @@
 // Numbers a page's lines from 1, down each column in turn. Blank lines aren't counted.
 import ./flow { Column }
-import ./glyphs { Glyph, digits, spaces, width }
+import ./glyphs { Glyph, blank_run, digits, numeral, spaces, width }
 import ./layout { Layout, number_gap }
 import ./lines { Line, all_fit }
 import ./paginator { Page, page_fits }
 import ./placement { shows }
+
+// All that's printed in one row of one of a page's columns. A line's number is one more than the
+// count of the lines that come before it on the page and aren't blank.
+pub spec fn cell(page: Page, at: Int, row: Int, layout: Layout) -> [Glyph] {
+  column = page.columns.get(at) else return []
+  line = column.get(row) else return []
+  if not layout.request.numbers_lines { return line.text }
+  earlier = page.columns[..at].sum(each => printed_count(each)) + printed_count(column[..row])
+  with_number(line, earlier + 1, layout.margin)
+}
+
+spec fn printed_count(lines: [Line]) -> Int { lines.count(line => line.kind() is not :blank) }
+
+spec fn with_number(line: Line, number: Int, margin: Int) -> [Glyph] {
+  require number >= 0
+
+  if line.kind() is :blank { return [] }
+  shown = numeral(number) + blank_run(number_gap)
+  blank_run(margin - shown.size) + shown + line.text
+}
 
 // Returns the page's columns, with each line's number in front of it if those were asked for.
 pub fn columns_of(page: Page, layout: Layout) -> List<Column> {
@@ -12,12 +32,19 @@ pub fn columns_of(page: Page, layout: Layout) -> List<Column> {
   claim result.size == page.columns.size
   claim every column in result { all_fit(column, layout.column_width()) }
   claim every at, column in page.columns { keeps_text(result[at], column, layout.margin) }
+  claim every at, column in result {
+    every row, line in column { line.text == cell(page, at, row, layout) }
+  }
 
   if not layout.request.numbers_lines { return page.columns }
 
   var numbered = List<Column>(), count = 0
   for at, column in page.columns {
     invariant numbered.size == at and 0 <= count <= at * layout.rows
+    invariant count == page.columns[..at].sum(each => printed_count(each))
+    invariant every i in 0..at {
+      every row, line in numbered[i] { line.text == cell(page, i, row, layout) }
+    }
 
     numbered.push(number_column(column, count, layout))
     count += column.count(line => line.kind() is not :blank)
@@ -37,8 +64,18 @@ fn number_column(column: [Line], earlier: Size, layout: Layout) -> Column {
   proved require earlier + column.size <= layout.request.columns * layout.rows
   claim all_fit(result, layout.column_width()) and keeps_text(result, column, layout.margin)
 
+  claim every row, line in column {
+    result[row].text == with_number(line, earlier + printed_count(column[..row]) + 1, layout.margin)
+  }
+
   var numbered = Column(), number = earlier
-  for line in column {
+  for at, line in column {
+    invariant numbered.size == at and number == earlier + printed_count(column[..at])
+    invariant every row in 0..at {
+      numbered[row].text
+        == with_number(column[row], earlier + printed_count(column[..row]) + 1, layout.margin)
+    }
+
     if line.kind() is :blank {
       numbered.push(line)
     } else {
@@ -55,6 +92,10 @@ fn number_column(column: [Line], earlier: Size, layout: Layout) -> Column {
 fn label(number: Size, layout: Layout) -> List<Glyph> {
   proved require layout.request.numbers_lines and number <= layout.request.columns * layout.rows
   claim width(result) == layout.margin
+  claim result
+    == blank_run(layout.margin - number_gap - numeral(number).size)
+      + numeral(number)
+      + blank_run(number_gap)
 
   // The margin was sized for the page's last row, so there's room for any number before it.
   shown = digits(number)

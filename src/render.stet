@@ -4,7 +4,7 @@ import ./glyphs { Glyph, ink, measure, spaces, width }
 import ./header
 import ./layout { Layout }
 import ./lines { Line, all_fit }
-import ./numbering
+import ./numbering { cell }
 import ./paginator { Page, page_fits }
 import ./placement { shows }
 
@@ -21,6 +21,22 @@ pub fn page(source: Page, layout: Layout) -> List<List<Glyph>> {
     }
   }
 
+  // So is its number, and a row has nothing else.
+  claim every at, column in source.columns {
+    every row in 0..column.size {
+      shows(result[top + row], cell(source, at, row, layout), layout.column_start(at))
+    }
+  }
+
+  claim every row in 0..layout.rows {
+    ink(result[top + row])
+      == range_list(0, source.columns.size).flat_map(at => ink(cell(source, at, row, layout)))
+  }
+
+  claim if layout.request.header is not none {
+    header.shows_number(result[0], source.number, layout.request.width) and result[1].is_empty()
+  }
+
   columns = numbering.columns_of(source, layout)
   body = List.filled_by(layout.rows, row => draw_row(columns, row, layout))
   prove every at, column in source.columns {
@@ -34,6 +50,18 @@ pub fn page(source: Page, layout: Layout) -> List<List<Glyph>> {
       layout.column_start(at),
       line.text,
       layout.margin,
+    )
+  }
+
+  prove every row in 0..layout.rows {
+    ink(body[row])
+      == range_list(0, source.columns.size).flat_map(at => ink(cell(source, at, row, layout)))
+  } by {
+    flat_map_same(
+      columns,
+      column => ink(text_in(column, row)),
+      range_list(0, source.columns.size),
+      at => ink(cell(source, at, row, layout)),
     )
   }
 
