@@ -1,5 +1,6 @@
 // Cuts a line of the caller's text into pieces that fit a column. They're made one at a time, since
 // a long line may fill thousands of pages.
+import ./cutting { pieces_of }
 import ./glyphs { Glyph, fitting_size, ink, spaces, width }
 import ./layout { min_text_width }
 
@@ -13,9 +14,22 @@ pub type Pieces {
 } where at <= text.size and room - indent >= min_text_width
   claim if @is_done { @at == @text.size }
   claim if not @is_done and @at == @text.size { @indent == 0 }
+  claim @keeps_words or @indent == 0
+  claim @text.last() != ' '
 
 // What hasn't been handed out yet.
 pub spec fn Pieces.pending(self) -> [Glyph] { ink(@text[@at..]) }
+
+// The same, as the pieces that it will be handed out in.
+pub spec fn Pieces.remaining(self) -> List<List<Glyph>> {
+  if @is_done { return [] }
+  rest = @text[@at..]
+  if @keeps_words {
+    cutting.wrapped(rest, @indent, @room - @indent)
+  } else {
+    cutting.folded(rest, @room)
+  }
+}
 
 pub spec fn Pieces.most_left(self) -> Int {
   if @is_done { 0 } else { @text.size - @at + 1 }
@@ -31,6 +45,7 @@ pub fn empty(room: Size) -> Pieces {
 pub fn fold(line: [Glyph], room: Size) -> Pieces {
   require room >= min_text_width
   claim result.room == room and result.pending() == ink(line)
+  claim result.remaining() == pieces_of(line, room, wraps: false)
 
   Pieces { room, text: without_trailing_spaces(line) }
 }
@@ -40,6 +55,7 @@ pub fn fold(line: [Glyph], room: Size) -> Pieces {
 pub fn wrap(line: [Glyph], room: Size) -> Pieces {
   require room >= min_text_width
   claim result.room == room and result.pending() == ink(line)
+  claim result.remaining() == pieces_of(line, room, wraps: true)
 
   text = without_trailing_spaces(line)
   if fitting_size(text, room) == text.size { return Pieces { room, text } }
@@ -61,6 +77,7 @@ pub fn Pieces.next(edit self) -> List<Glyph>? {
   claim if result is none { self == old self }
   claim if result is some(piece) and not (old self).has_text() { piece.is_empty() }
   claim ink(result else []) + @pending() == (old self).pending()
+  claim if result is some(piece) { [piece] + @remaining() == (old self).remaining() }
 
   if @is_done { return none }
   rest = @text[@at..]
@@ -76,6 +93,7 @@ pub fn Pieces.next(edit self) -> List<Glyph>? {
 fn size_in_whole_words(text: [Glyph], room: Size) -> Size {
   require room >= min_text_width
   claim min(text.size, 1) <= result <= text.size and width(text[..result]) <= room
+  claim result == cutting.word_edge(text, room)
 
   size = fitting_size(text, room)
   if size == text.size or text[size] == ' ' { return size }
@@ -85,12 +103,14 @@ fn size_in_whole_words(text: [Glyph], room: Size) -> Size {
 
 fn leading_spaces(text: [Glyph]) -> Size {
   claim result <= text.size and ink(text[..result]).is_empty()
+  claim text[result..] == cutting.trim_start(text)
 
   text.find_where(glyph => glyph != ' ') else text.size
 }
 
 fn without_trailing_spaces(text: [Glyph]) -> [Glyph] {
   claim ink(result) == ink(text) and width(result) <= width(text)
+  claim result == cutting.trim_end(text)
 
   last = text.find_last_where(glyph => glyph != ' ') else return text[..0]
   text[..last + 1]
