@@ -82,3 +82,16 @@ spec fn strands_line(lines: [Line], size: Int) -> Bool {
   is_last = size + 1 == lines.size or lines[size + 1].kind() is not :body
   lines[size - 1].kind() is :body and lines[size].kind() is :body and (is_first or is_last)
 }
+
+// The rules can't see later lines, except whether a paragraph goes on two lines past the column.
+pub proof fn ignores_later(lines: [Line], later: [Line], rows: Int, size: Int) {
+  require 1 <= size <= rows < lines.size
+  require rows + lookahead <= lines.size or every line in later { line.kind() is not :body }
+  claim keeps_headings(lines + later, rows, size) == keeps_headings(lines, rows, size)
+  claim keeps_paragraphs(lines + later, rows, size) == keeps_paragraphs(lines, rows, size)
+
+  prove every other in 1..rows + 1 {
+    strands_heading(lines + later, other) == strands_heading(lines, other)
+      and strands_line(lines + later, other) == strands_line(lines, other)
+  }
+}

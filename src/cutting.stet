@@ -5,6 +5,7 @@ import ./layout { min_text_width }
 // A line that fits loses only the spaces at its end. A blank one gives one empty piece.
 pub spec fn pieces_of(line: [Glyph], room: Int, wraps: Bool) -> List<List<Glyph>> {
   require room >= min_text_width
+  claim every piece in result { piece.size <= line.size }
 
   text = trim_end(line)
   if not wraps or width(text) <= room { return folded(text, room) }
@@ -15,6 +16,11 @@ pub spec fn pieces_of(line: [Glyph], room: Int, wraps: Bool) -> List<List<Glyph>
 // Only the spaces that would end a piece are dropped, so what follows a cut stays lined up.
 pub spec fn folded(text: [Glyph], room: Int) -> List<List<Glyph>> {
   require room >= min_text_width
+  claim every piece in result { piece.size <= text.size }
+  claim if text.last() is some(last) and last != ' ' {
+    any piece in result { not piece.is_empty() }
+  }
+
   decreases text.size
 
   cut = edge(text, room)
@@ -23,7 +29,12 @@ pub spec fn folded(text: [Glyph], room: Int) -> List<List<Glyph>> {
 
 // Only the spaces at a cut are dropped. `room` is what's left after the indent.
 pub spec fn wrapped(text: [Glyph], indent: Int, room: Int) -> List<List<Glyph>> {
-  require room >= min_text_width
+  require room >= min_text_width, indent >= 0
+  claim every piece in result { piece.size <= indent + text.size }
+  claim if text.last() is some(last) and last != ' ' {
+    any piece in result { not piece.is_empty() }
+  }
+
   decreases text.size
 
   cut = word_edge(text, room)
@@ -94,7 +105,7 @@ proof fn folded_parts(line: [Glyph], from: Int, to: Int, room: Int) {
 }
 
 proof fn wrapped_parts(line: [Glyph], from: Int, to: Int, indent: Int, room: Int) {
-  require 0 <= from <= to <= line.size, room >= min_text_width
+  require 0 <= from <= to <= line.size, room >= min_text_width, indent >= 0
   claim every piece in wrapped(line[from..to], indent, room) { is_part(trim_start(piece), line) }
   decreases to - from
 

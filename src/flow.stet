@@ -1,8 +1,9 @@
 // Holds lines until it's clear where their column ends.
 import ./breaks { keeps_headings, keeps_paragraphs, lookahead }
+import ./filling { from_top, has_text, is_next_column, is_nothing_due }
 import ./glyphs { ink, width }
 import ./layout { PageSize }
-import ./lines { Line, all_fit, ink_of_lines }
+import ./lines { Line, all_fit, blank_line, ink_of_lines }
 
 pub type Column = List<Line>
 
@@ -18,18 +19,23 @@ pub type Flow {
   // However long the text is, little more than a column of it waits here.
   claim @held.size < @rows + lookahead
   claim all_fit(@held, @room)
+  claim if @held.first() is some(top) { top.kind() is not :blank } else { @blanks == 0 }
+
+// The lines that have been added, but aren't yet in a column.
+pub spec fn Flow.waiting(self) -> [Line] { @held + range_list(0, @blanks).map(_ => blank_line()) }
 
 pub fn Flow.new(room: PageSize, rows: PageSize) -> Flow { Flow { room, rows, held: [] } }
 
 // Adds a line, and returns the column that it completes, if any.
 pub fn Flow.add(edit self, take line: Line) -> Column? {
   proved require width(line.text) <= @room
-  proved require @blanks == 0 or line.kind() is :blank
-  spec waiting = old @held + [old line]
+  proved require if line.kind() is :blank { line == blank_line() } else { @blanks == 0 }
+  spec lines = (old self).waiting() + [old line]
   claim if result is some(column) {
-    is_next_column(column, waiting, @rows) and all_fit(column, @room)
+    is_next_column(column, lines, @rows, none) and all_fit(column, @room)
   }
 
+  claim @waiting() == from_top(lines[(result else []).size..])
   claim ink_of_lines(result else []) + ink_of_lines(@held)
     == ink_of_lines(old @held) + ink(old line.text)
 
@@ -41,31 +47,36 @@ pub fn Flow.add(edit self, take line: Line) -> Column? {
     }
   }
 
-  @hold(line)
+  @held.push(line)
+  if @held.size < @rows + lookahead { return none }
+  take_column(edit @held, edit @blanks, @held.size, @rows)
 }
 
 // Before adding a line that isn't blank, call this until `blanks` is 0. It lets in one of those,
 // and returns the column that it completes, if any.
-pub fn Flow.release_blank(edit self) -> Column? {
-  proved require @blanks > 0
+pub fn Flow.release_blank(edit self, later: ProofOnly<List<Line>>) -> Column? {
+  proved require @blanks > 0 and has_text(later)
+  spec lines = (old self).waiting()
   claim if result is some(column) {
-    is_next_column(column, old @held + [Line { text: [] }], @rows) and all_fit(column, @room)
+    is_next_column(column, lines + later, @rows, none)
+      and column.size <= lines.size
+      and all_fit(column, @room)
   }
 
+  claim @waiting() == from_top(lines[(result else []).size..])
   claim ink_of_lines(result else []) + ink_of_lines(@held) == ink_of_lines(old @held)
   claim @blanks < old @blanks
 
+  spec before = @waiting()
   @blanks -= 1
-  @hold(Line { text: [] })
-}
-
-fn Flow.hold(edit self, take line: Line) -> Column? {
-  proved require width(line.text) <= @room
-
-  @held.push(line)
+  @held.push(blank_line())
+  spec after = range_list(0, @blanks).map(_ => blank_line())
+  prove @held + after == before
   if @held.size < @rows + lookahead { return none }
-  column = take_column(edit @held, @held.size, @rows)
-  if @held.is_empty() { @blanks = 0 }
+  spec seen = @held
+  column = take_column(edit @held, edit @blanks, @held.size, @rows)
+  proof breaks.ignores_later(seen, after + later, @rows, column.size)
+  prove before + later == seen + (after + later)
   column
 }
 
@@ -79,19 +90,28 @@ fn is_undecided(held: [Line], rows: Int) -> Bool {
 
 // Returns the next column before `ending`, or none once there are no more.
 pub fn Flow.drain(edit self, ending: Ending) -> Column? {
-  spec due = (old @held)[..due_count(old @held, ending)]
+  spec lines = (old self).waiting()
   claim if result is some(column) {
-    is_next_column(column, due, @rows) and all_fit(column, @room)
+    is_next_column(column, lines, @rows, ending) and all_fit(column, @room)
+  } else {
+    is_nothing_due(lines, ending)
   }
 
+  claim @waiting() == from_top(lines[(result else []).size..])
   claim ink_of_lines(result else []) + ink_of_lines(@held) == ink_of_lines(old @held)
   claim if result is not none { @held.size < (old @held).size }
   claim if result is none and ending is :text { ink_of_lines(@held).is_empty() }
 
   count = due_count(@held, ending)
   if count == 0 { return none }
-  column = take_column(edit @held, count, @rows)
-  if @held.is_empty() { @blanks = 0 }
+  spec before = @waiting()
+  prove is_nothing_due(before[count..], ending)
+  prove before[..count] == @held[..count] and before[..count] + before[count..] == before
+  column = take_column(edit @held, edit @blanks, count, @rows)
+  proof if count > @rows {
+    breaks.ignores_later(before[..count], before[count..], @rows, column.size)
+  }
+
   column
 }
 
@@ -108,32 +128,30 @@ fn due_count(held: [Line], ending: Ending) -> Size {
   if last is some(at) { at + 1 } else { 0 }
 }
 
-// The column is the start of `waiting`. It's all of it, or else its break keeps the rules.
-spec fn is_next_column(column: [Line], waiting: [Line], rows: Int) -> Bool {
-  1 <= column.size <= rows
-    and column.is_prefix_of(waiting)
-    and if waiting.size <= rows {
-      column.size == waiting.size
-    } else {
-      keeps_headings(waiting, rows, column.size) and keeps_paragraphs(waiting, rows, column.size)
-    }
-}
-
 // Removes a column from the first `count` lines, and the blank lines that would top the next one.
-fn take_column(edit held: List<Line>, count: Size, rows: PageSize) -> Column {
+fn take_column(edit held: List<Line>, edit blanks: Size, count: Size, rows: PageSize) -> Column {
   require 1 <= count <= held.size
-  claim is_next_column(result, (old held)[..count], rows)
-  claim held.size <= (old held).size - result.size
-  claim held == (old held)[(old held).size - held.size..]
+  spec due = (old held)[..count]
+  claim 1 <= result.size <= rows and result.is_prefix_of(due)
+  claim if count <= rows {
+    result.size == count
+  } else {
+    keeps_headings(due, rows, result.size) and keeps_paragraphs(due, rows, result.size)
+  }
+
+  claim held == from_top((old held)[result.size..])
+  claim blanks == if held.is_empty() { 0 } else { old blanks }
   claim ink_of_lines(result) + ink_of_lines(held) == ink_of_lines(old held)
 
   size = if count <= rows { count } else { breaks.choose(held[..count], rows) }
   rest = held.split_off(size)
-  replace(edit held, copy without_leading_blanks(rest))
+  column = replace(edit held, copy without_leading_blanks(rest))
+  if held.is_empty() { blanks = 0 }
+  column
 }
 
 fn without_leading_blanks(lines: [Line]) -> [Line] {
-  claim ink_of_lines(result) == ink_of_lines(lines)
+  claim result == from_top(lines) and ink_of_lines(result) == ink_of_lines(lines)
 
   first = lines.find_where(line => line.kind() is not :blank) else lines.size
   lines[first..]

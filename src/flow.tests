@@ -13,7 +13,9 @@ fn columns(sketch: Str, rows: PageSize) -> Text {
   var flow = Flow(2, rows), found = List<Text>()
   for mark in sketch.chars {
     while mark != '.' and flow.blanks > 0 {
-      if flow.release_blank() is some(column) { found.push(sketch_of(column)) }
+      if flow.release_blank(proof_only([line_for(mark)])) is some(column) {
+        found.push(sketch_of(column))
+      }
     }
 
     if flow.add(line_for(mark)) is some(column) { found.push(sketch_of(column)) }

@@ -9,6 +9,13 @@ pub data Line {
   section: Frozen<List<Glyph>>? = none,  // the name of the heading that this line is in or under
 }
 
+pub fn blank_line() -> Line { Line { text: [] } }
+
+// All blank lines are alike, so that a count can stand for them.
+pub fn line_of(take text: List<Glyph>, is_heading: Bool, section: Frozen<List<Glyph>>?) -> Line {
+  if text.is_empty() { blank_line() } else { Line { text, is_heading, section } }
+}
+
 pub fn Line.kind(self) -> Kind {
   if @text.is_empty() { :blank } else if @is_heading { :heading } else { :body }
 }
@@ -17,4 +24,20 @@ pub spec fn ink_of_lines(lines: [Line]) -> [Glyph] { lines.flat_map(line => ink(
 
 pub spec fn all_fit(lines: [Line], room: Int) -> Bool {
   every line in lines { width(line.text) <= room }
+}
+
+// The pieces of one of the caller's lines. If that's a heading, so is each piece.
+pub spec fn lines_of(
+  pieces: [List<Glyph>],
+  is_heading: Bool,
+  section: Frozen<List<Glyph>>?,
+) -> [Line] {
+  require every piece in pieces { piece.size <= Size.max_items() }
+  claim result.size == pieces.size and every at, piece in pieces { result[at].text == piece }
+
+  pieces.map(text => if text.is_empty() {
+    blank_line()
+  } else {
+    Line { text, is_heading, section }
+  })
 }

@@ -3,7 +3,7 @@ import ./flow { Column, Ending, Flow }
 import ./glyphs { Glyph, ink }
 import ./header
 import ./layout { Layout }
-import ./lines { Line, all_fit, ink_of_lines }
+import ./lines { Line, all_fit, ink_of_lines, line_of, lines_of }
 import ./wrapping { Pieces }
 
 pub data Page { number: Size, columns: List<Column> }
@@ -47,6 +47,9 @@ pub type Paginator {
 pub spec fn Paginator.pending(self) -> [Glyph] {
   ink_of_columns(@columns) + ink_of_lines(@flow.held) + @pieces.pending()
 }
+
+// The lines that are still to come from the caller's latest line.
+spec fn Paginator.uncut(self) -> [Line] { lines_of(@pieces.remaining(), @is_in_heading, @section) }
 
 pub spec fn Paginator.needs_text(self) -> Bool { @pieces.is_done and @ending is none }
 
@@ -117,10 +120,10 @@ fn Paginator.fill_page(edit self) -> Page? {
     decreases (@pieces.most_left(), @flow.blanks)
 
     finished = if @flow.blanks > 0 and @pieces.has_text() {
-      @flow.release_blank()
+      @flow.release_blank(proof_only(@uncut()))
     } else {
       text = @pieces.next() else return none
-      @flow.add(Line { text, is_heading: @is_in_heading, section: @section })
+      @flow.add(line_of(text, @is_in_heading, @section))
     }
 
     if finished is some(column) and @place(column) is some(page) { return page }

@@ -13,8 +13,7 @@ pub type Pieces {
   pub readonly is_done: Bool = false,
 } where at <= text.size and room - indent >= min_text_width
   claim if @is_done { @at == @text.size }
-  claim if not @is_done and @at == @text.size { @indent == 0 }
-  claim @keeps_words or @indent == 0
+  claim if @keeps_words { @indent <= @at and (@is_done or @at < @text.size) } else { @indent == 0 }
   claim @text.last() != ' '
 
 // What hasn't been handed out yet.
@@ -22,6 +21,8 @@ pub spec fn Pieces.pending(self) -> [Glyph] { ink(@text[@at..]) }
 
 // The same, as the pieces that it will be handed out in.
 pub spec fn Pieces.remaining(self) -> List<List<Glyph>> {
+  claim every piece in result { piece.size <= @text.size }
+
   if @is_done { return [] }
   rest = @text[@at..]
   if @keeps_words {
@@ -66,7 +67,11 @@ pub fn wrap(line: [Glyph], room: Size) -> Pieces {
 }
 
 // Whether a piece that isn't blank is still to come.
-pub fn Pieces.has_text(self) -> Bool { @at < @text.size }
+pub fn Pieces.has_text(self) -> Bool {
+  claim result == any piece in @remaining() { not piece.is_empty() }
+
+  @at < @text.size
+}
 
 pub fn Pieces.next(edit self) -> List<Glyph>? {
   claim @room == old @room and (result is none) == old @is_done
@@ -85,6 +90,28 @@ pub fn Pieces.next(edit self) -> List<Glyph>? {
   size = if @keeps_words { size_in_whole_words(rest, room) } else { fitting_size(rest, room) }
   gap = if @keeps_words { leading_spaces(rest[size..]) } else { 0 }
   piece = spaces(@indent) + without_trailing_spaces(rest[..size])
+  prove rest[size..][gap..] == @text[@at + size + gap..]
+  prove if @keeps_words {
+    @remaining()
+      == [piece]
+        + if @at + size + gap == @text.size {
+          []
+        } else {
+          cutting.wrapped(@text[@at + size + gap..], @indent, room)
+        }
+  } by {
+    unfold cutting.wrapped(rest, @indent, room) 1
+  }
+
+  prove if not @keeps_words {
+    @remaining()
+      == [piece]
+        + if @at + size == @text.size { [] } else { cutting.folded(@text[@at + size..], room) }
+  } by {
+    prove size == cutting.edge(rest, room)
+    unfold cutting.folded(rest, room) 1
+  }
+
   @at += size + gap
   @is_done = @at == @text.size
   piece
