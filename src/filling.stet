@@ -1,8 +1,23 @@
 // The terms in which claims say how lines fill columns, blank lines and all. They look at all of
 // the lines, however far past a column those go.
 import ./breaks { keeps_headings, keeps_paragraphs }
-import ./flow { Ending }
+import ./flow { Column, Ending }
 import ./lines { Line }
+
+// Each column takes up `lines` where the one before it left off.
+pub spec fn are_next_columns(columns: [Column], lines: [Line], rows: Int, ending: Ending?) -> Bool {
+  last = columns.last() else return true
+  earlier = columns[..columns.size - 1]
+  are_next_columns(earlier, lines, rows, ending)
+    and is_next_column(last, left_after(earlier, lines), rows, ending)
+}
+
+// The lines that are left for later columns.
+pub spec fn left_after(columns: [Column], lines: [Line]) -> [Line] {
+  last = columns.last() else return from_top(lines)
+  left = left_after(columns[..columns.size - 1], lines)
+  from_top(left[min(last.size, left.size)..])
+}
 
 // `column` is the top of `lines`, and ends in the right place. If `ending` is none, more lines may
 // follow, and if it isn't, it comes just after these.
@@ -59,4 +74,46 @@ pub proof fn stays_next(column: [Line], lines: [Line], rows: Int, later: [Line],
 
 pub proof fn from_top_joins(lines: [Line], later: [Line]) {
   claim from_top(from_top(lines) + later) == from_top(lines + later)
+}
+
+pub proof fn stay_next(
+  columns: [Column],
+  lines: [Line],
+  rows: Int,
+  later: [Line],
+  ending: Ending?,
+) {
+  require are_next_columns(columns, lines, rows, none)
+  claim are_next_columns(columns, lines + later, rows, ending)
+  claim left_after(columns, lines + later) == from_top(left_after(columns, lines) + later)
+
+  if columns.last() is some(last) {
+    earlier = columns[..columns.size - 1]
+    left = left_after(earlier, lines)
+    stay_next(earlier, lines, rows, later, ending)
+    stays_next(last, left, rows, later, ending)
+    starts_with_text(earlier, lines)
+    prove from_top(left + later) == left + later
+    prove (left + later)[last.size..] == left[last.size..] + later
+    from_top_joins(left[last.size..], later)
+  } else {
+    from_top_joins(lines, later)
+  }
+}
+
+pub proof fn starts_with_text(columns: [Column], lines: [Line]) {
+  claim if left_after(columns, lines).first() is some(top) { top.kind() is not :blank }
+  claim from_top(left_after(columns, lines)) == left_after(columns, lines)
+}
+
+// It's all the same whether later lines are added before or after a column is taken.
+pub proof fn after_column(lines: [Line], later: [Line], size: Int) {
+  require size == 0 or (0 < size <= lines.size and lines[0].kind() is not :blank)
+  claim if size > 0 { from_top(lines + later) == lines + later }
+  claim size <= from_top(lines + later).size
+  claim from_top(from_top(lines[size..]) + later) == from_top(from_top(lines + later)[size..])
+
+  from_top_joins(lines[size..], later)
+  from_top_joins(lines + later, [])
+  prove (lines + later)[size..] == lines[size..] + later
 }

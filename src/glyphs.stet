@@ -73,6 +73,16 @@ pub fn decode(bytes: [u8], tab_stop: TabStop = 1) -> List<Glyph> {
   text
 }
 
+// What `decode` returns, for claims. They say nothing of how it does that.
+pub spec fn decoded(bytes: [u8], tab_stop: TabStop) -> [Glyph] {
+  claim result.size <= Size.max_items()
+
+  if bytes.size <= Size.max_items() { decode_if_it_returns(bytes, tab_stop) else [] } else { [] }
+}
+
+// To a proof, this is none if `decode` runs out of memory.
+fn decode_if_it_returns(bytes: [u8], tab_stop: TabStop) -> List<Glyph>? { decode(bytes, tab_stop) }
+
 // What can't be printed is spelled out, as <E9> for a stray byte or <U+001B> for a character, so
 // that nothing is lost.
 fn decode_field(edit text: List<Glyph>, bytes: [u8]) {

@@ -1,6 +1,8 @@
 // Runs one text through the agreed stages, a line at a time.
+import ./cutting { pieces_of }
+import ./filling { are_next_columns, from_top, is_next_column, is_nothing_due, left_after }
 import ./flow { Column, Ending, Flow }
-import ./glyphs { Glyph, ink }
+import ./glyphs { Glyph, decoded, ink }
 import ./header
 import ./layout { Layout }
 import ./lines { Line, all_fit, ink_of_lines, line_of, lines_of }
@@ -31,30 +33,47 @@ pub type Paginator {
   heading_mark: List<Glyph>,
   pieces: Pieces,  // what's left of the latest line
   is_in_heading: Bool = false,
-  section: Frozen<List<Glyph>>? = none,
+  pub readonly section: Frozen<List<Glyph>>? = none,
   flow: Flow,
-  columns: List<Column> = [],  // the finished columns of the current page
+  sheet: Sheet = Sheet {},
   pub readonly ending: Ending? = none,
-  pub readonly page_count: Size = 0,
 }
+  claim @heading_mark == decoded(@layout.request.heading_mark, 1)
   claim @pieces.room == @layout.text_width
   claim @flow.room == @layout.text_width and @flow.rows == @layout.rows
   claim if @ending is not none { @pieces.is_done }
   // A page is handed over as soon as its last column is finished.
-  claim @columns.size < @layout.request.columns and columns_fit(@columns, @layout)
+  claim @sheet.columns.size < @layout.request.columns and columns_fit(@sheet.columns, @layout)
+  claim are_next_columns(@sheet.columns, @sheet.lines, @layout.rows, @ending)
+  claim @sheet.left() == from_top(@flow.waiting() + @uncut())
+
+// The page that's being filled.
+type Sheet {
+  earlier_pages: Size = 0,
+  columns: List<Column> = [],                     // those that are finished
+  lines: ProofOnly<List<Line>> = proof_only([]),  // all that have been added, from its top on
+}
+
+spec fn Sheet.left(self) -> [Line] { left_after(@columns, @lines) }
 
 // The text that has been added, but isn't yet on a finished page.
 pub spec fn Paginator.pending(self) -> [Glyph] {
-  ink_of_columns(@columns) + ink_of_lines(@flow.held) + @pieces.pending()
+  ink_of_columns(@sheet.columns) + ink_of_lines(@flow.held) + @pieces.pending()
 }
+
+// The same as whole lines, with their spaces and the blank ones.
+pub spec fn Paginator.pending_lines(self) -> [Line] { @sheet.lines }
 
 // The lines that are still to come from the caller's latest line.
 spec fn Paginator.uncut(self) -> [Line] { lines_of(@pieces.remaining(), @is_in_heading, @section) }
 
 pub spec fn Paginator.needs_text(self) -> Bool { @pieces.is_done and @ending is none }
 
+pub fn Paginator.page_count(self) -> Size { @sheet.earlier_pages }
+
 pub fn Paginator.new(layout: Layout) -> Paginator {
   claim result.layout == layout and result.needs_text() and result.pending().is_empty()
+  claim result.pending_lines().is_empty() and result.page_count() == 0
 
   Paginator {
     layout,
@@ -67,10 +86,19 @@ pub fn Paginator.new(layout: Layout) -> Paginator {
 // Adds a line of the caller's text.
 pub fn Paginator.add(edit self, bytes: [u8]) {
   proved require @needs_text()
-  claim @layout == old @layout
-  claim @pending() == (old self).pending() + ink(glyphs.decode(bytes, @layout.request.tab_stop))
+  spec request = (old @layout).request
+  spec text = decoded(bytes, request.tab_stop)
+  claim @layout == old @layout and @page_count() == (old self).page_count()
+  claim @pending() == (old self).pending() + ink(text)
+  claim @pending_lines()
+    == (old self).pending_lines() + lines_of(
+      pieces_of(text, @layout.text_width, request.wraps),
+      begins_with_mark(text, decoded(request.heading_mark, 1)),
+      @section,
+    )
 
   line = glyphs.decode(bytes, @layout.request.tab_stop)
+  prove @uncut().is_empty() and @sheet.left() == from_top(@flow.waiting())
   @is_in_heading = is_heading(line, @heading_mark)
   if @is_in_heading {
     @section = Frozen.of(header.section_name(line, @heading_mark, @layout.request.width))
@@ -82,18 +110,31 @@ pub fn Paginator.add(edit self, bytes: [u8]) {
   } else {
     wrapping.fold(line, room)
   }
+
+  spec added = lines_of(@pieces.remaining(), @is_in_heading, @section)
+  proof filling.stay_next(@sheet.columns, @sheet.lines, @layout.rows, added, none)
+  proof filling.from_top_joins(@flow.waiting(), added)
+  @sheet.lines = proof_only(@sheet.lines + added)
 }
 
 // A blank line is never a heading, even if the mark is an indent.
 fn is_heading(line: [Glyph], mark: [Glyph]) -> Bool {
+  claim result == begins_with_mark(line, mark)
+
   not mark.is_empty() and line.starts_with(mark) and line.any(glyph => glyph != ' ')
+}
+
+pub spec fn begins_with_mark(line: [Glyph], mark: [Glyph]) -> Bool {
+  mark.size > 0 and mark.is_prefix_of(line) and ink(line).size > 0
 }
 
 // Ends the page or the text, so that what's held becomes pages.
 pub fn Paginator.end(edit self, ending: Ending) {
   proved require @needs_text()
   claim @layout == old @layout and @pending() == (old self).pending() and @ending == ending
+  claim @pending_lines() == (old self).pending_lines() and @page_count() == (old self).page_count()
 
+  proof filling.stay_next(@sheet.columns, @sheet.lines, @layout.rows, [], ending)
   @ending = ending
 }
 
@@ -102,6 +143,7 @@ pub fn Paginator.next_page(edit self) -> Page? {
   claim @layout == old @layout
   claim if result is some(page) { page_fits(page, @layout) } else { @needs_text() }
   claim ink_of_page(result) + @pending() == (old self).pending()
+  claim is_next_page(result, old self, self)
   claim if result is not none { @ending == old @ending }
   claim if result is none and old @ending == :text { @pending().is_empty() }
   claim terminates
@@ -109,25 +151,83 @@ pub fn Paginator.next_page(edit self) -> Page? {
   if @ending is some(ending) { @drain_page(ending) } else { @fill_page() }
 }
 
+// A page has the next number and the next lines, and each of its columns ends in the right place.
+// It only has columns to spare at a form feed or the end of the text, and all that's due by then is
+// handed over.
+pub spec fn is_next_page(next: Page?, before: Paginator, after: Paginator) -> Bool {
+  lines = before.pending_lines()
+  if next is some(page) {
+    page.number == before.page_count() + 1
+      and after.page_count() == page.number
+      and not page.columns.is_empty()
+      and are_next_columns(page.columns, lines, before.layout.rows, before.ending)
+      and after.pending_lines() == left_after(page.columns, lines)
+      and (page.columns.size == before.layout.request.columns
+        or is_nothing_due(after.pending_lines(), before.ending))
+  } else {
+    after.page_count() == before.page_count()
+      and after.pending_lines() == lines
+      and (before.ending is none or is_nothing_due(from_top(lines), before.ending))
+  }
+}
+
 fn Paginator.fill_page(edit self) -> Page? {
   proved require @ending is none
-  claim @layout == old @layout
+  claim @layout == old @layout and @ending is none
   claim if result is some(page) { page_fits(page, @layout) } else { @needs_text() }
   claim ink_of_page(result) + @pending() == (old self).pending()
+  claim is_next_page(result, old self, self)
 
   loop {
     invariant @layout == old @layout and @ending is none and @pending() == (old self).pending()
+    invariant @sheet.lines == old @sheet.lines and @page_count() == (old self).page_count()
     decreases (@pieces.most_left(), @flow.blanks)
 
-    finished = if @flow.blanks > 0 and @pieces.has_text() {
-      @flow.release_blank(proof_only(@uncut()))
-    } else {
-      text = @pieces.next() else return none
-      @flow.add(line_of(text, @is_in_heading, @section))
-    }
-
-    if finished is some(column) and @place(column) is some(page) { return page }
+    if @pieces.is_done { return none }
+    column = next_column(edit @flow, edit @pieces, @is_in_heading, @section) else continue
+    if @sheet.place(column, @layout, proof_only(none)) is some(page) { return page }
   }
+}
+
+// Moves one line into the flow, and returns the column that it completes, if any.
+fn next_column(
+  edit flow: Flow,
+  edit pieces: Pieces,
+  is_heading: Bool,
+  section: Frozen<List<Glyph>>?,
+) -> Column? {
+  proved require not pieces.is_done and pieces.room == flow.room
+  spec lines =
+    from_top((old flow).waiting() + lines_of((old pieces).remaining(), is_heading, section))
+  claim flow.room == old flow.room and flow.rows == old flow.rows and pieces.room == old pieces.room
+  claim if result is some(column) {
+    is_next_column(column, lines, flow.rows, none) and all_fit(column, flow.room)
+  }
+
+  claim from_top(flow.waiting() + lines_of(pieces.remaining(), is_heading, section))
+    == from_top(lines[(result else []).size..])
+  claim ink_of_lines(result else []) + ink_of_lines(flow.held) + pieces.pending()
+    == ink_of_lines(old flow.held) + (old pieces).pending()
+  claim pieces.most_left() < (old pieces).most_left()
+    or (pieces == old pieces and flow.blanks < old flow.blanks)
+
+  spec uncut = lines_of(pieces.remaining(), is_heading, section)
+  spec waiting = flow.waiting()
+  if flow.blanks > 0 and pieces.has_text() {
+    column = flow.release_blank(proof_only(uncut))
+    proof filling.after_column(waiting, uncut, (column else []).size)
+    return column
+  }
+
+  line = line_of(try pieces.next(), is_heading, section)
+  spec later = lines_of(pieces.remaining(), is_heading, section)
+  spec seen = waiting + [line]
+  prove uncut == [line] + later
+  prove waiting + uncut == seen + later
+  column = flow.add(line)
+  proof filling.after_column(seen, later, (column else []).size)
+  proof if column is some(finished) { filling.stays_next(finished, seen, flow.rows, later, none) }
+  column
 }
 
 fn Paginator.drain_page(edit self, ending: Ending) -> Page? {
@@ -141,33 +241,55 @@ fn Paginator.drain_page(edit self, ending: Ending) -> Page? {
 
   claim if result is none and ending is :text { @pending().is_empty() }
   claim ink_of_page(result) + @pending() == (old self).pending()
+  claim is_next_page(result, old self, self)
 
   loop {
     invariant @layout == old @layout and @ending == ending and @pending() == (old self).pending()
+    invariant @sheet.lines == old @sheet.lines and @page_count() == (old self).page_count()
     decreases @flow.held.size
 
+    prove @uncut().is_empty() and @sheet.left() == @flow.waiting()
     column = @flow.drain(ending) else break
-    if @place(column) is some(page) { return page }
+    if @sheet.place(column, @layout, proof_only(ending)) is some(page) { return page }
   }
 
-  if not @columns.is_empty() { return @page_of(replace(edit @columns, [])) }
+  if not @sheet.columns.is_empty() { return @sheet.turn() }
   @ending = none
   none
 }
 
-// Puts a column on the current page, and returns that page if it's now full.
-fn Paginator.place(edit self, take column: Column) -> Page? {
-  proved require column.size <= @layout.rows and all_fit(column, @layout.text_width)
-  claim if result is some(page) { page_fits(page, @layout) }
+// Adds a column, and returns the page if it's now full.
+fn Sheet.place(
+  edit self,
+  take column: Column,
+  layout: Layout,
+  ending: ProofOnly<Ending?>,
+) -> Page? {
+  proved require @columns.size < layout.request.columns and columns_fit(@columns, layout)
+  proved require all_fit(column, layout.text_width)
+  proved require are_next_columns(@columns, @lines, layout.rows, ending)
+    and is_next_column(column, @left(), layout.rows, ending)
+  claim @left() == from_top((old self).left()[(old column).size..])
+  claim columns_fit(@columns, layout) and are_next_columns(@columns, @lines, layout.rows, ending)
+  claim if result is some(page) {
+    page_fits(page, layout) and are_next_columns(page.columns, old @lines, layout.rows, ending)
+  }
+
   claim ink_of_page(result) + ink_of_columns(@columns)
     == ink_of_columns(old @columns) + ink_of_lines(old column)
 
   @columns.push(column)
-  if @columns.size < @layout.request.columns { return none }
-  @page_of(replace(edit @columns, []))
+  prove @columns[..@columns.size - 1] == old @columns
+  if @columns.size < layout.request.columns { return none }
+  @turn()
 }
 
-fn Paginator.page_of(edit self, take columns: List<Column>) -> Page {
-  @page_count += 1
-  Page { number: @page_count, columns }
+// Returns this page, and begins the next.
+fn Sheet.turn(edit self) -> Page {
+  claim @left() == (old self).left()
+
+  proof filling.starts_with_text(@columns, @lines)
+  @earlier_pages += 1
+  @lines = proof_only(@left())
+  Page { number: @earlier_pages, columns: replace(edit @columns, []) }
 }

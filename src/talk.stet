@@ -97,7 +97,7 @@ fn paginate(edit connection: listener.Connection, agreed: Layout, end_mark: Text
     fail reason
   }
 
-  connection.send("done pages={paginator.page_count}\n")
+  connection.send("done pages={paginator.page_count()}\n")
   connection.idle_timeout = options.idle_timeout
 }
 
