@@ -117,7 +117,12 @@ pub fn digits(number: Int) -> List<Glyph> {
   "{number}".bytes.map(digit => Char(digit))
 }
 
+pub spec fn utf8_of(text: [Glyph]) -> [u8] { text.flat_map(glyph => "{glyph}".bytes) }
+
 pub fn encode(text: [Glyph]) -> Text {
+  claim result.bytes == utf8_of(text)
+  claim not result.bytes.has('\n')
+
   var encoded = ""
   for glyph in text { encoded.push_char(glyph) }
   encoded

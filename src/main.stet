@@ -6,7 +6,11 @@ import cli
 import net
 import tasks
 import server/listener
+import ./paginator { Paginator }
 import ./talk
+
+// So no page is made without being sent.
+claim never uses Paginator.next_page except [talk.send_pages]
 
 data Options is cli.Cli {
   listen: net.Address,  // where callers connect

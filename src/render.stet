@@ -1,12 +1,35 @@
 // Draws a page as the lines that the caller gets.
 import ./flow { Column }
-import ./glyphs { Glyph, ink, measure, spaces, width }
+import ./glyphs { Glyph, ink, measure, spaces, utf8_of, width }
 import ./header
 import ./layout { Layout }
 import ./lines { Line, all_fit }
 import ./numbering { cell }
 import ./paginator { Page, page_fits }
 import ./placement { shows }
+
+// All that's sent for a page.
+pub fn reply(source: Page, layout: Layout) -> Text {
+  proved require page_fits(source, layout)
+  claim if page(source, layout) returns drawn {
+    result.bytes == "page {source.number}\n".bytes + drawn.flat_map(line => utf8_of(line) + ['\n'])
+  }
+
+  // So a caller that counts lines never loses its place.
+  claim result.bytes.count_of('\n') == 1 + layout.request.height
+
+  var text = "page {source.number}\n"
+  drawn = page(source, layout)
+  for at, line in drawn {
+    invariant text.bytes
+      == "page {source.number}\n".bytes + drawn[..at].flat_map(each => utf8_of(each) + ['\n'])
+    invariant text.bytes.count_of('\n') == 1 + at
+
+    text.add("{glyphs.encode(line)}\n")
+  }
+
+  text
+}
 
 pub fn page(source: Page, layout: Layout) -> List<List<Glyph>> {
   proved require page_fits(source, layout)

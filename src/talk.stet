@@ -2,7 +2,6 @@
 import net
 import tasks
 import server/listener
-import ./glyphs
 import ./layout { Layout }
 import ./paginator { Paginator }
 import ./render
@@ -140,10 +139,24 @@ fn send_pages(edit connection: listener.Connection, edit paginator: Paginator) {
   // Nothing is still held once the end of a text has been sent.
   claim if succeeds and (old paginator).ending == :text { paginator.pending().is_empty() }
 
+  // Each page is sent once, before the next is made, and nothing else is sent.
+  claim before listener.Connection.send(_, bytes) {
+    listener.Connection.send.calls.size + 1 == Paginator.next_page.calls.size
+      and last Paginator.next_page returned some(page)
+      and last render.reply(source: page, layout: (old paginator).layout) returned reply
+      and bytes == reply.bytes
+  }
+
+  claim before Paginator.next_page(_) {
+    listener.Connection.send.calls.size == Paginator.next_page.calls.size
+  }
+
+  claim if succeeds {
+    last Paginator.next_page returned none and listener.Connection.send never failed
+  }
+
   while paginator.next_page() is some(page) {
-    var reply = "page {page.number}\n"
-    for line in render.page(page, paginator.layout) { reply.add("{glyphs.encode(line)}\n") }
-    connection.send(reply)
+    connection.send(render.reply(page, paginator.layout))
   }
 }
 
