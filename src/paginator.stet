@@ -4,6 +4,7 @@ import ./filling { are_next_columns, from_top, is_next_column, is_nothing_due, l
 import ./flow { Column, Ending, Flow }
 import ./glyphs { Glyph, decoded, ink }
 import ./header
+import ./input { Input, ink_of_inputs }
 import ./layout { Layout }
 import ./lines { Line, all_fit, ink_of_lines, line_of, lines_of }
 import ./wrapping { Pieces }
@@ -37,6 +38,7 @@ pub type Paginator {
   flow: Flow,
   sheet: Sheet = Sheet {},
   pub readonly ending: Ending? = none,
+  pub readonly inputs: ProofOnly<List<Input>> = proof_only([]),  // all that it has been given
 }
   claim @heading_mark == decoded(@layout.request.heading_mark, 1)
   claim @pieces.room == @layout.text_width
@@ -46,15 +48,21 @@ pub type Paginator {
   claim @sheet.columns.size < @layout.request.columns and columns_fit(@sheet.columns, @layout)
   claim are_next_columns(@sheet.columns, @sheet.lines, @layout.rows, @ending)
   claim @sheet.left() == from_top(@flow.waiting() + @uncut())
+  // None of the text is lost, repeated or reordered, however many pages it takes.
+  claim @printed() + @pending() == ink_of_inputs(@inputs, @layout.request.tab_stop)
 
 // The page that's being filled.
 type Sheet {
   earlier_pages: Size = 0,
+  earlier_ink: ProofOnly<List<Glyph>> = proof_only([]),
   columns: List<Column> = [],                     // those that are finished
   lines: ProofOnly<List<Line>> = proof_only([]),  // all that have been added, from its top on
 }
 
 spec fn Sheet.left(self) -> [Line] { left_after(@columns, @lines) }
+
+// The text on all of the pages that have been handed over.
+pub spec fn Paginator.printed(self) -> [Glyph] { @sheet.earlier_ink }
 
 // The text that has been added, but isn't yet on a finished page.
 pub spec fn Paginator.pending(self) -> [Glyph] {
@@ -74,6 +82,7 @@ pub fn Paginator.page_count(self) -> Size { @sheet.earlier_pages }
 pub fn Paginator.new(layout: Layout) -> Paginator {
   claim result.layout == layout and result.needs_text() and result.pending().is_empty()
   claim result.pending_lines().is_empty() and result.page_count() == 0
+  claim result.inputs.is_empty() and result.printed().is_empty()
 
   Paginator {
     layout,
@@ -89,6 +98,7 @@ pub fn Paginator.add(edit self, bytes: [u8]) {
   spec request = (old @layout).request
   spec text = decoded(bytes, request.tab_stop)
   claim @layout == old @layout and @page_count() == (old self).page_count()
+  claim @inputs == old @inputs + [:line(bytes)] and @printed() == (old self).printed()
   claim @pending() == (old self).pending() + ink(text)
   claim @pending_lines()
     == (old self).pending_lines() + lines_of(
@@ -115,6 +125,7 @@ pub fn Paginator.add(edit self, bytes: [u8]) {
   proof filling.stay_next(@sheet.columns, @sheet.lines, @layout.rows, added, none)
   proof filling.from_top_joins(@flow.waiting(), added)
   @sheet.lines = proof_only(@sheet.lines + added)
+  @inputs = proof_only(@inputs + [:line(bytes)])
 }
 
 // A blank line is never a heading, even if the mark is an indent.
@@ -133,9 +144,11 @@ pub fn Paginator.end(edit self, ending: Ending) {
   proved require @needs_text()
   claim @layout == old @layout and @pending() == (old self).pending() and @ending == ending
   claim @pending_lines() == (old self).pending_lines() and @page_count() == (old self).page_count()
+  claim @inputs == old @inputs + [:end(ending)] and @printed() == (old self).printed()
 
   proof filling.stay_next(@sheet.columns, @sheet.lines, @layout.rows, [], ending)
   @ending = ending
+  @inputs = proof_only(@inputs + [:end(ending)])
 }
 
 // Returns the next finished page, or none if that takes more text.
@@ -143,6 +156,7 @@ pub fn Paginator.next_page(edit self) -> Page? {
   claim @layout == old @layout
   claim if result is some(page) { page_fits(page, @layout) } else { @needs_text() }
   claim ink_of_page(result) + @pending() == (old self).pending()
+  claim @inputs == old @inputs and @printed() == (old self).printed() + ink_of_page(result)
   claim is_next_page(result, old self, self)
   claim if result is not none { @ending == old @ending }
   claim if result is none and old @ending == :text { @pending().is_empty() }
@@ -176,15 +190,24 @@ fn Paginator.fill_page(edit self) -> Page? {
   claim @layout == old @layout and @ending is none
   claim if result is some(page) { page_fits(page, @layout) } else { @needs_text() }
   claim ink_of_page(result) + @pending() == (old self).pending()
+  claim @inputs == old @inputs and @printed() == (old self).printed() + ink_of_page(result)
   claim is_next_page(result, old self, self)
 
   loop {
     invariant @layout == old @layout and @ending is none and @pending() == (old self).pending()
+    invariant @printed() == (old self).printed()
     invariant @sheet.lines == old @sheet.lines and @page_count() == (old self).page_count()
     decreases (@pieces.most_left(), @flow.blanks)
 
     if @pieces.is_done { return none }
+    proof filling.starts_with_text(@sheet.columns, @sheet.lines)
     column = next_column(edit @flow, edit @pieces, @is_in_heading, @section) else continue
+    prove @sheet.columns.size < @layout.request.columns and columns_fit(@sheet.columns, @layout)
+    prove ink_of_columns(@sheet.columns)
+        + ink_of_lines(column)
+        + ink_of_lines(@flow.held)
+        + @pieces.pending()
+      == (old self).pending()
     if @sheet.place(column, @layout, proof_only(none)) is some(page) { return page }
   }
 }
@@ -241,10 +264,12 @@ fn Paginator.drain_page(edit self, ending: Ending) -> Page? {
 
   claim if result is none and ending is :text { @pending().is_empty() }
   claim ink_of_page(result) + @pending() == (old self).pending()
+  claim @inputs == old @inputs and @printed() == (old self).printed() + ink_of_page(result)
   claim is_next_page(result, old self, self)
 
   loop {
     invariant @layout == old @layout and @ending == ending and @pending() == (old self).pending()
+    invariant @printed() == (old self).printed()
     invariant @sheet.lines == old @sheet.lines and @page_count() == (old self).page_count()
     decreases @flow.held.size
 
@@ -269,10 +294,18 @@ fn Sheet.place(
   proved require all_fit(column, layout.text_width)
   proved require are_next_columns(@columns, @lines, layout.rows, ending)
     and is_next_column(column, @left(), layout.rows, ending)
+  claim @earlier_ink == old @earlier_ink + ink_of_page(result)
   claim @left() == from_top((old self).left()[(old column).size..])
-  claim columns_fit(@columns, layout) and are_next_columns(@columns, @lines, layout.rows, ending)
+  claim @columns.size < layout.request.columns and columns_fit(@columns, layout)
+  claim are_next_columns(@columns, @lines, layout.rows, ending)
   claim if result is some(page) {
-    page_fits(page, layout) and are_next_columns(page.columns, old @lines, layout.rows, ending)
+    page_fits(page, layout)
+      and page.columns.size == layout.request.columns
+      and are_next_columns(page.columns, old @lines, layout.rows, ending)
+      and @lines == left_after(page.columns, old @lines)
+      and page.number == @earlier_pages == old @earlier_pages + 1
+  } else {
+    @lines == old @lines and @earlier_pages == old @earlier_pages
   }
 
   claim ink_of_page(result) + ink_of_columns(@columns)
@@ -290,6 +323,7 @@ fn Sheet.turn(edit self) -> Page {
 
   proof filling.starts_with_text(@columns, @lines)
   @earlier_pages += 1
+  @earlier_ink = proof_only(@earlier_ink + ink_of_columns(@columns))
   @lines = proof_only(@left())
   Page { number: @earlier_pages, columns: replace(edit @columns, []) }
 }

@@ -2,14 +2,13 @@
 import net
 import tasks
 import server/listener
+import ./input { byte_order_mark, form_feed, ink_of_inputs, inputs_of }
 import ./layout { Layout }
 import ./paginator { Paginator }
 import ./render
 import ./request
 
 const max_line_size = 64 << 10
-const form_feed: u8 = 0x0c
-const byte_order_mark = "\u{feff}"
 
 // A feed may be quiet for a long while, and it loses its page numbers if it has to reconnect.
 const text_timeout = 1h
@@ -116,11 +115,31 @@ fn read_text_line(edit connection: listener.Connection, end_mark: Text?) -> List
 
 fn print_line(edit connection: listener.Connection, edit paginator: Paginator, line: [u8]) {
   proved require paginator.needs_text()
-  claim if succeeds { paginator.needs_text() }
+  claim paginator.layout == (old paginator).layout
+  claim if succeeds {
+    paginator.needs_text() and paginator.inputs == (old paginator).inputs + inputs_of(line)
+  }
 
-  has_page_break = line.has(form_feed)
+  text = line.strip_prefix(byte_order_mark) else line
+  has_page_break = text.has(form_feed)
+  spec parts = text.parts(form_feed)
+  spec var done = 0
   var is_first = true
-  for part in (line.strip_prefix(byte_order_mark) else line).split(form_feed) {
+  for part in text.split(form_feed) {
+    invariant 0 <= done <= parts.size
+      and _rest.remaining() == parts[done..]
+      and is_first == (done == 0)
+    invariant paginator.needs_text() and paginator.layout == (old paginator).layout
+    invariant paginator.inputs
+      == (old paginator).inputs
+        + if has_page_break or is_first {
+          input.between_form_feeds(parts[..done])
+        } else {
+          [:line(text)]
+        }
+
+    prove part == parts[done] and parts[..done + 1][..done] == parts[..done]
+    spec done += 1
     if not is_first {
       paginator.end(:page)
       send_pages(edit connection, edit paginator)
@@ -135,6 +154,7 @@ fn print_line(edit connection: listener.Connection, edit paginator: Paginator, l
 
 fn send_pages(edit connection: listener.Connection, edit paginator: Paginator) {
   claim if succeeds { paginator.needs_text() }
+  claim paginator.layout == (old paginator).layout and paginator.inputs == (old paginator).inputs
 
   // Nothing is still held once the end of a text has been sent.
   claim if succeeds and (old paginator).ending == :text { paginator.pending().is_empty() }
