@@ -70,9 +70,32 @@ fn negotiate(edit connection: listener.Connection, arguments: Str) -> Layout? {
 // Reads one text, and sends each page as soon as it's finished. If the text is cut short, this
 // sends the pages for what arrived, and then fails.
 fn paginate(edit connection: listener.Connection, agreed: Layout, end_mark: Text?) {
+  // Each line that's read is printed once, before the next is read.
+  claim before print_line(_, _, line) {
+    print_line.calls.size + 1 == read_text_line.calls.size
+      and last read_text_line(_, end_mark) returned some(next)
+      and line == next
+  }
+
+  claim before read_text_line(_, _) { print_line.calls.size == read_text_line.calls.size }
+
+  // The caller is told `done` only if the text wasn't cut short, and every page was sent.
+  claim before send_done(_, finished, _) {
+    last read_text_line(_, end_mark) returned none
+      and print_line never failed
+      and send_pages never failed
+      and finished.layout == agreed
+  }
+
+  claim if succeeds { send_done.calls.size == 1 }
+
   var paginator = Paginator(agreed), interruption: listener.EndReason? = none
+  spec var lines: List<List<u8>> = []
   connection.idle_timeout = text_timeout
   loop {
+    invariant paginator.needs_text() and paginator.layout == agreed and interruption is none
+    invariant paginator.inputs == lines.flat_map(line => inputs_of(line))
+
     connection.mark_idle()  // A shutdown can't wait for the end of an endless text.
     next = read_text_line(edit connection, end_mark) catch reason {
       if reason is :aborted { fail reason }
@@ -80,7 +103,9 @@ fn paginate(edit connection: listener.Connection, agreed: Layout, end_mark: Text
       break
     }
 
-    print_line(edit connection, edit paginator, next else break)
+    line = next else break
+    spec lines += [line]
+    print_line(edit connection, edit paginator, line)
   }
 
   paginator.end(:text)
@@ -95,12 +120,44 @@ fn paginate(edit connection: listener.Connection, agreed: Layout, end_mark: Text
     fail reason
   }
 
-  connection.send("done pages={paginator.page_count()}\n")
+  send_done(edit connection, paginator, proof_only(lines))
   connection.idle_timeout = options.idle_timeout
+}
+
+// `lines` are all that were read. Their text has to be on the pages, once and in order.
+fn send_done(
+  edit connection: listener.Connection,
+  paginator: Paginator,
+  lines: ProofOnly<List<List<u8>>>,
+) {
+  spec inputs = lines.flat_map(line => inputs_of(line))
+  proved require paginator.inputs == inputs + [:end(:text)]
+  proved require paginator.printed() == ink_of_inputs(inputs, paginator.layout.request.tab_stop)
+  claim before listener.Connection.send(_, bytes) {
+    bytes == "done pages={paginator.page_count()}\n".bytes
+  }
+
+  connection.send("done pages={paginator.page_count()}\n")
 }
 
 // Returns none at the end mark, or if there isn't one, when the caller has stopped sending.
 fn read_text_line(edit connection: listener.Connection, end_mark: Text?) -> List<u8>? {
+  // It takes nothing from the connection but that line, or the mark.
+  claim if succeeds {
+    taken = connection.consumed
+    before = (old connection).consumed
+    match (result, end_mark) {
+      (some(line), _) =>
+        is_one_line(taken, before + line) and (end_mark is not some(mark) or line != mark.bytes)
+      (none, some(mark)) => is_one_line(taken, before + mark.bytes)
+      (none, none) => taken == before
+    }
+  }
+
+  claim if succeeds and result is none and end_mark is none {
+    listener.Connection.read_line failed :closed
+  }
+
   line = connection.read_line(max_line_size) catch :closed {
     if connection.buffered_size() == 0 {
       if end_mark is none { return none }
@@ -113,9 +170,15 @@ fn read_text_line(edit connection: listener.Connection, end_mark: Text?) -> List
   if end_mark is some(mark) and line == mark.bytes { none } else { line }
 }
 
+// `taken` is `text` and its line ending, if it has one.
+spec fn is_one_line(taken: [u8], text: [u8]) -> Bool {
+  taken == text or taken == text + "\n".bytes or taken == text + "\r\n".bytes
+}
+
 fn print_line(edit connection: listener.Connection, edit paginator: Paginator, line: [u8]) {
   proved require paginator.needs_text()
   claim paginator.layout == (old paginator).layout
+  claim if succeeds { send_pages never failed }
   claim if succeeds {
     paginator.needs_text() and paginator.inputs == (old paginator).inputs + inputs_of(line)
   }
