@@ -99,6 +99,22 @@ test "a text may be quiet for an hour, and then what was held is sent" with scen
   })
 }
 
+test "a text with no end mark isn't done just because it's interrupted" with scenarios {
+  with_server(() => {
+    _ = send("a", "layout 9x3\ntext\nheld\n")
+    is_shutdown = each(true, false)
+    if is_shutdown { send_sigterm() }
+    wait(if is_shutdown { 4s } else { 61m })
+    reason = if is_shutdown {
+      "the server is shutting down"
+    } else {
+      "nothing arrived for too long"
+    }
+
+    expect send("a", "") == "{held_page}error {reason}\n"
+  })
+}
+
 test "a line that's too long ends the text, after the lines before it" with scenarios {
   with_server(() => {
     _ = send("a", held_text)

@@ -58,6 +58,14 @@ fn check_endless(port: net.Port) {
   block = "The amount falls due on the last day of the month.\n".repeat(1000)
   reply = exchange(port, "layout 72x52 wrap number columns=2 header=Ledger\ntext\n", block, 600)
   check(reply.count("month.") == 600_000 and reply.ends_with("done pages=12000\n"), "a long text")
+
+  // As lines, these blank ones would be too.
+  opening = "layout 9x3\ntext\na\nb\n# H\n"
+  blanks = "\n".repeat(5_000_000)
+  one_page = "ok width=9 rows=3\npage 1\na\nb\n# H\ndone pages=1\n"
+  check(exchange(port, opening + blanks) == one_page, "blank lines at the end")
+  moved = "ok width=9 rows=3\npage 1\na\nb\n\npage 2\n# H\n\n\npage 3\nc\n\n\ndone pages=3\n"
+  check(exchange(port, opening + blanks + "c\n") == moved, "blank lines below a heading")
 }
 
 fn check_many_callers(port: net.Port) {
