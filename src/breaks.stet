@@ -89,9 +89,4 @@ pub proof fn ignores_later(lines: [Line], later: [Line], rows: Int, size: Int) {
   require rows + lookahead <= lines.size or every line in later { line.kind() is not :body }
   claim keeps_headings(lines + later, rows, size) == keeps_headings(lines, rows, size)
   claim keeps_paragraphs(lines + later, rows, size) == keeps_paragraphs(lines, rows, size)
-
-  prove every other in 1..rows + 1 {
-    strands_heading(lines + later, other) == strands_heading(lines, other)
-      and strands_line(lines + later, other) == strands_line(lines, other)
-  }
 }

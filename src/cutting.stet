@@ -99,8 +99,6 @@ proof fn folded_parts(line: [Glyph], from: Int, to: Int, room: Int) {
 
   cut = from + edge(line[from..to], room)
   trimmed_part(line, from, cut, 0)
-  prove line[from..to][..cut - from] == line[from..cut]
-    and line[from..to][cut - from..] == line[cut..to]
   if cut < to { folded_parts(line, cut, to, room) }
 }
 
@@ -112,9 +110,6 @@ proof fn wrapped_parts(line: [Glyph], from: Int, to: Int, indent: Int, room: Int
   cut = from + word_edge(line[from..to], room)
   next = to - trim_start(line[cut..to]).size
   trimmed_part(line, from, cut, indent)
-  prove line[from..to][..cut - from] == line[from..cut]
-    and line[from..to][cut - from..] == line[cut..to]
-  prove trim_start(line[cut..to]) == line[next..to]
   if next < to { wrapped_parts(line, next, to, indent, room) }
 }
 
@@ -123,6 +118,5 @@ proof fn trimmed_part(line: [Glyph], from: Int, to: Int, indent: Int) {
   claim is_part(trim_start(blank_run(indent) + trim_end(line[from..to])), line)
 
   piece = trim_end(line[from..to])
-  prove trim_start(blank_run(indent) + piece) == trim_start(piece)
   prove is_part_at(trim_start(piece), line, from + piece.size - trim_start(piece).size)
 }

@@ -69,6 +69,7 @@ pub proof fn stays_next(column: [Line], lines: [Line], rows: Int, later: [Line],
   require is_next_column(column, lines, rows, none)
   claim is_next_column(column, lines + later, rows, ending)
 
+  // This is why the flow only has to see two lines past a column.
   breaks.ignores_later(lines, later, rows, column.size)
 }
 
@@ -76,7 +77,7 @@ pub proof fn from_top_joins(lines: [Line], later: [Line]) {
   claim from_top(from_top(lines) + later) == from_top(lines + later)
 }
 
-pub proof fn stay_next(
+pub proof fn columns_stay_next(
   columns: [Column],
   lines: [Line],
   rows: Int,
@@ -90,14 +91,9 @@ pub proof fn stay_next(
   if columns.last() is some(last) {
     earlier = columns[..columns.size - 1]
     left = left_after(earlier, lines)
-    stay_next(earlier, lines, rows, later, ending)
+    columns_stay_next(earlier, lines, rows, later, ending)
     stays_next(last, left, rows, later, ending)
     starts_with_text(earlier, lines)
-    prove from_top(left + later) == left + later
-    prove (left + later)[last.size..] == left[last.size..] + later
-    from_top_joins(left[last.size..], later)
-  } else {
-    from_top_joins(lines, later)
   }
 }
 
@@ -112,8 +108,4 @@ pub proof fn after_column(lines: [Line], later: [Line], size: Int) {
   claim if size > 0 { from_top(lines + later) == lines + later }
   claim size <= from_top(lines + later).size
   claim from_top(from_top(lines[size..]) + later) == from_top(from_top(lines + later)[size..])
-
-  from_top_joins(lines[size..], later)
-  from_top_joins(lines + later, [])
-  prove (lines + later)[size..] == lines[size..] + later
 }

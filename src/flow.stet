@@ -67,16 +67,13 @@ pub fn Flow.release_blank(edit self, later: ProofOnly<List<Line>>) -> Column? {
   claim ink_of_lines(result else []) + ink_of_lines(@held) == ink_of_lines(old @held)
   claim @blanks < old @blanks
 
-  spec before = @waiting()
   @blanks -= 1
   @held.push(blank_line())
   spec after = range_list(0, @blanks).map(_ => blank_line())
-  prove @held + after == before
   if @held.size < @rows + lookahead { return none }
   spec seen = @held
   column = take_column(edit @held, edit @blanks, @held.size, @rows)
   proof breaks.ignores_later(seen, after + later, @rows, column.size)
-  prove before + later == seen + (after + later)
   column
 }
 
@@ -105,7 +102,6 @@ pub fn Flow.drain(edit self, ending: Ending) -> Column? {
   count = due_count(@held, ending)
   if count == 0 { return none }
   spec before = @waiting()
-  prove is_nothing_due(before[count..], ending)
   prove before[..count] == @held[..count] and before[..count] + before[count..] == before
   column = take_column(edit @held, edit @blanks, count, @rows)
   proof if count > @rows {

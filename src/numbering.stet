@@ -42,9 +42,6 @@ pub fn columns_of(page: Page, layout: Layout) -> List<Column> {
   for at, column in page.columns {
     invariant numbered.size == at and 0 <= count <= at * layout.rows
     invariant count == page.columns[..at].sum(each => printed_count(each))
-    invariant every i in 0..at {
-      every row, line in numbered[i] { line.text == cell(page, i, row, layout) }
-    }
 
     numbered.push(number_column(column, count, layout))
     count += column.count(line => line.kind() is not :blank)

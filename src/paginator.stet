@@ -69,7 +69,7 @@ pub spec fn Paginator.pending(self) -> [Glyph] {
   ink_of_columns(@sheet.columns) + ink_of_lines(@flow.held) + @pieces.pending()
 }
 
-// The same as whole lines, with their spaces and the blank ones.
+// That text as whole lines, which have their spaces and include the blank ones.
 pub spec fn Paginator.pending_lines(self) -> [Line] { @sheet.lines }
 
 // The lines that are still to come from the caller's latest line.
@@ -122,7 +122,7 @@ pub fn Paginator.add(edit self, bytes: [u8]) {
   }
 
   spec added = lines_of(@pieces.remaining(), @is_in_heading, @section)
-  proof filling.stay_next(@sheet.columns, @sheet.lines, @layout.rows, added, none)
+  proof filling.columns_stay_next(@sheet.columns, @sheet.lines, @layout.rows, added, none)
   proof filling.from_top_joins(@flow.waiting(), added)
   @sheet.lines = proof_only(@sheet.lines + added)
   @inputs = proof_only(@inputs + [:line(bytes)])
@@ -146,7 +146,7 @@ pub fn Paginator.end(edit self, ending: Ending) {
   claim @pending_lines() == (old self).pending_lines() and @page_count() == (old self).page_count()
   claim @inputs == old @inputs + [:end(ending)] and @printed() == (old self).printed()
 
-  proof filling.stay_next(@sheet.columns, @sheet.lines, @layout.rows, [], ending)
+  proof filling.columns_stay_next(@sheet.columns, @sheet.lines, @layout.rows, [], ending)
   @ending = ending
   @inputs = proof_only(@inputs + [:end(ending)])
 }
@@ -235,17 +235,12 @@ fn next_column(
     or (pieces == old pieces and flow.blanks < old flow.blanks)
 
   spec uncut = lines_of(pieces.remaining(), is_heading, section)
-  spec waiting = flow.waiting()
-  if flow.blanks > 0 and pieces.has_text() {
-    column = flow.release_blank(proof_only(uncut))
-    proof filling.after_column(waiting, uncut, (column else []).size)
-    return column
-  }
+  if flow.blanks > 0 and pieces.has_text() { return flow.release_blank(proof_only(uncut)) }
 
+  spec waiting = flow.waiting()
   line = line_of(try pieces.next(), is_heading, section)
   spec later = lines_of(pieces.remaining(), is_heading, section)
   spec seen = waiting + [line]
-  prove uncut == [line] + later
   prove waiting + uncut == seen + later
   column = flow.add(line)
   proof filling.after_column(seen, later, (column else []).size)
@@ -312,7 +307,6 @@ fn Sheet.place(
     == ink_of_columns(old @columns) + ink_of_lines(old column)
 
   @columns.push(column)
-  prove @columns[..@columns.size - 1] == old @columns
   if @columns.size < layout.request.columns { return none }
   @turn()
 }

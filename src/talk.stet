@@ -93,7 +93,6 @@ fn paginate(edit connection: listener.Connection, agreed: Layout, end_mark: Text
   spec var lines: List<List<u8>> = []
   connection.idle_timeout = text_timeout
   loop {
-    invariant paginator.needs_text() and paginator.layout == agreed and interruption is none
     invariant paginator.inputs == lines.flat_map(line => inputs_of(line))
 
     connection.mark_idle()  // A shutdown can't wait for the end of an endless text.

@@ -90,28 +90,7 @@ pub fn Pieces.next(edit self) -> List<Glyph>? {
   size = if @keeps_words { size_in_whole_words(rest, room) } else { fitting_size(rest, room) }
   gap = if @keeps_words { leading_spaces(rest[size..]) } else { 0 }
   piece = spaces(@indent) + without_trailing_spaces(rest[..size])
-  prove rest[size..][gap..] == @text[@at + size + gap..]
-  prove if @keeps_words {
-    @remaining()
-      == [piece]
-        + if @at + size + gap == @text.size {
-          []
-        } else {
-          cutting.wrapped(@text[@at + size + gap..], @indent, room)
-        }
-  } by {
-    unfold cutting.wrapped(rest, @indent, room) 1
-  }
-
-  prove if not @keeps_words {
-    @remaining()
-      == [piece]
-        + if @at + size == @text.size { [] } else { cutting.folded(@text[@at + size..], room) }
-  } by {
-    prove size == cutting.edge(rest, room)
-    unfold cutting.folded(rest, room) 1
-  }
-
+  prove if not @keeps_words { size == cutting.edge(rest, room) }
   @at += size + gap
   @is_done = @at == @text.size
   piece
