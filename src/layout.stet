@@ -114,3 +114,10 @@ pub fn Layout.column_width(self) -> Int { @margin + @text_width }
 
 // The print position where a column begins, counting both from 0.
 pub fn Layout.column_start(self, column: Int) -> Int { column * (@column_width() + @request.gap) }
+
+// Lines that are side by side never run together, since the agreed gap is between their columns.
+pub proof fn columns_are_apart(layout: Layout, column: PageSize) {
+  claim layout.column_start(0) == 0
+  claim layout.column_start(column)
+    == layout.column_start(column - 1) + layout.margin + layout.text_width + layout.request.gap
+}
