@@ -91,6 +91,10 @@ pub fn Pieces.next(edit self) -> List<Glyph>? {
   gap = if @keeps_words { leading_spaces(rest[size..]) } else { 0 }
   piece = spaces(@indent) + without_trailing_spaces(rest[..size])
   prove if not @keeps_words { size == cutting.edge(rest, room) }
+
+  // Without these steps, the proof that no ink is lost takes a long search.
+  prove ink(piece) == ink(rest[..size]) and ink(rest[size..]) == ink(@text[@at + size + gap..])
+  prove ink(rest) == ink(rest[..size]) + ink(rest[size..])
   @at += size + gap
   @is_done = @at == @text.size
   piece
