@@ -56,12 +56,12 @@ Each page comes back as the line `page N`, and then exactly HEIGHT lines. After 
 The proofs follow a text from the lines that are read to the bytes that are handed to the connection. They take each line as it was decoded, with its tabs expanded.
 
 - **Size.** A page is sent as its `page N` line and exactly the agreed number of lines, and none of those is wider than agreed.
-- **Nothing is lost.** Each line that's read is split at its form feeds, and its characters go onto the pages once and in order. Each page is sent once, as it was drawn. `done` is sent only after the end mark, or the caller's close if there's no mark, and only when nothing is still held.
+- **Nothing is lost.** Each line that's read is split at its form feeds, and its characters go onto the pages once and in order, apart from spaces and a byte order mark. Each page is sent once, as it was drawn. `done` is sent only after the end mark, or the caller's close if there's no mark, and only when nothing is still held.
 - **Spaces.** A line loses only the spaces at its end and where it's cut. Past its indent, each piece is an unchanged stretch of the line. Where it's cut and how far it's indented are as src/cutting.stet says.
 - **Blank lines** are dropped only at the top of a column and at the end of the text.
 - **Position.** Each line is drawn whole, in its own row and column, with the agreed gap between columns. A row of the body has nothing else but line numbers.
 - **Numbers.** Pages are numbered 1, 2, 3 and so on, and `done` gives their count. A header ends with its page's number, if that fits on the line. A line's number is its place among the page's lines that aren't blank, down each column in turn.
-- **Headings.** Every piece of a line that begins with the mark is a heading. A page's column ends on a heading only if it has nothing but headings and blank lines, and no line of the paragraph would have fitted below them. The end of the text is the one exception.
+- **Headings.** Every piece of a line that begins with the mark is a heading, unless it's blank. A page's column ends on a heading only if it has nothing but headings and blank lines, and no line of the paragraph would have fitted below them. The end of the text is the one exception.
 - **Lone lines.** A paragraph's first or last line is stranded only at a form feed, or if every other break would strand a line or a heading. A column doesn't end early when a later break is clean, unless a form feed says to, and nothing moves to the next column just because of blank lines after it. These rules and the one for headings hold of the whole text, though the server sees only two lines past a column.
 - **Form feeds.** All the body text above one is sent before any more is added. Only a form feed or the end of the text leaves a page with columns to spare, and no page is empty.
 - **What's held.** Besides the latest line and the page that's being sent, a text holds less than a page of finished columns, at most a column and one line more, and a count of blank lines.
@@ -75,7 +75,7 @@ Generated texts go through the server, and every byte of the reply is compared w
 - Which break is chosen when none is clean, and which headings move past a form feed.
 - That a column is finished as soon as its break is known.
 - The title and the section in a header, and how much room headers and line numbers take.
-- `ok`, `conflict` and `error`, the pages of a text that's cut short, time limits and shutdown.
+- `ok`, `conflict` and `error`, sending what's held when a text is cut short, time limits and shutdown.
 - Memory in bytes. Ordinary text runs in about 3 MB however long it is, and the worst page that we could make took 62 MB. The server admits callers as if each needed 64 MB.
 
 It isn't proved that the server never panics. Indexes and arithmetic are checked at run time where they aren't proved, and a failed check ends that one connection, without `done`.
