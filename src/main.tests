@@ -148,6 +148,15 @@ test "a heading just above a form feed goes to the next page" with scenarios {
   })
 }
 
+test "blank lines that pad a page don't follow its last heading past the form feed" with scenarios {
+  with_server(() => {
+    _ = send("a", "layout 8x4\ntext END\n")
+    padding = "\n".repeat(each(1, 2, 3, 60))
+    expect send("a", "a\n# H\n{padding}\u{c}b\nc\nEND\n")
+      == "page 1\na\n\n\n\npage 2\n# H\nb\nc\n\ndone pages=2\n"
+  })
+}
+
 test "blank lines at the end of a text don't move its last heading" with scenarios {
   with_server(() => {
     _ = send("a", "layout 9x3\ntext END\n")
