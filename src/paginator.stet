@@ -160,6 +160,12 @@ pub fn Paginator.next_page(edit self) -> Page? {
   claim is_next_page(result, old self, self)
   claim if result is not none { @ending == old @ending }
   claim if result is none and old @ending == :text { @pending().is_empty() }
+
+  // The blank lines that pad a page never get onto the next one.
+  claim if result is none and old @ending == :page and @pending_lines().last() is some(last) {
+    last.kind() is :heading
+  }
+
   claim terminates
 
   if @ending is some(ending) { @drain_page(ending) } else { @fill_page() }

@@ -43,6 +43,21 @@ test "headings above a form feed move, apart from columns that they've filled" {
   expect shown(pages_of("bHHHHHfb", agreed)) == "b|HHH / HHb"
 }
 
+test "blank lines just above a form feed make no difference" {
+  (rows, columns) = (each(1..=5), each(1, 2))
+  agreed = layout_of(rows, columns)
+  (padding, below) = (".".repeat(each(1, 2, 7)), each("bb", ".Hb", "fb"))
+  for code in 0..3.pow(5) {
+    above = code.to_radix(3, 5).replace("0", ".").replace("1", "b").replace("2", "H")
+
+    // If the last headings overflow a column, any line may finish it before the form feed comes.
+    headings = above[(above.find_last('b') else -1) + 1..].trim_chars(".")
+    if headings.size > rows { continue }
+    expect shown(pages_of("{above}{padding}f{below}", agreed))
+      == shown(pages_of("{above}f{below}", agreed))
+  }
+}
+
 test "every short text with form feeds gets the model's pages" {
   set_time_limit(120s)
   (rows, columns) = each((1, 1), (1, 3), (2, 2), (3, 1), (3, 2), (4, 2))
