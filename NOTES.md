@@ -2,7 +2,7 @@
 
 ## Open questions about the spec
 - **What if headings alone fill a column?** Then every break ends the column with a heading, and the third rule can't be met. Headings that follow one another count as one heading, which is then too tall for a fresh column. A heading that ends the text has no next lines, so it ends its column, even if blank lines follow it.
-- **Are blank lines and spaces body text?** We say no. Blank lines are dropped at the top of a column and at the end of the text, and spaces at the end of a line and where it's wrapped. All others are kept.
+- **Are blank lines and spaces body text?** We say no. Blank lines are dropped at the top of a column, just above a form feed and at the end of the text, and spaces at the end of a line and where it's wrapped. All others are kept.
 - **How is a heading recognized in plain text?** By the mark that its line begins with, which the caller may choose. The mark is printed too. A blank line is never a heading.
 
 ## Rules that must always hold

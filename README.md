@@ -58,7 +58,7 @@ The proofs follow a text from the lines that are read to the bytes that are hand
 - **Size.** A page is sent as its `page N` line and exactly the agreed number of lines, and none of those is wider than agreed.
 - **Nothing is lost.** Each line that's read is split at its form feeds, and its characters go onto the pages once and in order, apart from spaces and a byte order mark. Each page is sent once, as it was drawn. `done` is sent only after the end mark, or the caller's close if there's no mark, and only when nothing is still held.
 - **Spaces.** A line loses only the spaces at its end and where it's cut. Past its indent, each piece is an unchanged stretch of the line. Where it's cut and how far it's indented are as src/cutting.stet says.
-- **Blank lines** are dropped only at the top of a column and at the end of the text.
+- **Blank lines** are dropped only at the top of a column, just above a form feed and at the end of the text.
 - **Position.** Each line is drawn whole, in its own row and column, with the agreed gap between columns. A row of the body has nothing else but line numbers.
 - **Numbers.** Pages are numbered 1, 2, 3 and so on, and `done` gives their count. A header ends with its page's number, if that fits on the line. A line's number is its place among the page's lines that aren't blank, down each column in turn.
 - **Headings.** Every piece of a line that begins with the mark is a heading, unless it's blank. A page's column ends on a heading only if it has nothing but headings and blank lines, and no line of the paragraph would have fitted below them. The end of the text is the one exception.

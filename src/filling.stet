@@ -64,6 +64,12 @@ pub spec fn from_top(lines: [Line]) -> [Line] {
   lines[lines.find_where(line => line.kind() is not :blank) else lines.size..]
 }
 
+// They're also dropped at the end of the text, and just above a form feed.
+pub spec fn to_foot(lines: [Line]) -> [Line] {
+  last = lines.find_last_where(line => line.kind() is not :blank) else return []
+  lines[..last + 1]
+}
+
 // A column that's right for the lines so far is right for the whole text, whatever comes next.
 pub proof fn stays_next(column: [Line], lines: [Line], rows: Int, later: [Line], ending: Ending?) {
   require is_next_column(column, lines, rows, none)

@@ -1,6 +1,6 @@
 // Holds lines until it's clear where their column ends.
 import ./breaks { keeps_headings, keeps_paragraphs, lookahead }
-import ./filling { from_top, has_text, is_next_column, is_nothing_due }
+import ./filling { from_top, has_text, is_next_column, is_nothing_due, to_foot }
 import ./glyphs { ink, width }
 import ./layout { PageSize }
 import ./lines { Line, all_fit, blank_line, ink_of_lines }
@@ -109,6 +109,16 @@ pub fn Flow.drain(edit self, ending: Ending) -> Column? {
   }
 
   column
+}
+
+// Drops the blank lines below the last of the text, so that they don't move to the next page with
+// it.
+pub fn Flow.drop_padding(edit self) {
+  claim @waiting() == to_foot((old self).waiting())
+  claim ink_of_lines(@held) == ink_of_lines(old @held)
+
+  @held.truncate(due_count(@held, :text))
+  @blanks = 0
 }
 
 // How many lines go before `ending`. Headings just above a page break wait for the next page.

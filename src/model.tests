@@ -208,6 +208,7 @@ pub fn pages_of(sketch: Str, rows: Int, columns_on_a_page: Int) -> List<List<Tex
       moved = without_top_blanks(moved[size..])
     }
 
+    moved = copy moved.trim_chars(".")
     for page in columns.chunks(columns_on_a_page) { pages.push(page) }
   }
 

@@ -1,6 +1,6 @@
 // Runs one text through the agreed stages, a line at a time.
 import ./cutting { pieces_of }
-import ./filling { are_next_columns, from_top, is_next_column, is_nothing_due, left_after }
+import ./filling { are_next_columns, from_top, is_next_column, is_nothing_due, left_after, to_foot }
 import ./flow { Column, Ending, Flow }
 import ./glyphs { Glyph, decoded, ink }
 import ./header
@@ -186,7 +186,8 @@ pub spec fn is_next_page(next: Page?, before: Paginator, after: Paginator) -> Bo
         or is_nothing_due(after.pending_lines(), before.ending))
   } else {
     after.page_count() == before.page_count()
-      and after.pending_lines() == lines
+      and after.pending_lines()
+        == (if before.ending is none { lines } else { to_foot(from_top(lines)) })
       and (before.ending is none or is_nothing_due(from_top(lines), before.ending))
   }
 }
@@ -280,6 +281,8 @@ fn Paginator.drain_page(edit self, ending: Ending) -> Page? {
   }
 
   if not @sheet.columns.is_empty() { return @sheet.turn() }
+  @flow.drop_padding()
+  @sheet.lines = proof_only(@flow.waiting())
   @ending = none
   none
 }

@@ -38,7 +38,7 @@ fn layout_of(rows: Int, columns: Int) -> Layout {
 
 test "headings above a form feed move, apart from columns that they've filled" {
   agreed = layout_of(3, 3)
-  expect shown(pages_of("bH.....fb", agreed)) == "b / H|b"
+  expect shown(pages_of("bH.....fb", agreed)) == "b / Hb"
   expect shown(pages_of("bHHHHfb", agreed)) == "b / HHH|Hb"
   expect shown(pages_of("bHHHHHfb", agreed)) == "b|HHH / HHb"
 }
