@@ -35,6 +35,11 @@ test "a wrapped heading moves as a whole" {
   expect pages("6x4 wrap", "a\nb\n# Late fees\nc\nd") == ["a|b|||", "# Late|fees|c|d|"]
 }
 
+test "a heading goes with its paragraph if the one above it is too tall to" {
+  expect pages("9x4 wrap", "# Terms of payment\n## Fees\nb\nc")
+    == ["# Terms|of|payment||", "## Fees|b|c||"]
+}
+
 test "tabs are expanded before lines are cut" {
   expect pages("8x3 tabs=4 wrap", "a\tb\n\tlong line") == ["a   b|   long|   line|"]
 }
