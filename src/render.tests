@@ -40,6 +40,21 @@ test "a heading goes with its paragraph if the one above it is too tall to" {
     == ["# Terms|of|payment||", "## Fees|b|c||"]
 }
 
+test "a heading that would fit with two more lines ends a column only if any break would end on one" {
+  rows = each(1..=6)
+  heights = [each(1..=7), each(0..=7), each(0..=7)]
+
+  // Each heading is folded into lines that say how tall it is.
+  headings = heights.filter(height => height > 0).map(height => "#{height}".repeat(height) + "\n")
+  for column in pages("2x{rows}", each("", "b\n") + headings.join("") + "b\nb") {
+    would_fit = column.split('|').list()[..rows].map(line => {
+      line.strip_prefix("#")?.to_int() is some(height) and height + 2 <= rows
+    })
+
+    if would_fit[rows - 1] { expect not would_fit.has(false) }
+  }
+}
+
 test "tabs are expanded before lines are cut" {
   expect pages("8x3 tabs=4 wrap", "a\tb\n\tlong line") == ["a   b|   long|   line|"]
 }
