@@ -1,7 +1,7 @@
 # Notes
 
 ## Open questions about the spec
-- **What if headings alone fill a column?** Then every break ends the column with a heading, and the third rule can't be met. Headings that follow one another count as one heading, which is then too tall for a fresh column. A heading that ends the text has no next lines, so it ends its column, even if blank lines follow it.
+- **What if headings alone fill a column?** Then every break ends the column with a heading. We end it on one that's too tall to fit with two more lines, if there is one. If there isn't, the third rule can't be met, and the column is filled. A break at a blank line comes before either, so `# Title`, a blank, `## Part` and a blank fill a column of four rows, and the paragraph goes in the next. A heading that ends the text has no next lines, so it ends its column, even if blank lines follow it.
 - **Are blank lines and spaces body text?** We say no. Blank lines are dropped at the top of a column, just above a form feed and at the end of the text, and spaces at the end of a line and where it's wrapped. All others are kept.
 - **How is a heading recognized in plain text?** By the mark that its line begins with, which the caller may choose. The mark is printed too. A blank line is never a heading.
 

@@ -61,7 +61,7 @@ The proofs follow a text from the lines that are read to the bytes that are hand
 - **Blank lines** are dropped only at the top of a column, just above a form feed and at the end of the text.
 - **Position.** Each line is drawn whole, in its own row and column, with the agreed gap between columns. A row of the body has nothing else but line numbers.
 - **Numbers.** Pages are numbered 1, 2, 3 and so on, and `done` gives their count. A header ends with its page's number, if that fits on the line. A line's number is its place among the page's lines that aren't blank, down each column in turn.
-- **Headings.** Every piece of a line that begins with the mark is a heading, unless it's blank. A page's column ends on a heading only if it has nothing but headings and blank lines, and no line of the paragraph would have fitted below them. The end of the text is the one exception.
+- **Headings.** Every piece of a line that begins with the mark is a heading, unless it's blank. A page's column ends on a heading only if it has nothing but headings and blank lines, and no line of the paragraph would have fitted below them. Its last row holds a heading that would fit in a fresh column with two more lines only if every row does. The end of the text is the one exception to both.
 - **Lone lines.** A paragraph's first or last line is stranded only at a form feed, or if every other break would strand a line or a heading. A column doesn't end early when a later break is clean, unless a form feed says to, and nothing moves to the next column just because of blank lines after it. These rules and the one for headings hold of the whole text, though the server sees only two lines past a column.
 - **Form feeds.** All the body text above one is sent before any more is added. Only a form feed or the end of the text leaves a page with columns to spare, and no page is empty.
 - **What's held.** Besides the latest line and the page that's being sent, a text holds less than a page of finished columns, at most a column and one line more, and a count of blank lines.

@@ -5,7 +5,7 @@ import ./lines { Line }
 pub const lookahead = 2
 
 // What can be wrong with a break, from harmless to worst.
-type Flaw = harmless | lone_line | heading_above_blanks | heading_last
+type Flaw = harmless | lone_line | heading_above_blanks | tall_heading_last | short_heading_last
 
 // Returns how many of `lines` go in a column. It's the most that have the least flaw.
 pub fn choose(lines: [Line], rows: Int) -> Size {
@@ -32,7 +32,8 @@ fn flaw(lines: [Line], size: Int) -> Flaw {
 
   last = lines[..size].find_last_where(line => line.kind() is not :blank) else return :harmless
   if lines[last].kind() is :heading {
-    return if last == size - 1 { :heading_last } else { :heading_above_blanks }
+    if last < size - 1 { return :heading_above_blanks }
+    return if lines[last].role is :tall_heading { :tall_heading_last } else { :short_heading_last }
   }
 
   splits_paragraph = is_body(lines, size - 1) and is_body(lines, size)
@@ -47,9 +48,15 @@ pub spec fn keeps_headings(lines: [Line], rows: Int, size: Int) -> Bool {
   require 1 <= size <= rows < lines.size
 
   // A heading is the last line only if headings fill a fresh column by themselves. It's the last
-  // that can be seen only if a fresh column would hold no line of its paragraph.
+  // that can be seen only if a fresh column would hold no line of its paragraph. A short one is the
+  // last line only if every break would end on a short one.
   (lines[size - 1].kind() is not :heading or every i in 0..rows { lines[i].kind() is :heading })
     and (not strands_heading(lines, size) or every i in 0..rows { lines[i].kind() is not :body })
+    and (not is_short_heading(lines[size - 1]) or every i in 0..rows { is_short_heading(lines[i]) })
+}
+
+spec fn is_short_heading(line: Line) -> Bool {
+  line.kind() is :heading and line.role is :short_heading
 }
 
 // The rule for paragraphs. A break that isn't clean, or that leaves rows empty, had no clean one to

@@ -1,8 +1,15 @@
-// A sketch has a character for each line: H for a heading, b for body text and . for a blank.
-// Returns it with a bar where a column of `rows` rows ends.
+import ./lines { Role }
+
+// Returns a sketch, as model.tests describes one, with a bar where a column of `rows` rows ends.
 fn broken(sketch: Str, rows: Int) -> Text {
   sketched = sketch.char_list().map(mark => {
-    Line { text: if mark == '.' { [] } else { ['x'] }, is_heading: mark == 'H' }
+    role: Role = match mark {
+      'H' => :short_heading
+      'T' => :tall_heading
+      else => :body
+    }
+
+    Line { text: if mark == '.' { [] } else { ['x'] }, role }
   })
 
   size = choose(sketched, rows)
@@ -35,4 +42,6 @@ test "when every break is flawed, headings come first" {
   expect broken("bHb", 1) == "b|Hb"
   expect broken("H.Hbb", 3) == "H.|Hbb"
   expect broken("HHHHb", 3) == "HHH|Hb"
+  expect broken("TTHbb", 3) == "TT|Hbb"
+  expect broken("HTTbb", 3) == "HTT|bb"
 }

@@ -2,7 +2,10 @@ import ./model
 
 // A sketch has a character for each line: H for a heading, b for body text and . for a blank.
 fn line_for(mark: Char) -> Line {
-  Line { text: if mark == '.' { [] } else { [mark] }, is_heading: mark == 'H' }
+  Line {
+    text: if mark == '.' { [] } else { [mark] },
+    role: if mark == 'H' { :short_heading } else { :body },
+  }
 }
 
 fn sketch_of(column: [Line]) -> Text {

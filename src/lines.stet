@@ -3,21 +3,24 @@ import ./glyphs { Glyph, ink, width }
 
 pub type Kind = blank | heading | body
 
+// What one of the caller's lines is. A short heading fits in a column with two more lines.
+pub type Role = body | short_heading | tall_heading
+
 pub data Line {
   text: List<Glyph>,
-  is_heading: Bool = false,
+  role: Role = :body,
   section: Frozen<List<Glyph>>? = none,  // the name of the heading that this line is in or under
 }
 
 pub fn blank_line() -> Line { Line { text: [] } }
 
 // All blank lines are alike, so that a count can stand for them.
-pub fn line_of(take text: List<Glyph>, is_heading: Bool, section: Frozen<List<Glyph>>?) -> Line {
-  if text.is_empty() { blank_line() } else { Line { text, is_heading, section } }
+pub fn line_of(take text: List<Glyph>, role: Role, section: Frozen<List<Glyph>>?) -> Line {
+  if text.is_empty() { blank_line() } else { Line { text, role, section } }
 }
 
 pub fn Line.kind(self) -> Kind {
-  if @text.is_empty() { :blank } else if @is_heading { :heading } else { :body }
+  if @text.is_empty() { :blank } else if @role is :body { :body } else { :heading }
 }
 
 pub spec fn ink_of_lines(lines: [Line]) -> [Glyph] { lines.flat_map(line => ink(line.text)) }
@@ -27,17 +30,9 @@ pub spec fn all_fit(lines: [Line], room: Int) -> Bool {
 }
 
 // The pieces of one of the caller's lines. If that's a heading, so is each piece.
-pub spec fn lines_of(
-  pieces: [List<Glyph>],
-  is_heading: Bool,
-  section: Frozen<List<Glyph>>?,
-) -> [Line] {
+pub spec fn lines_of(pieces: [List<Glyph>], role: Role, section: Frozen<List<Glyph>>?) -> [Line] {
   require every piece in pieces { piece.size <= Size.max_items() }
   claim result.size == pieces.size and every at, piece in pieces { result[at].text == piece }
 
-  pieces.map(text => if text.is_empty() {
-    blank_line()
-  } else {
-    Line { text, is_heading, section }
-  })
+  pieces.map(text => if text.is_empty() { blank_line() } else { Line { text, role, section } })
 }

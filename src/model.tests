@@ -1,6 +1,6 @@
 // A slow, plain model of NOTES.md, which sees a whole text at once and shares no code with the
 // server. A sketch has a character for each line: H for a heading, b for body text and . for a
-// blank. An f is a form feed.
+// blank. A T is a line of a heading that's too tall to fit with two more, and an f is a form feed.
 import unicode
 
 pub data Stages {
@@ -41,7 +41,7 @@ data Printed { kind: Text, text: Text = "", section: Text = "" }
 // All that the server sends for a text.
 pub fn reply_to(text: [u8], stages: Stages) -> Text {
   lines = printed_lines(text, stages)
-  var unset = lines.filter(line => line.kind == "b" or line.kind == "H").reversed(), reply = ""
+  var unset = lines.filter(line => line.kind != "." and line.kind != "f").reversed(), reply = ""
   pages = pages_of(sketch_of(text, stages), stages.rows, stages.columns)
   for at, page in pages {
     reply.add("page {at + 1}\n")
@@ -83,8 +83,10 @@ fn printed_lines(text: [u8], stages: Stages) -> List<Printed> {
       is_heading =
         not stages.mark.is_empty() and line.starts_with(stages.mark) and not line.is_blank()
       if is_heading { section = section_name(line, stages.mark) }
-      for piece in pieces_of(line.trim_end(), stages) {
-        kind = if piece.is_empty() { "." } else if is_heading { "H" } else { "b" }
+      pieces = pieces_of(line.trim_end(), stages)
+      heading = if pieces.size > stages.rows - 2 { "T" } else { "H" }
+      for piece in pieces {
+        kind = if piece.is_empty() { "." } else if is_heading { heading } else { "b" }
         printed.push(Printed { kind, text: piece, section })
       }
     }
@@ -185,8 +187,9 @@ fn best_break(text: Str, rows: Int) -> Int {
 }
 
 fn badness(above: Str, below: Str) -> Int {
-  if above.ends_with("H") { return 3 }
-  if above.trim_chars(".").ends_with("H") { return 2 }
+  if above.ends_with("H") { return 4 }
+  if above.ends_with("T") { return 3 }
+  if not above.trim_chars(".").ends_with("b") { return 2 }
   if not above.ends_with("b") or not below.starts_with("b") { return 0 }
   if above.ends_with("bb") and below.starts_with("bb") { 0 } else { 1 }
 }

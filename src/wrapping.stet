@@ -73,6 +73,20 @@ pub fn Pieces.has_text(self) -> Bool {
   @at < @text.size
 }
 
+// How many pieces are still to come.
+pub fn Pieces.count(self) -> Size {
+  claim result == @remaining().size
+
+  var rest = copy self, count = 0
+  while rest.next() is not none {
+    invariant count >= 0 and count + rest.remaining().size == @remaining().size
+
+    count += 1
+  }
+
+  count
+}
+
 pub fn Pieces.next(edit self) -> List<Glyph>? {
   claim @room == old @room and (result is none) == old @is_done
   claim if result is some(piece) {
