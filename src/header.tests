@@ -20,3 +20,9 @@ test "a section is named without its mark, unless that's a word" {
   expect name("###", "#") == ""
   expect name("Part 2", "Part ") == "Part 2"
 }
+
+test "a section's name may begin with a character of the mark" {
+  expect name("-- -10% changes", "-- ") == "-10% changes"
+  expect name("# #1 priority", "# ") == "#1 priority"
+  expect name("(*)(a) Fees", "(*)") == "(a) Fees"
+}
