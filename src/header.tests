@@ -26,3 +26,12 @@ test "a section's name may begin with a character of the mark" {
   expect name("# #1 priority", "# ") == "#1 priority"
   expect name("(*)(a) Fees", "(*)") == "(a) Fees"
 }
+
+test "a section is named by all of the words after the mark" {
+  signs = ["#", "-", "(", "§"]
+  mark = each(signs) + each("", each(signs))
+  words = each("", each(signs)) + each("", each(signs)) + each("", " ") + "1 fee"
+
+  // The space between them may or may not be part of the mark.
+  expect name("{mark} {words}", mark + each("", " ")) == words.trim()
+}
