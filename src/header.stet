@@ -7,14 +7,16 @@ import ./layout { PageSize }
 // The least room between the text at the left and the page number.
 const label_gap = 2
 
-// What the header calls the section that `heading` begins. A mark such as ## is left out, but one
-// such as "Chapter" is part of the name.
+// What the header calls the section that `heading` begins. A mark such as # is left out, even if
+// it's drawn out to ###, but one such as "Chapter" is part of the name.
 pub fn section_name(heading: [Glyph], mark: [Glyph], room: PageSize) -> List<Glyph> {
+  proved require not mark.is_empty() and mark.is_prefix_of(heading)
+
   is_word = mark.any(glyph => unicode.is_letter(glyph) or glyph.is_digit())
-  start = if is_word {
-    0
-  } else {
-    heading.find_where(glyph => not mark.has(glyph)) else heading.size
+  var start = 0
+  if not is_word {
+    start = mark.size
+    while heading.get(start) == mark.last() { start += 1 }
   }
 
   words = heading[start..].split_where(glyph => glyph == ' ').filter(word => not word.is_empty())

@@ -18,6 +18,7 @@ fn name(heading: Str, mark: Str) -> Text {
 test "a section is named without its mark, unless that's a word" {
   expect name("##  Late   fees ", "#") == "Late fees"
   expect name("###", "#") == ""
+  expect name("===Fees", "==") == "Fees"
   expect name("Part 2", "Part ") == "Part 2"
 }
 

@@ -136,7 +136,8 @@ fn wrapped(text: Str, room: Int) -> List<Text> {
 fn section_name(heading: Str, mark: Str) -> Text {
   var name = heading.char_list()
   if not mark.char_list().any(each => unicode.is_letter(each) or each.is_digit()) {
-    while name.first() is some(first) and mark.contains("{first}") { name.remove(0) }
+    name = heading.trim_prefix(mark).char_list()
+    while name.first() is some(first) and mark.ends_with("{first}") { name.remove(0) }
   }
 
   name.map(character => "{character}").join("").words().list().join(" ")
