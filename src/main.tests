@@ -148,6 +148,14 @@ test "a heading just above a form feed goes to the next page" with scenarios {
   })
 }
 
+test "a document that follows a form feed may begin with a byte order mark" with scenarios {
+  with_server(() => {
+    _ = send("a", "layout 14x4 header\ntext END\n")
+    expect send("a", "\u{feff}# One\na\n\u{c}\u{feff}# Two\nb\nEND\n")
+      == "page 1\nOne     Page 1\n\n# One\na\npage 2\nTwo     Page 2\n\n# Two\nb\ndone pages=2\n"
+  })
+}
+
 test "blank lines that pad a page don't follow its last heading past the form feed" with scenarios {
   with_server(() => {
     _ = send("a", "layout 8x4\ntext END\n")
