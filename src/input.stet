@@ -8,17 +8,18 @@ pub const byte_order_mark = "\u{feff}"
 
 pub spec type Input = line(List<u8>) | end(Ending)
 
-// A form feed ends the page. It makes no blank line, even if it has a line to itself.
+// A form feed ends the page. It makes no blank line, even if it has a line to itself. What follows
+// it is read as any other line is.
 pub spec fn inputs_of(line: [u8]) -> [Input] {
-  text = without_mark(line)
-  if text.has(form_feed) { between_form_feeds(text.parts(form_feed)) } else { [:line(text)] }
+  if line.has(form_feed) { between_form_feeds(line.parts(form_feed)) } else { [:line(without_mark(line))] }
 }
 
 pub spec fn between_form_feeds(parts: [List<u8>]) -> [Input] {
   last = parts.last() else return []
   earlier = parts[..parts.size - 1]
   page_break: [Input] = if earlier.is_empty() { [] } else { [:end(:page)] }
-  text: [Input] = if last.is_empty() { [] } else { [:line(last)] }
+  bytes = without_mark(last)
+  text: [Input] = if bytes.is_empty() { [] } else { [:line(bytes)] }
   between_form_feeds(earlier) + page_break + text
 }
 
@@ -34,13 +35,17 @@ spec fn bytes_of(inputs: [Input]) -> [u8] {
   inputs.flat_map(input => if input is :line(bytes) { bytes } else { [form_feed] })
 }
 
-// Reading a line loses and moves none of its bytes, apart from a byte order mark.
-pub proof fn loses_nothing(line: [u8]) {
-  claim bytes_of(inputs_of(line)) == without_mark(line)
+spec fn without_marks(parts: [List<u8>]) -> [u8] {
+  parts.map(part => without_mark(part)).join([form_feed])
+}
 
-  joins(without_mark(line).parts(form_feed))
+// Reading a line loses and moves none of its bytes, apart from byte order marks.
+pub proof fn loses_nothing(line: [u8]) {
+  claim bytes_of(inputs_of(line)) == without_marks(line.parts(form_feed))
+
+  joins(line.parts(form_feed))
 }
 
 proof fn joins(parts: [List<u8>]) {
-  claim bytes_of(between_form_feeds(parts)) == parts.join([form_feed])
+  claim bytes_of(between_form_feeds(parts)) == without_marks(parts)
 }

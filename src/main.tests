@@ -298,7 +298,20 @@ const vocabulary: List<Text> = [
 
 const spacing: List<Text> = [" ", " ", " ", "", "   ", "\t", "             "]
 const oddities: List<List<u8>> = [[0xe9], [0x1b], ['\r'], [0x0c], [0x0c]]
-const line_starts: List<Text> = ["", "", "", "", "", " ", "\t", "\u{feff}", "\u{c}"]
+
+const line_starts: List<Text> = [
+  "",
+  "",
+  "",
+  "",
+  "",
+  " ",
+  "\t",
+  "\u{feff}",
+  "\u{c}",
+  "\u{c}\u{feff}",
+]
+
 const line_ends: List<Text> = ["\n", "\n", "\n", "\r\n", "\n\n", "\n \n\n\n\n"]
 
 fn pick<T: Copy>(edit rng: random.Rng, choices: [T]) -> T { choices[rng.below(choices.size)] }
