@@ -56,7 +56,7 @@ Each page comes back as the line `page N`, and then exactly HEIGHT lines. After 
 The proofs follow a text from the lines that are read to the bytes that are handed to the connection. They take each line as it was decoded, with its tabs expanded.
 
 - **Size.** A page is sent as its `page N` line and exactly the agreed number of lines, and none of those is wider than agreed.
-- **Nothing is lost.** Each line that's read is split at its form feeds, and its characters go onto the pages once and in order, apart from spaces and a byte order mark. Each page is sent once, as it was drawn. `done` is sent only after the end mark, or the caller's close if there's no mark, and only when nothing is still held.
+- **Nothing is lost.** Each line that's read is split at its form feeds, and its characters go onto the pages once and in order, apart from spaces, and a byte order mark that begins a line or follows a form feed. Each page is sent once, as it was drawn. `done` is sent only after the end mark, or the caller's close if there's no mark, and only when nothing is still held.
 - **Spaces.** A line loses only the spaces at its end and where it's cut. Past its indent, each piece is an unchanged stretch of the line. Where it's cut and how far it's indented are as src/cutting.stet says.
 - **Blank lines** are dropped only at the top of a column, just above a form feed and at the end of the text.
 - **Position.** Each line is drawn whole, in its own row and column, with the agreed gap between columns. A row of the body has nothing else but line numbers.

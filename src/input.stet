@@ -11,7 +11,11 @@ pub spec type Input = line(List<u8>) | end(Ending)
 // A form feed ends the page. It makes no blank line, even if it has a line to itself. What follows
 // it is read as any other line is.
 pub spec fn inputs_of(line: [u8]) -> [Input] {
-  if line.has(form_feed) { between_form_feeds(line.parts(form_feed)) } else { [:line(without_mark(line))] }
+  if line.has(form_feed) {
+    between_form_feeds(line.parts(form_feed))
+  } else {
+    [:line(without_mark(line))]
+  }
 }
 
 pub spec fn between_form_feeds(parts: [List<u8>]) -> [Input] {

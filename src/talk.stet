@@ -182,12 +182,11 @@ fn print_line(edit connection: listener.Connection, edit paginator: Paginator, l
     paginator.needs_text() and paginator.inputs == (old paginator).inputs + inputs_of(line)
   }
 
-  text = line.strip_prefix(byte_order_mark) else line
-  has_page_break = text.has(form_feed)
-  spec parts = text.parts(form_feed)
+  has_page_break = line.has(form_feed)
+  spec parts = line.parts(form_feed)
   spec var done = 0
   var is_first = true
-  for part in text.split(form_feed) {
+  for part in line.split(form_feed) {
     invariant 0 <= done <= parts.size
       and _rest.remaining() == parts[done..]
       and is_first == (done == 0)
@@ -197,7 +196,7 @@ fn print_line(edit connection: listener.Connection, edit paginator: Paginator, l
         + if has_page_break or is_first {
           input.between_form_feeds(parts[..done])
         } else {
-          [:line(text)]
+          [:line(input.without_mark(line))]
         }
 
     prove part == parts[done] and parts[..done + 1][..done] == parts[..done]
@@ -208,8 +207,9 @@ fn print_line(edit connection: listener.Connection, edit paginator: Paginator, l
     }
 
     is_first = false
-    if part.is_empty() and has_page_break { continue }
-    paginator.add(part)
+    text = part.strip_prefix(byte_order_mark) else part
+    if text.is_empty() and has_page_break { continue }
+    paginator.add(text)
     send_pages(edit connection, edit paginator)
   }
 }
