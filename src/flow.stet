@@ -73,6 +73,8 @@ pub fn Flow.release_blank(edit self, later: ProofOnly<List<Line>>) -> Column? {
   if @held.size < @rows + lookahead { return none }
   spec seen = @held
   column = take_column(edit @held, edit @blanks, @held.size, @rows)
+
+  // The break is still right once the other blank lines and the text below them are seen.
   proof breaks.ignores_later(seen, after + later, @rows, column.size)
   column
 }

@@ -108,6 +108,8 @@ pub fn Pieces.next(edit self) -> List<Glyph>? {
 
   // Without these steps, the proof that no ink is lost takes a long search.
   prove ink(piece) == ink(rest[..size]) and ink(rest[size..]) == ink(@text[@at + size + gap..])
+
+  // So the piece and what's left have all of the ink between them.
   prove ink(rest) == ink(rest[..size]) + ink(rest[size..])
   @at += size + gap
   @is_done = @at == @text.size
