@@ -48,7 +48,7 @@ Lines are UTF-8, end in LF or CR LF, and have at most 65,536 bytes. There's no s
 
 **`text MARK`** begins a text, which ends at a line that's exactly MARK. A plain **`text`** ends when you close your sending side. It uses the latest layout, which has to have been agreed. A form feed starts a new page.
 
-Each page comes back as the line `page N`, and then exactly HEIGHT lines. After the last comes `done pages=N`, and you can send another command. **Read while you send:** the server stops reading until you take its pages, and gives up after a minute.
+Each page comes back as the line `page N`, and then exactly HEIGHT lines. After the last comes `done pages=N`, and you can send another command. **Read while you send:** the server stops reading until you take its pages, and gives up after a minute. It only notices reading in steps of up to about 360 KB, so save the pages of a long text before you pass them to a slow printer.
 
 **`error`** and a reason closes the connection. If that cuts a text short, the pages for the lines that were accepted come first.
 
@@ -62,7 +62,7 @@ The proofs follow a text from the lines that are read to the bytes that are hand
 - **Position.** Each line is drawn whole, in its own row and column, with the agreed gap between columns. A row of the body has nothing else but line numbers.
 - **Numbers.** Pages are numbered 1, 2, 3 and so on, and `done` gives their count. A header ends with its page's number, if that fits on the line. A line's number is its place among the page's lines that aren't blank, down each column in turn.
 - **Headings.** Every piece of a line that begins with the mark is a heading, unless it's blank. A page's column ends on a heading only if it has nothing but headings and blank lines, and no line of the paragraph would have fitted below them. Its last row holds a heading that would fit in a fresh column with two more lines only if every row does. The end of the text is the one exception to both.
-- **Lone lines.** A paragraph's first or last line is stranded only at a form feed, or if every other break would strand a line or a heading. A column doesn't end early when a later break is clean, unless a form feed says to, and nothing moves to the next column just because of blank lines after it. These rules and the one for headings hold of the whole text, though the server sees only two lines past a column.
+- **Lone lines.** A paragraph's first or last line is stranded only at a form feed, or if every other break in that column would strand a line or a heading. A column doesn't end early when a later break is clean, unless a form feed says to, and nothing moves to the next column just because of blank lines after it. These rules and those for headings hold of the whole text, though the server sees only two lines past a column.
 - **Form feeds.** All the body text above one is sent before any more is added. Only a form feed or the end of the text leaves a page with columns to spare, and no page is empty.
 - **What's held.** Besides the latest line and the page that's being sent, a text holds less than a page of finished columns, at most a column and one line more, and a count of blank lines.
 - **Layouts.** The usable width is the most that fits, and a well-formed layout is refused only if there's too little room.
@@ -70,10 +70,10 @@ The proofs follow a text from the lines that are read to the bytes that are hand
 ## What's only tested
 Generated texts go through the server, and every byte of the reply is compared with a plain model that sees the whole text (src/model.tests). They have wide characters, accents, stray bytes, tabs, blank lines and form feeds, under all of the stages. The model's breaks are also compared on every text of eight headings, body lines, blank lines and form feeds, in six layouts.
 
-- Reading commands, decoding bytes and expanding tabs.
+- Reading commands, giving each text the latest layout, decoding bytes and expanding tabs.
 - How wide each character is, which comes from Unicode's tables.
 - Which break is chosen when none is clean, and which headings move past a form feed.
-- That a column is finished as soon as its break is known.
+- How soon a column is finished, which is usually two lines past its last row.
 - The title and the section in a header, and how much room headers and line numbers take.
 - `ok`, `conflict` and `error`, sending what's held when a text is cut short, time limits and shutdown.
 - Memory in bytes. Ordinary text runs in about 3 MB however long it is, and the worst page that we could make took 62 MB. The server admits callers as if each needed 64 MB.
