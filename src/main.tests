@@ -99,6 +99,18 @@ test "a text may be quiet for an hour, and then what was held is sent" with scen
   })
 }
 
+test "a caller may be silent for only a minute between commands, even after a text" with scenarios {
+  with_server(() => {
+    expect send("a", "layout 9x3\ntext END\na\nEND\n")
+      == "ok width=9 rows=3\npage 1\na\n\n\ndone pages=1\n"
+    wait(58s)
+    expect send("a", "") == ""
+    reply = write_bytes("a", "", 2s)
+    expect reply.bytes() == "error nothing arrived for too long\n"
+    expect reply.is_closed()
+  })
+}
+
 test "a text with no end mark isn't done just because it's interrupted" with scenarios {
   with_server(() => {
     _ = send("a", "layout 9x3\ntext\nheld\n")
