@@ -1,4 +1,5 @@
 // These tests run the real main on a simulated network and clock.
+import net
 import random
 import tasks
 import server/scenarios { checkpoint, send_sigterm, wait, write_bytes }
@@ -125,6 +126,63 @@ test "a text with no end mark isn't done just because it's interrupted" with sce
 
     expect send("a", "") == "{held_page}error {reason}\n"
   })
+}
+
+const report_layout = "layout 80x66 wrap number\n"
+
+fn report(kilobytes: Int) -> Text {
+  "The amount falls due on the last day of a month.\n".repeat(21 * kilobytes)
+}
+
+// Connects and sends `job`, while `read` takes the reply, or doesn't.
+fn call<R: Owned>(job: Str, read: concurrent fn(net.Conn) -> R) -> R {
+  socket = net.connect("127.0.0.1", scenarios.port)
+  (_, result) = tasks.all(() => { _ = Net.write_counted(socket, job, forever) }, () => read(socket))
+  result
+}
+
+// Returns the reply up to `done`, or all of it if that never comes.
+fn read_until_done(socket: net.Conn) -> Text {
+  var reply = List<u8>()
+  while not reply.last_items(20).contains("done ") {
+    if Net.read(socket, edit reply, 64 << 10) is not :ok(_) { break }
+  }
+
+  reply.utf8_lossy()
+}
+
+test "a caller that reads nothing for 50 minutes still gets all of its pages" with scenarios {
+  job = "{report_layout}text END\n{report(1000)}END\n"
+  with_server(() => {
+    at_once = call(job, socket => read_until_done(socket))
+    expect at_once.ends_with("\ndone pages=319\n")
+    late = call(job, socket => {
+      wait(50m)
+      read_until_done(socket)
+    })
+
+    expect late.size == at_once.size and late == at_once
+  })
+}
+
+test "a caller that never reads is disconnected after an hour" with scenarios {
+  with_server(() => call("{report_layout}text END\n{report(1000)}END\n", socket => {
+    wait(59m)
+    expect Net.peek(socket) is :has_input
+    wait(2m)
+    expect Net.peek(socket) is :broken
+  }))
+}
+
+test "a shutdown doesn't wait long for a caller that isn't reading" with scenarios {
+  with_server(() => call("{report_layout}text END\n{report(1000)}END\n", _ => {
+    wait(30m)
+    since = checkpoint()
+    send_sigterm()
+    expect since.exit_codes() == [0]
+    elapsed_ms = checkpoint().at - since.at
+    expect elapsed_ms <= 4000
+  }))
 }
 
 test "a line that's too long ends the text, after the lines before it" with scenarios {
