@@ -128,16 +128,35 @@ test "a text with no end mark isn't done just because it's interrupted" with sce
   })
 }
 
-const report_layout = "layout 80x66 wrap number\n"
-
-fn report(kilobytes: Int) -> Text {
-  "The amount falls due on the last day of a month.\n".repeat(21 * kilobytes)
+// The ways in which a caller can follow its text. A quiet one says nothing for the hour that it
+// may.
+table Sequel  | mark: Str | bytes: Str    | closes: Bool | last_line: Str {
+  end_mark    | " END"    | "END\n"       | false        | "error nothing arrived for too long"
+  close       | ""        | ""            | true         | "done pages="
+  cut_short   | " END"    | ""            | true         | "error the text stopped before"
+  bad_command | " END"    | "END\nquit\n" | false        | "error unknown command"
+  long_line   | " END"    | long_lines    | false        | "error a line is longer"
+  quiet       | " END"    | ""            | false        | "error nothing arrived for too long"
 }
 
-// Connects and sends `job`, while `read` takes the reply, or doesn't.
-fn call<R: Owned>(job: Str, read: concurrent fn(net.Conn) -> R) -> R {
+const long_lines = "x".repeat(200_000) + "\nEND\n"
+
+// The pages of the first fit in the network's buffers, so the server never has to wait to send
+// them.
+const report_kilobytes = [20, 200]
+
+// Sends a report, while `read` takes the reply, or doesn't.
+fn call<R: Owned>(kilobytes: Int, sequel: Sequel, read: concurrent fn(net.Conn) -> R) -> R {
+  report = "The amount falls due on the last day of a month.\n".repeat(21 * kilobytes)
+  job = "layout 80x66 wrap number\ntext{sequel.mark}\n{report}{sequel.bytes}"
   socket = net.connect("127.0.0.1", scenarios.port)
-  (_, result) = tasks.all(() => { _ = Net.write_counted(socket, job, forever) }, () => read(socket))
+  (_, result) = tasks.all(
+    () => {
+      _ = Net.write_counted(socket, job, forever)
+      if sequel.closes { Net.shutdown(socket) }
+    },
+    () => read(socket),
+  )
   result
 }
 
@@ -151,12 +170,20 @@ fn read_until_done(socket: net.Conn) -> Text {
   reply.utf8_lossy()
 }
 
+// Takes up to `step` bytes after each pause, until the connection ends.
+fn read_to_end(socket: net.Conn, step: Int, pause: Duration) -> Text {
+  var reply = List<u8>()
+  loop {
+    _ = tasks.sleep(pause)
+    if Net.read(socket, edit reply, step) is not :ok(_) { return reply.utf8_lossy() }
+  }
+}
+
 test "a caller that reads nothing for 50 minutes still gets all of its pages" with scenarios {
-  job = "{report_layout}text END\n{report(1000)}END\n"
   with_server(() => {
-    at_once = call(job, socket => read_until_done(socket))
+    at_once = call(1000, :end_mark, socket => read_until_done(socket))
     expect at_once.ends_with("\ndone pages=319\n")
-    late = call(job, socket => {
+    late = call(1000, :end_mark, socket => {
       wait(50m)
       read_until_done(socket)
     })
@@ -165,8 +192,36 @@ test "a caller that reads nothing for 50 minutes still gets all of its pages" wi
   })
 }
 
+test "a slow caller gets the same reply as a fast one, however its text ends" with scenarios {
+  set_time_limit(120s)
+  (kilobytes, sequel) = (each(report_kilobytes), each(Sequel.all))
+  (step, pause) = each((1000, 1s), (10_000, 2m), (kilobytes * 400, 59m))
+  with_server(() => {
+    fast = call(kilobytes, sequel, socket => read_to_end(socket, 64 << 10, 0s))
+    expect fast.count("month.") == 21 * kilobytes
+    expect fast.lines().last() is some(line) and line.starts_with(sequel.last_line)
+    slow = call(kilobytes, sequel, socket => read_to_end(socket, step, pause))
+    expect slow.size == fast.size and slow == fast
+  })
+}
+
+test "a caller that was slow to take its pages has a minute to send another command"
+    with scenarios {
+  with_server(() => call(each(report_kilobytes), :end_mark, socket => {
+    wait(50m)
+    expect read_until_done(socket).lines().last()?.starts_with("done ") == true
+    wait(59s)
+    socket.add("layout 9x3\n")
+    expect read_to_end(socket, 100, 0s) == "ok width=9 rows=3\nerror nothing arrived for too long\n"
+  }))
+}
+
+// If the server closed any sooner, its system would drop the pages after a few minutes.
 test "a caller that never reads is disconnected after an hour" with scenarios {
-  with_server(() => call("{report_layout}text END\n{report(1000)}END\n", socket => {
+  set_time_limit(120s)
+  (kilobytes, sequel) = (each(20, 1000), each(Sequel.all))
+  with_server(() => call(kilobytes, sequel, socket => {
+    if kilobytes == 20 and sequel is :quiet { wait(1h) }  // Its last page is held until then.
     wait(59m)
     expect Net.peek(socket) is :has_input
     wait(2m)
@@ -175,7 +230,8 @@ test "a caller that never reads is disconnected after an hour" with scenarios {
 }
 
 test "a shutdown doesn't wait long for a caller that isn't reading" with scenarios {
-  with_server(() => call("{report_layout}text END\n{report(1000)}END\n", _ => {
+  set_time_limit(120s)
+  with_server(() => call(each(20, 1000), each(Sequel.all), _ => {
     wait(30m)
     since = checkpoint()
     send_sigterm()
