@@ -7,7 +7,6 @@
 - **Do blank lines count as a heading's next two lines?** We say yes, and keep them all. So a heading with a column's worth of blank lines below it is printed alone in that column. The run could be shortened instead.
 - **Should a heading move past a form feed?** We say yes, so that it isn't stranded. But then a title page joins the page after it, and a report's empty last section tops the next report, whose first header names it. A form feed could always win instead.
 - **Does a heading with no words start a section?** We say yes, with no name. So a title between two rows of `####` is never named in a header. Such rows could be passed over instead.
-- **How slowly may a caller read?** The server gives up after a minute with no sign of progress, which it sees only in large steps. So a long text that's read at a printer's pace is cut off. A longer limit would also keep a stuck caller waiting for longer.
 
 ## Rules that must always hold
 1. Every page has exactly the number of lines that I agreed to.
@@ -17,6 +16,7 @@
 5. A paragraph's first or last line isn't left alone in a column, if the break could move to avoid it.
 6. However long my text is, the server holds about a page of it, and I get each page as it's finished.
 7. I'm told `done` only when all of my text has been printed.
+8. If I take my pages at a printer's pace, I get all of them, and `done`.
 
 ## Other rules that a user would notice
 - A paragraph is a run of lines between blank lines or headings. Lines are never joined, so tables and addresses keep their shape.
@@ -28,4 +28,5 @@
 - What can't be printed is spelled out, as `<E9>` for a byte that isn't UTF-8, or `<U+001B>` for a control character, a mark of text direction or any combining mark after the eighth in a row. A byte order mark that begins a line or follows a form feed is dropped.
 - A column's text is at least two positions wide. A word that's wider than the room after its indent is cut. A wrapped line's indent is cut to under half of the width. Without `wrap`, spaces that fill a column's whole width make a blank line.
 - A header keeps 14 positions for the page number, and a title that doesn't fit beside those is a conflict. The section's name is shortened with `...`, and so is the title after page 9,999,999. The name leaves out the heading's mark and any repeats of its last character, unless the mark has a letter or a digit.
-- A caller may be silent for a minute between commands, and for an hour inside a text. On a timeout or a shutdown, a line that has only partly arrived isn't printed.
+- A caller that shows no sign of reading for an hour is reset. That holds for the last pages too, even after it has closed its sending side or been sent an error. Only a shutdown, a full server or a panic ends the wait sooner.
+- A caller may be silent for a minute between commands, and for an hour inside a text. The minute starts once the caller's system has received all of the replies. The server can't see what's unread there, so a slow caller may find the timeout's error after `done`. On a timeout or a shutdown, a line that has only partly arrived isn't printed.

@@ -48,7 +48,7 @@ Lines are UTF-8, end in LF or CR LF, and have at most 65,536 bytes. There's no s
 
 **`text MARK`** begins a text, which ends at a line that's exactly MARK. A plain **`text`** ends when you close your sending side. It uses the latest layout, which has to have been agreed. A form feed starts a new page.
 
-Each page comes back as the line `page N`, and then exactly HEIGHT lines. After the last comes `done pages=N`, and you can send another command. **Read while you send:** the server stops reading until you take its pages, and gives up after a minute. It only notices reading in steps of up to about 360 KB, so save the pages of a long text before you pass them to a slow printer.
+Each page comes back as the line `page N`, and then exactly HEIGHT lines. After the last comes `done pages=N`, and you can send another command. **Read while you send:** the server stops reading until you take its pages. You can take them at a printer's pace, since it gives up only after an hour with no sign of reading. It notices reading in steps of up to about 360 KB.
 
 **`error`** and a reason closes the connection. If that cuts a text short, the pages for the lines that were accepted come first.
 
@@ -76,6 +76,7 @@ Generated texts go through the server, and every byte of the reply is compared w
 - How soon a column is finished, which is usually two lines past its last row.
 - The title and the section in a header, and how much room headers and line numbers take.
 - `ok`, `conflict` and `error`, sending what's held when a text is cut short, time limits and shutdown.
+- Waiting for a slow caller. The hour is tested on a simulated clock, and slow/printer.stet, which the gate doesn't run, tries a printer's pace on real sockets.
 - Memory in bytes. Ordinary text runs in about 3 MB however long it is, and the worst page that we could make took 62 MB. The server admits callers as if each needed 64 MB.
 
 It isn't proved that the server never panics. Indexes and arithmetic are checked at run time where they aren't proved, and a failed check ends that one connection, without `done`.

@@ -141,9 +141,9 @@ table Sequel  | mark: Str | bytes: Str    | closes: Bool | last_line: Str {
 
 const long_lines = "x".repeat(200_000) + "\nEND\n"
 
-// The pages of the first fit in the network's buffers, so the server never has to wait to send
-// them.
-const report_kilobytes = [20, 200]
+// The simulated network holds 32 KB at each end. So the server never has to wait to send the pages
+// of this many kilobytes, but the last of them only leave when the caller reads.
+const buffered_report = 45
 
 // Sends a report, while `read` takes the reply, or doesn't.
 fn call<R: Owned>(kilobytes: Int, sequel: Sequel, read: concurrent fn(net.Conn) -> R) -> R {
@@ -194,7 +194,7 @@ test "a caller that reads nothing for 50 minutes still gets all of its pages" wi
 
 test "a slow caller gets the same reply as a fast one, however its text ends" with scenarios {
   set_time_limit(120s)
-  (kilobytes, sequel) = (each(report_kilobytes), each(Sequel.all))
+  (kilobytes, sequel) = (each(20, buffered_report, 200), each(Sequel.all))
   (step, pause) = each((1000, 1s), (10_000, 2m), (kilobytes * 400, 59m))
   with_server(() => {
     fast = call(kilobytes, sequel, socket => read_to_end(socket, 64 << 10, 0s))
@@ -207,7 +207,7 @@ test "a slow caller gets the same reply as a fast one, however its text ends" wi
 
 test "a caller that was slow to take its pages has a minute to send another command"
     with scenarios {
-  with_server(() => call(each(report_kilobytes), :end_mark, socket => {
+  with_server(() => call(each(buffered_report, 200), :end_mark, socket => {
     wait(50m)
     expect read_until_done(socket).lines().last()?.starts_with("done ") == true
     wait(59s)
@@ -216,12 +216,25 @@ test "a caller that was slow to take its pages has a minute to send another comm
   }))
 }
 
+test "after an error, a caller may finish sending before it takes its pages" with scenarios {
+  with_server(() => {
+    socket = net.connect("127.0.0.1", scenarios.port)
+    lines = "line\n".repeat(buffered_report * 200)
+    socket.add("layout 9x500\ntext END\n{lines}{long_lines}{long_lines}")
+    wait(50m)
+    reply = read_to_end(socket, 64 << 10, 0s)
+    expect reply.count("line\n") == buffered_report * 200
+    expect reply.ends_with("error a line is longer than 65536 bytes\n")
+  })
+}
+
 // If the server closed any sooner, its system would drop the pages after a few minutes.
 test "a caller that never reads is disconnected after an hour" with scenarios {
   set_time_limit(120s)
-  (kilobytes, sequel) = (each(20, 1000), each(Sequel.all))
+  (kilobytes, sequel) = (each(buffered_report, 1000), each(Sequel.all))
   with_server(() => call(kilobytes, sequel, socket => {
-    if kilobytes == 20 and sequel is :quiet { wait(1h) }  // Its last page is held until then.
+    // A quiet caller's last page isn't sent until its hour of silence is over.
+    if kilobytes == buffered_report and sequel is :quiet { wait(1h) }
     wait(59m)
     expect Net.peek(socket) is :has_input
     wait(2m)
@@ -231,7 +244,7 @@ test "a caller that never reads is disconnected after an hour" with scenarios {
 
 test "a shutdown doesn't wait long for a caller that isn't reading" with scenarios {
   set_time_limit(120s)
-  with_server(() => call(each(20, 1000), each(Sequel.all), _ => {
+  with_server(() => call(each(buffered_report, 1000), each(Sequel.all), _ => {
     wait(30m)
     since = checkpoint()
     send_sigterm()

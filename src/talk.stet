@@ -2,6 +2,7 @@
 import net
 import tasks
 import server/listener
+import ./delivery
 import ./input { byte_order_mark, form_feed, ink_of_inputs, inputs_of }
 import ./layout { Layout }
 import ./paginator { Paginator }
@@ -17,6 +18,7 @@ const text_timeout = 1h
 const largest_session = 64 << 20
 
 pub const options: listener.Options = listener.Options {
+  write_timeout: delivery.patience,
   shutdown_timeout: 4s,
   files_per_connection: 0,
   memory_per_connection: largest_session,
@@ -38,9 +40,20 @@ fn parse_command(line: [u8]) -> Command? {
 }
 
 pub fn handle_connection(edit connection: listener.Connection) {
+  answer_commands(edit connection) catch reason {
+    // For the other reasons, the server can't wait for the caller.
+    if reason is not :idle | :too_long | :closed { fail reason }
+    if goodbye(reason) is some(message) { connection.send("error {message}\n") }
+  }
+
+  delivery.hang_up(edit connection)
+}
+
+fn answer_commands(edit connection: listener.Connection) {
   var agreed: Layout? = none
   loop {
     connection.mark_idle()
+    delivery.wait_for_reader(edit connection)
     line = connection.read_line(max_line_size)
 
     // A bad line closes the connection, since the client may be speaking some other protocol.
