@@ -295,6 +295,29 @@ test "a document that follows a form feed may begin with a byte order mark" with
   })
 }
 
+fn header_line(section: Str, page: Int) -> Text { "{section.pad_end(24)}Page {page}\n\n" }
+
+test "a title between banner rows is named in the header" with scenarios {
+  with_server(() => {
+    _ = send("a", "layout 30x7 header\ntext END\n")
+    expect send("a", "####\n# Sales\n####\na\nb\nc\nd\n\u{c}\n####\n# Costs\n####\ne\nEND\n")
+      == "page 1\nSales{" ".repeat(19)}Page 1\n\n####\n# Sales\n####\na\nb\n"
+        + "page 2\n{header_line("Sales", 2)}c\nd\n\n\n\n"
+        + "page 3\n{header_line("Costs", 3)}####\n# Costs\n####\ne\n\ndone pages=3\n"
+  })
+}
+
+test "a banner row neither starts nor ends a section" with scenarios {
+  with_server(() => {
+    _ = send("a", "layout 30x4 header\n")
+    expect send("a", "text END\n# Sales\na\n\n#  #\nb\nEND\n")
+      == "page 1\n{header_line("Sales", 1)}# Sales\na\n"
+        + "page 2\n{header_line("Sales", 2)}#  #\nb\ndone pages=2\n"
+    expect send("a", "text END\n####\na\nEND\n")
+      == "page 1\n{header_line("", 1)}####\na\ndone pages=1\n"
+  })
+}
+
 test "blank lines that pad a page don't follow its last heading past the form feed" with scenarios {
   with_server(() => {
     _ = send("a", "layout 8x4\ntext END\n")
