@@ -443,7 +443,7 @@ test "any text keeps the rules under any stages" (
   })
 }
 
-const marks: List<Text> = ["#", "# ", "§", "==", "Part ", "  ", "日", ""]
+const marks: List<Text> = ["#", "# ", "§", "==", "=#", "Part ", "  ", "日", ""]
 const titles: List<Text> = ["", "Tax", "税 due"]
 
 const vocabulary: List<Text> = [

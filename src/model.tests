@@ -36,7 +36,7 @@ pub fn Stages.command(self) -> Text {
 }
 
 // A line as it's printed, or a form feed. `kind` is its character in a sketch.
-data Printed { kind: Text, text: Text = "", section: Text = "" }
+data Printed { kind: Text, text: Text = "", section: Text = "", is_banner: Bool = false }
 
 // All that the server sends for a text.
 pub fn reply_to(text: [u8], stages: Stages) -> Text {
@@ -46,7 +46,9 @@ pub fn reply_to(text: [u8], stages: Stages) -> Text {
   for at, page in pages {
     reply.add("page {at + 1}\n")
     if stages.title is some(title) {
-      reply.add("{header(title, unset[unset.size - 1].section, at + 1, stages.width)}\n\n")
+      on_page = unset.last_items(page.join("").replace(".", "").size).reversed()
+      named = on_page.first_where(line => not line.is_banner) else on_page[0]
+      reply.add("{header(title, named.section, at + 1, stages.width)}\n\n")
     }
 
     var rows: List<Text> = List.filled(stages.rows, ""), count = 0
@@ -82,12 +84,15 @@ fn printed_lines(text: [u8], stages: Stages) -> List<Printed> {
       line = with_tabs_expanded(spelled_out(part), stages.tab_stop)
       is_heading =
         not stages.mark.is_empty() and line.starts_with(stages.mark) and not line.is_blank()
-      if is_heading { section = section_name(line, stages.mark) }
+      is_banner = is_heading
+        and not has_letter_or_digit(stages.mark)
+        and line.char_list().all(each => each == ' ' or stages.mark.contains("{each}"))
+      if is_heading and not is_banner { section = section_name(line, stages.mark) }
       pieces = pieces_of(line.trim_end(), stages)
       heading = if pieces.size > stages.rows - 2 { "T" } else { "H" }
       for piece in pieces {
         kind = if piece.is_empty() { "." } else if is_heading { heading } else { "b" }
-        printed.push(Printed { kind, text: piece, section })
+        printed.push(Printed { kind, text: piece, section, is_banner })
       }
     }
   }
@@ -133,9 +138,13 @@ fn wrapped(text: Str, room: Int) -> List<Text> {
   [copy text[..end].trim()] + wrapped(text[end..].trim(), room)
 }
 
+fn has_letter_or_digit(mark: Str) -> Bool {
+  mark.char_list().any(each => unicode.is_letter(each) or each.is_digit())
+}
+
 fn section_name(heading: Str, mark: Str) -> Text {
   var name = heading.char_list()
-  if not mark.char_list().any(each => unicode.is_letter(each) or each.is_digit()) {
+  if not has_letter_or_digit(mark) {
     name = heading.trim_prefix(mark).char_list()
     while name.first() is some(first) and mark.ends_with("{first}") { name.remove(0) }
   }

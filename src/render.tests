@@ -87,3 +87,34 @@ test "the header names the section that each page begins in" {
 test "a line of spaces doesn't begin a section, even if the mark is an indent" {
   expect pages(`18x4 header headings=" "`, " One\na\n  \nb")[1] == "One         Page 2||b||"
 }
+
+// Each title and line of body text ends with the number of its section, so a page shows what its
+// header should say.
+test "a header names the section of its page's first words, wherever the banners are" {
+  set_time_limit(120s)
+  (rows, columns) = each((1, 1), (1, 3), (2, 2), (3, 1), (4, 1))
+  banner = each("#=", "#= =##==#= ==# #=")  // The longer one is cut in two.
+  for code in 0..4.pow(6) {
+    var text = "", section = 0
+    for kind in code.to_radix(4, 6).bytes {
+      if kind == '0' { section += 1 }
+      text.add(match kind {
+        '0' => "#= s{section}\n"
+        '1' => "b{section}\n"
+        '2' => "{banner}\n"
+        else => "\n"
+      })
+    }
+
+    var in_force = '0'
+    for page in pages("16x{rows + 2} header headings=#= columns={columns} gap=1", text) {
+      (top, body) = page.cut('|')
+
+      // Sections only go up, so the least number on a page is its first.
+      shown = (body else "").char_list().filter(character => character.is_digit())
+      expected = shown.min() else in_force
+      expect top.cut_text("Page").0.trim() == if expected == '0' { "" } else { "s{expected}" }
+      in_force = shown.max() else in_force
+    }
+  }
+}
