@@ -6,7 +6,6 @@
 - **How is a heading recognized in plain text?** By the mark that its line begins with, which the caller may choose. The mark is printed too. A blank line is never a heading.
 - **Do blank lines count as a heading's next two lines?** We say yes, and keep them all. So a heading with a column's worth of blank lines below it is printed alone in that column. The run could be shortened instead.
 - **Should a heading move past a form feed?** We say yes, so that it isn't stranded. But then a title page joins the page after it, and a report's empty last section tops the next report, whose first header names it. A form feed could always win instead.
-- **Does a heading with no words start a section?** We say yes, with no name. So a title between two rows of `####` is never named in a header. Such rows could be passed over instead.
 
 ## Rules that must always hold
 1. Every page has exactly the number of lines that I agreed to.
@@ -17,6 +16,7 @@
 6. However long my text is, the server holds about a page of it, and I get each page as it's finished.
 7. I'm told `done` only when all of my text has been printed.
 8. If I take my pages at a printer's pace, I get all of them, and `done`.
+9. A banner row never takes away a section's name, and no header names a section that starts on a later page.
 
 ## Other rules that a user would notice
 - A paragraph is a run of lines between blank lines or headings. Lines are never joined, so tables and addresses keep their shape.

@@ -44,7 +44,9 @@ Lines are UTF-8, end in LF or CR LF, and have at most 65,536 bytes. There's no s
 | `wrap` | Breaks a long line between words, and keeps its indent | It's cut at the column's edge, and goes on below |
 | `columns=N`, `gap=N` | Sets the text in columns, `gap` spaces apart | One column, or a gap of 2 |
 | `number` | Numbers the lines that aren't blank, from 1 on each page | |
-| `header`, `header=TITLE` | Tops each page with the title, the section it begins in and its number, and then a blank line | |
+| `header`, `header=TITLE` | Tops each page with the title, its section and its number, and then a blank line | |
+
+Each heading starts a section, unless it's a *banner row* such as `####`. That's a heading with nothing but spaces and characters of the mark, where the mark has no letter or digit. It's printed, numbered and moved as any heading is. A header names the section of the page's first line that's neither blank nor a banner row, going down each column in turn. If there's no such line, it names the section that's already in force.
 
 **`text MARK`** begins a text, which ends at a line that's exactly MARK. A plain **`text`** ends when you close your sending side. It uses the latest layout, which has to have been agreed. A form feed starts a new page.
 

@@ -12,15 +12,32 @@ const label_gap = 2
 pub fn section_name(heading: [Glyph], mark: [Glyph], room: PageSize) -> List<Glyph> {
   proved require not mark.is_empty() and mark.is_prefix_of(heading)
 
-  is_word = mark.any(glyph => unicode.is_letter(glyph) or glyph.is_digit())
   var start = 0
-  if not is_word {
+  if not is_word(mark) {
     start = mark.size
     while heading.get(start) == mark.last() { start += 1 }
   }
 
   words = heading[start..].split_where(glyph => glyph == ' ').filter(word => not word.is_empty())
   shortened(words.join([' ']), room)
+}
+
+// Whether a heading is only a row of signs, such as #### above or below a title.
+pub fn is_banner(heading: [Glyph], mark: [Glyph]) -> Bool {
+  claim result == is_banner_row(heading, mark)
+
+  if is_word(mark) { return false }
+  signs = Set.of(mark)  // Searching a long mark for each glyph would hold up every caller.
+  heading.all(glyph => glyph == ' ' or signs.has(glyph))
+}
+
+pub spec fn is_banner_row(heading: [Glyph], mark: [Glyph]) -> Bool {
+  (every glyph in heading { glyph == ' ' or mark.has(glyph) })
+    and every glyph in mark { not unicode.is_letter(glyph) and not glyph.is_digit() }
+}
+
+fn is_word(mark: [Glyph]) -> Bool {
+  mark.any(glyph => unicode.is_letter(glyph) or glyph.is_digit())
 }
 
 pub fn draw(title: Str, section: [Glyph], page_number: Size, room: PageSize) -> List<Glyph> {

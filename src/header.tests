@@ -22,6 +22,14 @@ test "a section is named without its mark, unless that's a word" {
   expect name("Part 2", "Part ") == "Part 2"
 }
 
+test "a banner row has only spaces and the mark's signs" {
+  expect is_banner(decode(each("#", "####", "#  # ", "#\t#")), decode("#"))
+  expect is_banner(decode("=-=-=- --"), decode("=-"))
+  expect not is_banner(decode(each("# Sales", "## -- ##")), decode("#"))
+  mark = each("Part", "1.", "日")
+  expect not is_banner(decode(mark), decode(mark))
+}
+
 test "a section's name may begin with a character of the mark" {
   expect name("-- -10% changes", "-- ") == "-10% changes"
   expect name("# #1 priority", "# ") == "#1 priority"

@@ -6,17 +6,19 @@ pub type Kind = blank | heading | body
 // What one of the caller's lines is. A short heading fits in a column with two more lines.
 pub type Role = body | short_heading | tall_heading
 
-pub data Line {
-  text: List<Glyph>,
-  role: Role = :body,
-  section: Frozen<List<Glyph>>? = none,  // the name of the heading that this line is in or under
+// Where one of the caller's lines stands among the text's sections.
+pub data Outline {
+  section: Frozen<List<Glyph>>? = none,  // the name of the one that's in force
+  is_banner: Bool = false,               // A banner row is a heading that doesn't start one.
 }
+
+pub data Line { text: List<Glyph>, role: Role = :body, outline: Outline = Outline {} }
 
 pub fn blank_line() -> Line { Line { text: [] } }
 
 // All blank lines are alike, so that a count can stand for them.
-pub fn line_of(take text: List<Glyph>, role: Role, section: Frozen<List<Glyph>>?) -> Line {
-  if text.is_empty() { blank_line() } else { Line { text, role, section } }
+pub fn line_of(take text: List<Glyph>, role: Role, outline: Outline) -> Line {
+  if text.is_empty() { blank_line() } else { Line { text, role, outline } }
 }
 
 pub fn Line.kind(self) -> Kind {
@@ -30,9 +32,9 @@ pub spec fn all_fit(lines: [Line], room: Int) -> Bool {
 }
 
 // The pieces of one of the caller's lines. If that's a heading, so is each piece.
-pub spec fn lines_of(pieces: [List<Glyph>], role: Role, section: Frozen<List<Glyph>>?) -> [Line] {
+pub spec fn lines_of(pieces: [List<Glyph>], role: Role, outline: Outline) -> [Line] {
   require every piece in pieces { piece.size <= Size.max_items() }
   claim result.size == pieces.size and every at, piece in pieces { result[at].text == piece }
 
-  pieces.map(text => if text.is_empty() { blank_line() } else { Line { text, role, section } })
+  pieces.map(text => if text.is_empty() { blank_line() } else { Line { text, role, outline } })
 }

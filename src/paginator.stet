@@ -6,7 +6,7 @@ import ./glyphs { Glyph, decoded, ink }
 import ./header
 import ./input { Input, ink_of_inputs }
 import ./layout { Layout }
-import ./lines { Line, Role, all_fit, ink_of_lines, line_of, lines_of }
+import ./lines { Line, Outline, Role, all_fit, ink_of_lines, line_of, lines_of }
 import ./wrapping { Pieces }
 
 pub data Page { number: Size, columns: List<Column> }
@@ -34,7 +34,7 @@ pub type Paginator {
   heading_mark: List<Glyph>,
   pieces: Pieces,  // what's left of the latest line
   pub readonly role: Role = :body,
-  pub readonly section: Frozen<List<Glyph>>? = none,
+  pub readonly outline: Outline = Outline {},
   flow: Flow,
   sheet: Sheet = Sheet {},
   pub readonly ending: Ending? = none,
@@ -73,7 +73,7 @@ pub spec fn Paginator.pending(self) -> [Glyph] {
 pub spec fn Paginator.pending_lines(self) -> [Line] { @sheet.lines }
 
 // The lines that are still to come from the caller's latest line.
-spec fn Paginator.uncut(self) -> [Line] { lines_of(@pieces.remaining(), @role, @section) }
+spec fn Paginator.uncut(self) -> [Line] { lines_of(@pieces.remaining(), @role, @outline) }
 
 pub spec fn Paginator.needs_text(self) -> Bool { @pieces.is_done and @ending is none }
 
@@ -98,13 +98,18 @@ pub fn Paginator.add(edit self, bytes: [u8]) {
   spec request = (old @layout).request
   spec text = decoded(bytes, request.tab_stop)
   spec pieces = pieces_of(text, (old @layout).text_width, request.wraps)
-  spec is_marked = begins_with_mark(text, decoded(request.heading_mark, 1))
+  spec mark = decoded(request.heading_mark, 1)
+  spec is_marked = begins_with_mark(text, mark)
   claim @layout == old @layout and @page_count() == (old self).page_count()
   claim @inputs == old @inputs + [:line(bytes)] and @printed() == (old self).printed()
   claim @pending() == (old self).pending() + ink(text)
-  claim @pending_lines() == (old self).pending_lines() + lines_of(pieces, @role, @section)
+  claim @pending_lines() == (old self).pending_lines() + lines_of(pieces, @role, @outline)
   claim (@role is not :body) == is_marked
   claim (@role is :short_heading) == (is_marked and pieces.size + 2 <= @layout.rows)
+  claim @outline.is_banner == (is_marked and header.is_banner_row(text, mark))
+
+  // Neither body text nor a banner row changes the section.
+  claim if not is_marked or @outline.is_banner { @outline.section == old @outline.section }
 
   line = glyphs.decode(bytes, @layout.request.tab_stop)
   prove @uncut().is_empty() and @sheet.left() == from_top(@flow.waiting())
@@ -117,12 +122,16 @@ pub fn Paginator.add(edit self, bytes: [u8]) {
 
   if is_heading(line, @heading_mark) {
     @role = if @pieces.count() + 2 <= @layout.rows { :short_heading } else { :tall_heading }
-    @section = Frozen.of(header.section_name(line, @heading_mark, @layout.request.width))
+    @outline.is_banner = header.is_banner(line, @heading_mark)
+    if not @outline.is_banner {
+      @outline.section = Frozen.of(header.section_name(line, @heading_mark, @layout.request.width))
+    }
   } else {
     @role = :body
+    @outline.is_banner = false
   }
 
-  spec added = lines_of(@pieces.remaining(), @role, @section)
+  spec added = lines_of(@pieces.remaining(), @role, @outline)
   proof filling.columns_stay_next(@sheet.columns, @sheet.lines, @layout.rows, added, none)
   proof filling.from_top_joins(@flow.waiting(), added)
   @sheet.lines = proof_only(@sheet.lines + added)
@@ -209,7 +218,7 @@ fn Paginator.fill_page(edit self) -> Page? {
 
     if @pieces.is_done { return none }
     proof filling.starts_with_text(@sheet.columns, @sheet.lines)
-    column = next_column(edit @flow, edit @pieces, @role, @section) else continue
+    column = next_column(edit @flow, edit @pieces, @role, @outline) else continue
     prove @sheet.columns.size < @layout.request.columns and columns_fit(@sheet.columns, @layout)
     prove ink_of_columns(@sheet.columns)
         + ink_of_lines(column)
@@ -221,32 +230,27 @@ fn Paginator.fill_page(edit self) -> Page? {
 }
 
 // Moves one line into the flow, and returns the column that it completes, if any.
-fn next_column(
-  edit flow: Flow,
-  edit pieces: Pieces,
-  role: Role,
-  section: Frozen<List<Glyph>>?,
-) -> Column? {
+fn next_column(edit flow: Flow, edit pieces: Pieces, role: Role, outline: Outline) -> Column? {
   proved require not pieces.is_done and pieces.room == flow.room
-  spec lines = from_top((old flow).waiting() + lines_of((old pieces).remaining(), role, section))
+  spec lines = from_top((old flow).waiting() + lines_of((old pieces).remaining(), role, outline))
   claim flow.room == old flow.room and flow.rows == old flow.rows and pieces.room == old pieces.room
   claim if result is some(column) {
     is_next_column(column, lines, flow.rows, none) and all_fit(column, flow.room)
   }
 
-  claim from_top(flow.waiting() + lines_of(pieces.remaining(), role, section))
+  claim from_top(flow.waiting() + lines_of(pieces.remaining(), role, outline))
     == from_top(lines[(result else []).size..])
   claim ink_of_lines(result else []) + ink_of_lines(flow.held) + pieces.pending()
     == ink_of_lines(old flow.held) + (old pieces).pending()
   claim pieces.most_left() < (old pieces).most_left()
     or (pieces == old pieces and flow.blanks < old flow.blanks)
 
-  spec uncut = lines_of(pieces.remaining(), role, section)
+  spec uncut = lines_of(pieces.remaining(), role, outline)
   if flow.blanks > 0 and pieces.has_text() { return flow.release_blank(proof_only(uncut)) }
 
   spec waiting = flow.waiting()
-  line = line_of(try pieces.next(), role, section)
-  spec later = lines_of(pieces.remaining(), role, section)
+  line = line_of(try pieces.next(), role, outline)
+  spec later = lines_of(pieces.remaining(), role, outline)
   spec seen = waiting + [line]
   prove waiting + uncut == seen + later
   column = flow.add(line)

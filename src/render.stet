@@ -91,11 +91,22 @@ pub fn page(source: Page, layout: Layout) -> List<List<Glyph>> {
   draw_header(source, layout) + body
 }
 
-// The header names the section that the page begins in.
 fn draw_header(source: Page, layout: Layout) -> List<List<Glyph>> {
   title = layout.request.header else return []
-  section = source.columns.first()?.first()?.section?.value else []
+  section = naming_line(source)?.outline.section?.value else []
   [header.draw(title, section, source.number, layout.request.width), []]
+}
+
+// The line whose section the header names. If a page has nothing but banner rows, they're all in
+// the section that was already in force.
+fn naming_line(source: Page) -> read Line? {
+  for column in source.columns {
+    for line in column {
+      if line.kind() is not :blank and not line.outline.is_banner { return line }
+    }
+  }
+
+  source.columns.first()?.first()
 }
 
 // Sets one row of each column side by side.

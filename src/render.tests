@@ -84,6 +84,10 @@ test "the header names the section that each page begins in" {
   ]
 }
 
+test "a banner row is numbered, and moves as any heading does" {
+  expect pages("9x4 number", "a\nb\nc\n####\nd") == ["1  a|2  b|3  c||", "1  ####|2  d|||"]
+}
+
 test "a line of spaces doesn't begin a section, even if the mark is an indent" {
   expect pages(`18x4 header headings=" "`, " One\na\n  \nb")[1] == "One         Page 2||b||"
 }
@@ -99,7 +103,7 @@ test "a header names the section of its page's first words, wherever the banners
     for kind in code.to_radix(4, 6).bytes {
       if kind == '0' { section += 1 }
       text.add(match kind {
-        '0' => "#= s{section}\n"
+        '0' => "#=s{section}\n"
         '1' => "b{section}\n"
         '2' => "{banner}\n"
         else => "\n"

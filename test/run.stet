@@ -51,6 +51,14 @@ fn check_largest(port: net.Port) {
 
   tabs = exchange(port, "layout 500x500 tabs=16\ntext\n", "#{"\t".repeat(65_534)}x\n", 3)
   check(tabs.count("#") == 3 and tabs.count("x") == 3 and tabs.contains("\ndone "), "the most tabs")
+
+  // Each glyph of these banner rows is only found at the end of the mark.
+  mark = "-".repeat(30_000) + "="
+  banner = mark + "=".repeat(35_535) + "\n"
+  started = Clock.monotonic()
+  banners = exchange(port, "layout 500x500 header headings={mark}\ntext\n", banner, 100)
+  check(banners.count("-") == 3_000_000 and banners.contains("\ndone "), "the longest banners")
+  check(Clock.monotonic() - started < 20s, "the longest banners, in time")
 }
 
 // As glyphs, this text is larger than a session's memory limit.
