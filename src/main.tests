@@ -278,6 +278,16 @@ test "a form feed sends the page at once, and never makes an empty one" with sce
   })
 }
 
+test "one CR just before a form feed is a line ending" with scenarios {
+  with_server(() => {
+    _ = send("a", "layout 20x2\n")
+    expect send("a", "text END\nTotal 12\r\u{c}Next\r\n\r\u{c}a\rb\nEND\n")
+      == "page 1\nTotal 12\n\npage 2\nNext\n\npage 3\na<U+000D>b\n\ndone pages=3\n"
+    expect send("a", "text END\na\r\r\u{c}\rb\r\r\nEND\n")
+      == "page 1\na<U+000D>\n\npage 2\n<U+000D>b<U+000D>\n\ndone pages=2\n"
+  })
+}
+
 test "a heading just above a form feed goes to the next page" with scenarios {
   with_server(() => {
     _ = send("a", "layout 8x3\ntext END\n")
