@@ -11,11 +11,16 @@ pub spec type Input = line(List<u8>) | end(Ending)
 // A form feed ends the page. It makes no blank line, even if it has a line to itself. What follows
 // it is read as any other line is.
 pub spec fn inputs_of(line: [u8]) -> [Input] {
-  if line.has(form_feed) {
-    between_form_feeds(line.parts(form_feed))
-  } else {
-    [:line(without_mark(line))]
-  }
+  if line.has(form_feed) { between_form_feeds(parts_of(line)) } else { [:line(without_mark(line))] }
+}
+
+// What's between a line's form feeds. One CR just before a form feed is a line ending.
+pub spec fn parts_of(line: [u8]) -> [List<u8>] {
+  parts = line.parts(form_feed)
+  range_list(0, parts.size).map(at => {
+    part = parts[at]
+    if at + 1 < parts.size and part.last() == '\r' { part[..part.size - 1] } else { part }
+  })
 }
 
 pub spec fn between_form_feeds(parts: [List<u8>]) -> [Input] {
@@ -43,11 +48,11 @@ spec fn without_marks(parts: [List<u8>]) -> [u8] {
   parts.map(part => without_mark(part)).join([form_feed])
 }
 
-// Reading a line loses and moves none of its bytes, apart from byte order marks.
+// Reading a line loses and moves none of its bytes, apart from byte order marks and line endings.
 pub proof fn loses_nothing(line: [u8]) {
-  claim bytes_of(inputs_of(line)) == without_marks(line.parts(form_feed))
+  claim bytes_of(inputs_of(line)) == without_marks(parts_of(line))
 
-  joins(line.parts(form_feed))
+  joins(parts_of(line))
 }
 
 proof fn joins(parts: [List<u8>]) {

@@ -469,7 +469,7 @@ const vocabulary: List<Text> = [
 ]
 
 const spacing: List<Text> = [" ", " ", " ", "", "   ", "\t", "             "]
-const oddities: List<List<u8>> = [[0xe9], [0x1b], ['\r'], [0x0c], [0x0c]]
+const oddities: List<List<u8>> = [[0xe9], [0x1b], ['\r'], [0x0c], [0x0c], ['\r', 0x0c]]
 
 const line_starts: List<Text> = [
   "",
@@ -482,9 +482,19 @@ const line_starts: List<Text> = [
   "\u{feff}",
   "\u{c}",
   "\u{c}\u{feff}",
+  "\r\u{c}",
 ]
 
-const line_ends: List<Text> = ["\n", "\n", "\n", "\r\n", "\n\n", "\n \n\n\n\n"]
+const line_ends: List<Text> = [
+  "\n",
+  "\n",
+  "\n",
+  "\r\n",
+  "\n\n",
+  "\n \n\n\n\n",
+  "\r\u{c}\n",
+  "\r\r\u{c}\n",
+]
 
 fn pick<T: Copy>(edit rng: random.Rng, choices: [T]) -> T { choices[rng.below(choices.size)] }
 

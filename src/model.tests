@@ -76,7 +76,8 @@ pub fn sketch_of(text: [u8], stages: Stages) -> Text {
 fn printed_lines(text: [u8], stages: Stages) -> List<Printed> {
   var printed = List<Printed>(), section = ""
   for whole in text.utf8_lossy().lines() {
-    parts = whole.split(0x0c).map(part => copy part.trim_prefix("\u{feff}"))
+    parts =
+      whole.replace("\r\u{c}", "\u{c}").split(0x0c).map(part => copy part.trim_prefix("\u{feff}"))
     for at, part in parts {
       if at > 0 { printed.push(Printed { kind: "f" }) }
       if part.is_empty() and parts.size > 1 { continue }

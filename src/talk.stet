@@ -207,7 +207,7 @@ fn print_line(edit connection: listener.Connection, edit paginator: Paginator, l
     invariant paginator.inputs
       == (old paginator).inputs
         + if has_page_break or is_first {
-          input.between_form_feeds(parts[..done])
+          input.between_form_feeds(input.parts_of(line)[..done])
         } else {
           [:line(input.without_mark(line))]
         }
