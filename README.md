@@ -48,7 +48,7 @@ Lines are UTF-8, end in LF or CR LF, and have at most 65,536 bytes. There's no s
 
 Each heading starts a section, unless it's a *banner row* such as `####`. That's a heading with nothing but spaces and characters of the mark, where the mark has no letter or digit. It's printed, numbered and moved as any heading is. A header names the section of the page's first line that's neither blank nor a banner row, going down each column in turn. If there's no such line, it names the section that's already in force.
 
-**`text MARK`** begins a text, which ends at a line that's exactly MARK. A plain **`text`** ends when you close your sending side. It uses the latest layout, which has to have been agreed. A form feed starts a new page.
+**`text MARK`** begins a text, which ends at a line that's exactly MARK. A plain **`text`** ends when you close your sending side. It uses the latest layout, which has to have been agreed. A form feed starts a new page, and one CR just before it is a line ending.
 
 Each page comes back as the line `page N`, and then exactly HEIGHT lines. After the last comes `done pages=N`, and you can send another command. **Read while you send:** the server stops reading until you take its pages. You can take them at a printer's pace, since it gives up only after an hour with no sign of reading. It notices reading in steps of up to about 360 KB.
 
@@ -58,7 +58,7 @@ Each page comes back as the line `page N`, and then exactly HEIGHT lines. After 
 The proofs follow a text from the lines that are read to the bytes that are handed to the connection. They take each line as it was decoded, with its tabs expanded.
 
 - **Size.** A page is sent as its `page N` line and exactly the agreed number of lines, and none of those is wider than agreed.
-- **Nothing is lost.** Each line that's read is split at its form feeds, and its characters go onto the pages once and in order, apart from spaces, and a byte order mark that begins a line or follows a form feed. Each page is sent once, as it was drawn. `done` is sent only after the end mark, or the caller's close if there's no mark, and only when nothing is still held.
+- **Nothing is lost.** Each line that's read is split at its form feeds, and its characters go onto the pages once and in order, apart from spaces, one CR just before a form feed, and a byte order mark that begins a line or follows a form feed. Each page is sent once, as it was drawn. `done` is sent only after the end mark, or the caller's close if there's no mark, and only when nothing is still held.
 - **Spaces.** A line loses only the spaces at its end and where it's cut. Past its indent, each piece is an unchanged stretch of the line. Where it's cut and how far it's indented are as src/cutting.stet says.
 - **Blank lines** are dropped only at the top of a column, just above a form feed and at the end of the text.
 - **Position.** Each line is drawn whole, in its own row and column, with the agreed gap between columns. A row of the body has nothing else but line numbers.

@@ -195,33 +195,31 @@ fn print_line(edit connection: listener.Connection, edit paginator: Paginator, l
     paginator.needs_text() and paginator.inputs == (old paginator).inputs + inputs_of(line)
   }
 
-  has_page_break = line.has(form_feed)
+  form_feeds = line.count(byte => byte == form_feed)
   spec parts = line.parts(form_feed)
-  spec var done = 0
-  var is_first = true
+  spec trimmed = input.parts_of(line)
+  var done = 0
   for part in line.split(form_feed) {
-    invariant 0 <= done <= parts.size
-      and _rest.remaining() == parts[done..]
-      and is_first == (done == 0)
+    invariant 0 <= done <= parts.size and _rest.remaining() == parts[done..]
     invariant paginator.needs_text() and paginator.layout == (old paginator).layout
     invariant paginator.inputs
       == (old paginator).inputs
-        + if has_page_break or is_first {
-          input.between_form_feeds(input.parts_of(line)[..done])
+        + if form_feeds > 0 or done == 0 {
+          input.between_form_feeds(trimmed[..done])
         } else {
           [:line(input.without_mark(line))]
         }
 
-    prove part == parts[done] and parts[..done + 1][..done] == parts[..done]
-    spec done += 1
-    if not is_first {
+    if done > 0 {
       paginator.end(:page)
       send_pages(edit connection, edit paginator)
     }
 
-    is_first = false
-    text = part.strip_prefix(byte_order_mark) else part
-    if text.is_empty() and has_page_break { continue }
+    bare = if done < form_feeds { part.strip_suffix("\r") else part } else { part }
+    prove bare == trimmed[done] and trimmed[..done + 1][..done] == trimmed[..done]
+    done += 1
+    text = bare.strip_prefix(byte_order_mark) else bare
+    if text.is_empty() and form_feeds > 0 { continue }
     paginator.add(text)
     send_pages(edit connection, edit paginator)
   }
