@@ -262,6 +262,32 @@ test "a line that's too long ends the text, after the lines before it" with scen
   })
 }
 
+// Sends `job`, closes the sending side, and returns the whole reply.
+fn send_and_close(job: Str) -> Text {
+  socket = net.connect("127.0.0.1", scenarios.port)
+  (_, reply) = tasks.all(
+    () => {
+      socket.add(job)
+      Net.shutdown(socket)
+    },
+    () => read_to_end(socket, 64 << 10, 0s),
+  )
+  reply
+}
+
+test "a last line with no line ending has the same limit as any other" with scenarios {
+  with_server(() => {
+    opening = "layout 500x500\ntext\na\n"
+    first = "ok width=500 rows=500\npage 1\na\n"
+    expect send_and_close(opening + "x".repeat(65_537))
+      == "{first}{"\n".repeat(499)}error a line is longer than 65536 bytes\n"
+
+    rows = "{"x".repeat(500)}\n".repeat(131) + "x".repeat(36) + "\n"
+    expect send_and_close(opening + "x".repeat(65_536))
+      == "{first}{rows}{"\n".repeat(367)}done pages=1\n"
+  })
+}
+
 test "text that looks like HTTP is still text" with scenarios {
   with_server(() => {
     _ = send("a", "layout 20x2\ntext END\n")
