@@ -288,6 +288,17 @@ test "a last line with no line ending has the same limit as any other" with scen
   })
 }
 
+test "a line is refused just if it's over the limit, however it ends" with scenarios {
+  size = each(65_535, 65_536, 65_537, 65_538)
+  (last, ending) = each(("x", ""), ("x", "\n"), ("x", "\r\n"), ("\r", ""), ("\r", "\r\n"))
+  mark = each("", " END")
+  with_server(() => {
+    reply = send_and_close("layout 500x500\ntext{mark}\n{"x".repeat(size - 1)}{last}{ending}")
+    expect reply.ends_with("error a line is longer than 65536 bytes\n") == (size > 65_536)
+    expect reply.contains("page 1\n") == (size <= 65_536)
+  })
+}
+
 test "text that looks like HTTP is still text" with scenarios {
   with_server(() => {
     _ = send("a", "layout 20x2\ntext END\n")

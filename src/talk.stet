@@ -166,6 +166,7 @@ fn read_text_line(edit connection: listener.Connection, end_mark: Text?) -> List
     }
   }
 
+  claim if succeeds and result is some(line) { line.size <= max_line_size }
   claim if succeeds and result is none and end_mark is none {
     listener.Connection.read_line failed :closed
   }
