@@ -67,6 +67,7 @@ The proofs follow a text from the lines that are read to the bytes that are hand
 - **Lone lines.** A paragraph's first or last line is stranded only at a form feed, or if every other break in that column would strand a line or a heading. A column doesn't end early when a later break is clean, unless a form feed says to, and nothing moves to the next column just because of blank lines after it. These rules and those for headings hold of the whole text, though the server sees only two lines past a column.
 - **Form feeds.** All the body text above one is sent before any more is added. Only a form feed or the end of the text leaves a page with columns to spare, and no page is empty.
 - **What's held.** Besides the latest line and the page that's being sent, a text holds less than a page of finished columns, at most a column and one line more, and a count of blank lines.
+- **Long lines.** No line of a text that's over 65,536 bytes is accepted, with or without a line ending.
 - **Layouts.** The usable width is the most that fits, and a well-formed layout is refused only if there's too little room.
 
 ## What's only tested

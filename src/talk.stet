@@ -177,7 +177,9 @@ fn read_text_line(edit connection: listener.Connection, end_mark: Text?) -> List
       fail listener.EndReason.closed
     }
 
-    connection.read_some(connection.buffered_size())  // The last line needs no line ending.
+    // The last line needs no line ending. read_line lets in a byte more, in case it's a CR LF's CR.
+    if connection.buffered_size() > max_line_size { fail listener.EndReason.too_long }
+    connection.read_some(connection.buffered_size())
   }
 
   if end_mark is some(mark) and line == mark.bytes { none } else { line }
