@@ -1,12 +1,5 @@
 # Notes
 
-## Open questions about the spec
-- **What if headings alone fill a column?** Then every break ends the column with a heading. We end it on one that's too tall to fit with two more lines, if there is one. If there isn't, the third rule can't be met, and the column is filled. A break at a blank line comes before either, so `# Title`, a blank, `## Part` and a blank fill a column of four rows, and the paragraph goes in the next. A heading that ends the text has no next lines, so it ends its column, even if blank lines follow it.
-- **Are blank lines and spaces body text?** We say no. Blank lines are dropped at the top of a column, just above a form feed and at the end of the text, and spaces at the end of a line and where it's wrapped. All others are kept.
-- **How is a heading recognized in plain text?** By the mark that its line begins with, which the caller may choose. The mark is printed too. A blank line is never a heading.
-- **Do blank lines count as a heading's next two lines?** We say yes, and keep them all. So a heading with a column's worth of blank lines below it is printed alone in that column. The run could be shortened instead.
-- **Should a heading move past a form feed?** We say yes, so that it isn't stranded. But then a title page joins the page after it, and a report's empty last section tops the next report, whose first header names it. A form feed could always win instead.
-
 ## Rules that must always hold
 1. Every page has exactly the number of lines that I agreed to.
 2. No line is wider than I agreed to.
@@ -19,10 +12,14 @@
 9. A banner row never takes away a section's name, and no header names a section that starts on a later page.
 
 ## Other rules that a user would notice
+- A heading is a line that begins with the mark, which is printed too. A blank line is never a heading.
+- Blank lines and spaces aren't body text. Blank lines are dropped at the top of a column, just above a form feed and at the end of the text, and spaces at the end of a line and where it's wrapped. All others are kept.
 - A paragraph is a run of lines between blank lines or headings. Lines are never joined, so tables and addresses keep their shape.
 - A heading is kept with the first two lines of its paragraph, or with all of a shorter one. If no break is clean, a lone line is chosen over a stranded heading.
+- Blank lines count as a heading's next two lines, and the run isn't shortened. So a heading with a column's worth of blank lines below it is printed alone in that column.
+- If headings fill a column by themselves, it ends on one that's too tall to fit with two more lines. If there's none, no break can meet rule 3, and the column is filled. A break at a blank line comes before either, so `# Title`, a blank, `## Part` and a blank fill a column of four rows, and the paragraph goes in the next. A heading that ends the text has no next lines, so it ends its column, even if blank lines follow it.
 - A full page is sent once two more lines have come, or a form feed or the end of the text. If only blank lines follow a heading at the foot of a column, its page waits until more text comes or the text ends.
-- Headings just above a form feed move to the next page. But if they overflow a column, the columns that they've already filled may stay behind. Form feeds never make an empty page, and an empty text has no pages.
+- Headings just above a form feed move past it, to the next page, whose header may then name them. But if they overflow a column, the columns that they've already filled may stay behind. Form feeds never make an empty page, and an empty text has no pages.
 - The last page's columns aren't balanced. Lines have no trailing spaces.
 - Width is counted in print positions: two for a wide character, and none for a combining mark. An emoji that's made of several characters counts as their sum, so it may come out narrower, and a cut may fall inside it.
 - What can't be printed is spelled out, as `<E9>` for a byte that isn't UTF-8, or `<U+001B>` for a control character, a mark of text direction or any combining mark after the eighth in a row. A byte order mark that begins a line or follows a form feed is dropped.

@@ -33,7 +33,7 @@ The reply is this. The second heading would have ended the first column, so it h
     done pages=1
 
 ## Protocol
-Lines are UTF-8, end in LF or CR LF, and have at most 65,536 bytes. There's no sign-in, and nothing is saved.
+Lines are UTF-8, end in LF or CR LF, and have at most 65,536 bytes. Only spaces separate the words of a command, so one with a tab in it is an unknown command. There's no sign-in, and nothing is saved.
 
 **`layout WIDTHxHEIGHT STAGE…`** asks for pages of up to 500 by 500, header included. The reply is `ok width=W rows=R`, the usable size of a column, or `conflict` and an explanation, after which you can ask again. Stages may be named in any order. Put a value in double quotes if it has spaces.
 
@@ -48,7 +48,7 @@ Lines are UTF-8, end in LF or CR LF, and have at most 65,536 bytes. There's no s
 
 Each heading starts a section, unless it's a *banner row* such as `####`. That's a heading with nothing but spaces and characters of the mark, where the mark has no letter or digit. It's printed, numbered and moved as any heading is. A header names the section of the page's first line that's neither blank nor a banner row, going down each column in turn. If there's no such line, it names the section that's already in force.
 
-**`text MARK`** begins a text, which ends at a line that's exactly MARK. A plain **`text`** ends when you close your sending side. It uses the latest layout, which has to have been agreed. A form feed starts a new page, and one CR just before it is a line ending.
+**`text MARK`** begins a text, which ends at a line that's exactly MARK. A plain **`text`** ends when you close your sending side. It uses the latest layout, which has to have been agreed. A form feed starts a new page, and one CR just before it is a line ending. Headings just above a form feed move past it, so a title page or an empty last section needs a line of body text to stay where it is.
 
 Each page comes back as the line `page N`, and then exactly HEIGHT lines. After the last comes `done pages=N`, and you can send another command. **Read while you send:** the server stops reading until you take its pages. You can take them at a printer's pace, since it gives up only after an hour with no sign of reading. It notices reading in steps of up to about 360 KB.
 
@@ -64,6 +64,7 @@ The proofs follow a text from the lines that are read to the bytes that are hand
 - **Position.** Each line is drawn whole, in its own row and column, with the agreed gap between columns. A row of the body has nothing else but line numbers.
 - **Numbers.** Pages are numbered 1, 2, 3 and so on, and `done` gives their count. A header ends with its page's number, if that fits on the line. A line's number is its place among the page's lines that aren't blank, down each column in turn.
 - **Headings.** Every piece of a line that begins with the mark is a heading, unless it's blank. A page's column ends on a heading only if it has nothing but headings and blank lines, and no line of the paragraph would have fitted below them. Its last row holds a heading that would fit in a fresh column with two more lines only if every row does. The end of the text is the one exception to both.
+- **Banner rows** are told from other headings as the protocol says. Reading one, or a line of body text, leaves the section as it was. Which section a header names is only tested.
 - **Lone lines.** A paragraph's first or last line is stranded only at a form feed, or if every other break in that column would strand a line or a heading. A column doesn't end early when a later break is clean, unless a form feed says to, and nothing moves to the next column just because of blank lines after it. These rules and those for headings hold of the whole text, though the server sees only two lines past a column.
 - **Form feeds.** All the body text above one is sent before any more is added. Only a form feed or the end of the text leaves a page with columns to spare, and no page is empty.
 - **What's held.** Besides the latest line and the page that's being sent, a text holds less than a page of finished columns, at most a column and one line more, and a count of blank lines.

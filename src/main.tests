@@ -23,7 +23,7 @@ test "a caller can ask again after a conflict" with scenarios {
 
 test "a line that isn't a command closes the connection" with scenarios {
   with_server(() => {
-    line = each("print", "", "layout 72x60 \u{1b}[2J")
+    line = each("print", "", "layout\t72x60", "layout 72x60\twrap", "layout 72x60 \u{1b}[2J")
     reply = write_bytes("a", "{line}\nlayout 72x60\n", 1s)
     expect reply.bytes() == "error unknown command\n"
     expect reply.is_closed()
