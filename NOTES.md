@@ -26,5 +26,5 @@
 - A CR and a form feed end a printed line, but the limit on a line's size and the end mark go by LF alone.
 - A column's text is at least two positions wide. A word that's wider than the room after its indent is cut. A wrapped line's indent is cut to under half of the width. Without `wrap`, spaces that fill a column's whole width make a blank line.
 - A header keeps 14 positions for the page number, and a title that doesn't fit beside those is a conflict. The section's name is shortened with `...`, and so is the title after page 9,999,999. The name leaves out the heading's mark and any repeats of its last character, unless the mark has a letter or a digit.
-- A caller that shows no sign of reading for an hour is reset. That holds for the last pages too, even after it has closed its sending side or been sent an error. Only a shutdown, a full server or a panic ends the wait sooner.
+- A caller that shows no sign of reading for an hour is reset. That holds for the last pages too, even after it has closed its sending side or been sent an error. Until then it keeps its place in the server. There's no such wait after a shutdown, a panic or `error the server is full`.
 - A caller may be silent for a minute between commands, and for an hour inside a text. The minute starts once the caller's system has received all of the replies. The server can't see what's unread there, so a slow caller may find the timeout's error after `done`. On a timeout or a shutdown, a line that has only partly arrived isn't printed.
