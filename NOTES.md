@@ -1,5 +1,9 @@
 # Notes
 
+## Open questions
+- With `refill`, is a label that's alone on its line, such as `7.`, a table row? I took a label to need text after it. So `7.` is prose, which may end the sentence above, and a lone `-` is a table row, since it has no letter or digit.
+- Which digits does `refill` mean? I took a label's to be 0 to 9, and let any script's letters and digits keep a line from being a table row.
+
 ## Rules that must always hold
 1. Every page has exactly the number of lines that I agreed to.
 2. No line is wider than I agreed to.
@@ -10,21 +14,25 @@
 7. I'm told `done` only when all of my text has been printed.
 8. If I take my pages at a printer's pace, I get all of them, and `done`.
 9. A banner row never takes away a section's name, and no header names a section that starts on a later page.
+10. With `refill`, no printed line of a passage ends while its next word would still fit on it.
+11. Refilling changes only spaces and line breaks. It never runs two words together, and headings and table rows are cut into the same lines as without it.
 
 ## Other rules that a user would notice
 - A heading is a line that begins with the mark, which is printed too. A blank line is never a heading.
 - Blank lines and spaces aren't body text. Blank lines are dropped at the top of a column, just above a form feed and at the end of the text, and spaces at the end of a line and where it's wrapped. All others are kept.
-- A paragraph is a run of lines between blank lines or headings. Lines are never joined, so tables and addresses keep their shape.
+- A paragraph is a run of lines between blank lines or headings. It may hold several of `refill`'s passages, and the rules for breaks go by its printed lines. Without `refill`, lines are never joined.
+- `refill` judges a line as it would be printed, so `<E9>` is four positions wide and has a letter. A label counts toward its line's width, and indents are compared before they're cut. A tab at the end of a line doesn't make a table row.
 - A heading is kept with the first two lines of its paragraph, or with all of a shorter one. If no break is clean, a lone line is chosen over a stranded heading.
 - Blank lines count as a heading's next two lines, and the run isn't shortened. So a heading with a column's worth of blank lines below it is printed alone in that column.
 - If headings fill a column by themselves, it ends on one that's too tall to fit with two more lines. If there's none, no break can meet rule 3, and the column is filled. A break at a blank line comes before either, so `# Title`, a blank, `## Part` and a blank fill a column of four rows, and the paragraph goes in the next. A heading that ends the text has no next lines, so it ends its column, even if blank lines follow it.
 - A full page is sent once two more lines have come, or a form feed or the end of the text. If only blank lines follow a heading at the foot of a column, its page waits until more text comes or the text ends.
+- With `refill`, a passage's last printed line hasn't come until no more can join it. If a passage isn't a list item, all of its first line waits in that way, since the second would set its indent.
 - Headings just above a form feed move past it, to the next page, whose header may then name them. But if they overflow a column, the columns that they've already filled may stay behind. Form feeds never make an empty page, and an empty text has no pages.
 - The last page's columns aren't balanced. Lines have no trailing spaces.
 - Width is counted in print positions: two for a wide character, and none for a combining mark. An emoji that's made of several characters counts as their sum, so it may come out narrower, and a cut may fall inside it.
 - What can't be printed is spelled out, as `<E9>` for a byte that isn't UTF-8, or `<U+001B>` for a control character, a mark of text direction or any combining mark after the eighth in a row. A byte order mark that begins a line or follows a form feed is dropped.
 - A CR and a form feed end a printed line, but the limit on a line's size and the end mark go by LF alone.
-- A column's text is at least two positions wide. A word that's wider than the room after its indent is cut. A wrapped line's indent is cut to under half of the width. Without `wrap`, spaces that fill a column's whole width make a blank line.
+- A column's text is at least two positions wide. A word that's wider than the room after its indent is cut. A wrapped line's indent is cut to under half of the width, and so are both of a passage's, even if it then fits on one line. Without `wrap`, spaces that fill a column's whole width make a blank line.
 - A header keeps 14 positions for the page number, and a title that doesn't fit beside those is a conflict. The section's name is shortened with `...`, and so is the title after page 9,999,999. The name leaves out the heading's mark and any repeats of its last character, unless the mark has a letter or a digit.
 - A caller that shows no sign of reading for an hour is reset. That holds for the last pages too, even after it has closed its sending side or been sent an error. Until then it keeps its place in the server. There's no such wait after a shutdown, a panic or `error the server is full`.
 - A caller may be silent for a minute between commands, and for an hour inside a text. The minute starts once the caller's system has received all of the replies. The server can't see what's unread there, so a slow caller may find the timeout's error after `done`. On a timeout or a shutdown, a line that has only partly arrived isn't printed.
