@@ -8,9 +8,17 @@ pub spec fn pieces_of(line: [Glyph], room: Int, wraps: Bool) -> List<List<Glyph>
   claim every piece in result { piece.size <= line.size }
 
   text = trim_end(line)
-  if not wraps or width(text) <= room { return folded(text, room) }
-  indent = min(text.size - trim_start(text).size, (room - 1) / 2)
-  wrapped(trim_start(text), indent, room - indent)
+  if wraps { hung(text, text.size - trim_start(text).size, room) } else { folded(text, room) }
+}
+
+// The first piece has the text's own indent, and the others have `hang`. If the text doesn't fit,
+// both are cut to under half of the room.
+pub spec fn hung(text: [Glyph], hang: Int, room: Int) -> List<List<Glyph>> {
+  require room >= min_text_width, hang >= 0
+
+  if width(text) <= room { return [text] }
+  most = (room - 1) / 2
+  wrapped(trim_start(text), min(text.size - trim_start(text).size, most), min(hang, most), room)
 }
 
 // Only the spaces that would end a piece are dropped, so what follows a cut stays lined up.
@@ -27,20 +35,21 @@ pub spec fn folded(text: [Glyph], room: Int) -> List<List<Glyph>> {
   [trim_end(text[..cut])] + if cut == text.size { [] } else { folded(text[cut..], room) }
 }
 
-// Only the spaces at a cut are dropped. `room` is what's left after the indent.
-pub spec fn wrapped(text: [Glyph], indent: Int, room: Int) -> List<List<Glyph>> {
-  require room >= min_text_width, indent >= 0
-  claim every piece in result { piece.size <= indent + text.size }
+// Only the spaces at a cut are dropped. The first piece is indented by `indent`, and the others by
+// `hang`.
+pub spec fn wrapped(text: [Glyph], indent: Int, hang: Int, room: Int) -> List<List<Glyph>> {
+  require 0 <= indent <= room - min_text_width, 0 <= hang <= room - min_text_width
+  claim every piece in result { piece.size <= max(indent, hang) + text.size }
   claim if text.last() is some(last) and last != ' ' {
     any piece in result { not piece.is_empty() }
   }
 
   decreases text.size
 
-  cut = word_edge(text, room)
+  cut = word_edge(text, room - indent)
   rest = trim_start(text[cut..])
   [blank_run(indent) + trim_end(text[..cut])]
-    + if rest.is_empty() { [] } else { wrapped(rest, indent, room) }
+    + if rest.is_empty() { [] } else { wrapped(rest, hang, hang, room) }
 }
 
 // The size of the longest start of `text` that fits.
@@ -81,7 +90,7 @@ pub proof fn pieces_are_unchanged(line: [Glyph], room: Int, wraps: Bool) {
   start = text.size - trim_start(text).size
   indent = min(start, (room - 1) / 2)
   folded_parts(line, 0, text.size, room)
-  wrapped_parts(line, start, text.size, indent, room - indent)
+  wrapped_parts(line, start, text.size, indent, indent, room)
 }
 
 spec fn is_part(part: [Glyph], text: [Glyph]) -> Bool {
@@ -102,15 +111,19 @@ proof fn folded_parts(line: [Glyph], from: Int, to: Int, room: Int) {
   if cut < to { folded_parts(line, cut, to, room) }
 }
 
-proof fn wrapped_parts(line: [Glyph], from: Int, to: Int, indent: Int, room: Int) {
-  require 0 <= from <= to <= line.size, room >= min_text_width, indent >= 0
-  claim every piece in wrapped(line[from..to], indent, room) { is_part(trim_start(piece), line) }
+proof fn wrapped_parts(line: [Glyph], from: Int, to: Int, indent: Int, hang: Int, room: Int) {
+  require 0 <= from <= to <= line.size
+  require 0 <= indent <= room - min_text_width, 0 <= hang <= room - min_text_width
+  claim every piece in wrapped(line[from..to], indent, hang, room) {
+    is_part(trim_start(piece), line)
+  }
+
   decreases to - from
 
-  cut = from + word_edge(line[from..to], room)
+  cut = from + word_edge(line[from..to], room - indent)
   next = to - trim_start(line[cut..to]).size
   trimmed_part(line, from, cut, indent)
-  if next < to { wrapped_parts(line, next, to, indent, room) }
+  if next < to { wrapped_parts(line, next, to, hang, hang, room) }
 }
 
 proof fn trimmed_part(line: [Glyph], from: Int, to: Int, indent: Int) {

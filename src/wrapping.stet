@@ -9,11 +9,12 @@ pub type Pieces {
   text: List<Glyph>,
   at: Size = 0,
   keeps_words: Bool = false,
-  indent: Size = 0,
+  indent: Size = 0,  // of the next piece
+  hang: Size = 0,    // the indent of those after it
   pub readonly is_done: Bool = false,
-} where at <= text.size and room - indent >= min_text_width
+} where at <= text.size and room - max(indent, hang) >= min_text_width
   claim if @is_done { @at == @text.size }
-  claim if @keeps_words { @indent <= @at and (@is_done or @at < @text.size) } else { @indent == 0 }
+  claim if @keeps_words { @is_done or @at < @text.size } else { @indent == 0 and @hang == 0 }
   claim @text.last() != ' '
 
 // What hasn't been handed out yet.
@@ -26,7 +27,7 @@ pub spec fn Pieces.remaining(self) -> List<List<Glyph>> {
   if @is_done { return [] }
   rest = @text[@at..]
   if @keeps_words {
-    cutting.wrapped(rest, @indent, @room - @indent)
+    cutting.wrapped(rest, @indent, @hang, @room)
   } else {
     cutting.folded(rest, @room)
   }
@@ -59,11 +60,21 @@ pub fn wrap(line: [Glyph], room: Size) -> Pieces {
   claim result.remaining() == pieces_of(line, room, wraps: true)
 
   text = without_trailing_spaces(line)
+  wrap_hanging(text, leading_spaces(text), room)
+}
+
+// The same, but each piece after the first is indented by `hang`.
+pub fn wrap_hanging(text: [Glyph], hang: Size, room: Size) -> Pieces {
+  require room >= min_text_width
+  proved require text.last() != ' '
+  claim result.room == room and result.pending() == ink(text)
+  claim result.remaining() == cutting.hung(text, hang, room)
+
   if fitting_size(text, room) == text.size { return Pieces { room, text } }
 
   at = leading_spaces(text)
-  indent = min(at, (room - 1) / 2)  // A deep indent mustn't crowd out the words.
-  Pieces { room, text, at, keeps_words: true, indent }
+  most = (room - 1) / 2  // A deep indent mustn't crowd out the words.
+  Pieces { room, text, at, keeps_words: true, indent: min(at, most), hang: min(hang, most) }
 }
 
 // Whether a piece that isn't blank is still to come.
@@ -112,6 +123,7 @@ pub fn Pieces.next(edit self) -> List<Glyph>? {
   // So the piece and what's left have all of the ink between them.
   prove ink(rest) == ink(rest[..size]) + ink(rest[size..])
   @at += size + gap
+  @indent = @hang
   @is_done = @at == @text.size
   piece
 }

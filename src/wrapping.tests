@@ -35,3 +35,14 @@ test "a wrapped line keeps its indent, up to under half the width" {
   expect wrapped("            Total due", 9) == ["    Total", "    due"]
   expect wrapped("  日本", 2) == ["日", "本"]
 }
+
+fn hanging(line: Str, hang: Size, room: Size) -> Pieces {
+  wrap_hanging(glyphs.decode(line), hang, room)
+}
+
+test "later pieces may have an indent of their own, which is cut in the same way" {
+  expect all_of(hanging("  net of all tax due", 0, 9)) == ["  net of", "all tax", "due"]
+  expect all_of(hanging("- net of all tax", 2, 9)) == ["- net of", "  all tax"]
+  expect all_of(hanging("(100) net of all", 6, 9)) == ["(100) net", "    of", "    all"]
+  expect all_of(hanging("      net", 0, 9)) == ["      net"]
+}
