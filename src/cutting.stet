@@ -1,5 +1,5 @@
 // The terms in which claims say how a line of the caller's text is printed, spaces and all.
-import ./glyphs { Glyph, blank_run, width }
+import ./glyphs { Glyph, blank_run, ink, width }
 import ./layout { min_text_width }
 
 // A line that fits loses only the spaces at its end. A blank one gives one empty piece.
@@ -51,6 +51,8 @@ pub spec fn wrapped(text: [Glyph], indent: Int, hang: Int, room: Int) -> List<Li
   [blank_run(indent) + trim_end(text[..cut])]
     + if rest.is_empty() { [] } else { wrapped(rest, hang, hang, room) }
 }
+
+pub spec fn ink_of_pieces(pieces: [List<Glyph>]) -> [Glyph] { pieces.flat_map(piece => ink(piece)) }
 
 // The size of the longest start of `text` that fits.
 pub spec fn edge(text: [Glyph], room: Int) -> Int {

@@ -9,16 +9,17 @@ pub type Pieces {
   text: List<Glyph>,
   at: Size = 0,
   keeps_words: Bool = false,
-  indent: Size = 0,  // of the next piece
-  hang: Size = 0,    // the indent of those after it
+  indent: Size = 0,          // of the next piece
+  hang: Size = 0,            // the indent of those after it
+  lacks_last: Bool = false,  // The last piece has been taken away.
   pub readonly is_done: Bool = false,
 } where at <= text.size and room - max(indent, hang) >= min_text_width
-  claim if @is_done { @at == @text.size }
+  claim if @lacks_last and not @is_done { @keeps_words and width(@text[@at..]) > @room - @indent }
   claim if @keeps_words { @is_done or @at < @text.size } else { @indent == 0 and @hang == 0 }
   claim @text.last() != ' '
 
 // What hasn't been handed out yet.
-pub spec fn Pieces.pending(self) -> [Glyph] { ink(@text[@at..]) }
+pub spec fn Pieces.pending(self) -> [Glyph] { cutting.ink_of_pieces(@remaining()) }
 
 // The same, as the pieces that it will be handed out in.
 pub spec fn Pieces.remaining(self) -> List<List<Glyph>> {
@@ -26,11 +27,9 @@ pub spec fn Pieces.remaining(self) -> List<List<Glyph>> {
 
   if @is_done { return [] }
   rest = @text[@at..]
-  if @keeps_words {
-    cutting.wrapped(rest, @indent, @hang, @room)
-  } else {
-    cutting.folded(rest, @room)
-  }
+  if not @keeps_words { return cutting.folded(rest, @room) }
+  all = cutting.wrapped(rest, @indent, @hang, @room)
+  if @lacks_last { all[..all.size - 1] } else { all }
 }
 
 pub spec fn Pieces.most_left(self) -> Int {
@@ -70,7 +69,7 @@ pub fn wrap_hanging(text: [Glyph], hang: Size, room: Size) -> Pieces {
   claim result.room == room and result.pending() == ink(text)
   claim result.remaining() == cutting.hung(text, hang, room)
 
-  if fitting_size(text, room) == text.size { return Pieces { room, text } }
+  if fits(text, room) { return Pieces { room, text } }
 
   at = leading_spaces(text)
   most = (room - 1) / 2  // A deep indent mustn't crowd out the words.
@@ -81,7 +80,7 @@ pub fn wrap_hanging(text: [Glyph], hang: Size, room: Size) -> Pieces {
 pub fn Pieces.has_text(self) -> Bool {
   claim result == any piece in @remaining() { not piece.is_empty() }
 
-  @at < @text.size
+  not @is_done and @at < @text.size
 }
 
 // How many pieces are still to come.
@@ -96,6 +95,23 @@ pub fn Pieces.count(self) -> Size {
   }
 
   count
+}
+
+// Takes the last piece away, so that more words can be added to it.
+pub fn Pieces.take_last(edit self) -> List<Glyph> {
+  proved require @is_wrapping()
+  claim @room == old @room and @remaining() + [result] == (old self).remaining()
+
+  var rest = copy self, last = List<Glyph>()
+  while rest.next() is some(piece) { last = piece }
+  @is_done = fits(@text[@at..], @room - @indent)
+  @lacks_last = true
+  last
+}
+
+// It's as `wrap_hanging` leaves it.
+pub spec fn Pieces.is_wrapping(self) -> Bool {
+  not @is_done and not @lacks_last and (@keeps_words or width(@text[@at..]) <= @room)
 }
 
 pub fn Pieces.next(edit self) -> List<Glyph>? {
@@ -116,16 +132,16 @@ pub fn Pieces.next(edit self) -> List<Glyph>? {
   gap = if @keeps_words { leading_spaces(rest[size..]) } else { 0 }
   piece = spaces(@indent) + without_trailing_spaces(rest[..size])
   prove if not @keeps_words { size == cutting.edge(rest, room) }
-
-  // Without these steps, the proof that no ink is lost takes a long search.
-  prove ink(piece) == ink(rest[..size]) and ink(rest[size..]) == ink(@text[@at + size + gap..])
-
-  // So the piece and what's left have all of the ink between them.
-  prove ink(rest) == ink(rest[..size]) + ink(rest[size..])
   @at += size + gap
   @indent = @hang
-  @is_done = @at == @text.size
+  @is_done = if @lacks_last { fits(@text[@at..], @room - @indent) } else { @at == @text.size }
   piece
+}
+
+fn fits(text: [Glyph], room: Size) -> Bool {
+  claim result == (width(text) <= room)
+
+  fitting_size(text, room) == text.size
 }
 
 fn size_in_whole_words(text: [Glyph], room: Size) -> Size {

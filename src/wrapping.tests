@@ -46,3 +46,11 @@ test "later pieces may have an indent of their own, which is cut in the same way
   expect all_of(hanging("(100) net of all", 6, 9)) == ["(100) net", "    of", "    all"]
   expect all_of(hanging("      net", 0, 9)) == ["      net"]
 }
+
+test "taking the last piece away leaves the others as they were" {
+  line = each("net", "      nets", "- net of all tax", "an overpayments  of", "  日本語 日本語")
+  var pieces = hanging(line, each(0, 2, 9), each(2..=12))
+  expected = all_of(pieces)
+  last = glyphs.encode(pieces.take_last())
+  expect all_of(pieces) + [last] == expected
+}
