@@ -155,14 +155,14 @@ fn size_in_whole_words(text: [Glyph], room: Size) -> Size {
   space + 1
 }
 
-fn leading_spaces(text: [Glyph]) -> Size {
+pub fn leading_spaces(text: [Glyph]) -> Size {
   claim result <= text.size and ink(text[..result]).is_empty()
   claim text[result..] == cutting.trim_start(text)
 
   text.find_where(glyph => glyph != ' ') else text.size
 }
 
-fn without_trailing_spaces(text: [Glyph]) -> [Glyph] {
+pub fn without_trailing_spaces(text: [Glyph]) -> [Glyph] {
   claim ink(result) == ink(text) and width(result) <= width(text)
   claim result == cutting.trim_end(text)
 
