@@ -22,6 +22,7 @@ pub data Request {
   height: PageSize,
   tab_stop: TabStop = 1,  // So by default, a tab is one space.
   wraps: Bool = false,
+  refill: PageSize? = none,  // how wide a line has to be for the next to join it
   numbers_lines: Bool = false,
   columns: PageSize = 1,
   gap: PageSize = 2,         // the spaces between columns

@@ -382,6 +382,149 @@ test "blank lines at the end of a text don't move its last heading" with scenari
   })
 }
 
+test "refill needs wrap, and takes no room" with scenarios {
+  with_server(() => {
+    expect send("a", "layout 30x6 refill\n") == "conflict refill needs wrap\n"
+    expect send("a", "layout 30x6 wrap refill={each(0, 501)}\n")
+      == "conflict refill needs a number from 1 to 500\n"
+    expect send("a", "layout 30x6 refill wrap\n") == "ok width=30 rows=6\n"
+  })
+}
+
+// The reply to a whole text, on a connection that stays open.
+fn reply_for(layout: Str, lines: [Str]) -> Text {
+  expect send("a", "layout {layout}\n").starts_with("ok ")
+  send("a", "text END\n{lines.join("\n")}\nEND\n")
+}
+
+// The reply that has these pages, each filled out to `rows`.
+fn reply_with(rows: Int, bodies: [List<Str>]) -> Text {
+  var reply = ""
+  for at, body in bodies {
+    reply.add("page {at + 1}\n{body.join("\n")}\n{"\n".repeat(rows - body.size)}")
+  }
+
+  "{reply}done pages={bodies.size}\n"
+}
+
+test "a refilled passage keeps its first indent, and its printed lines are numbered"
+    with scenarios {
+  with_server(() => {
+    text = [
+      "  Invoices fall due on the",
+      "last day of the month.  Pay",
+      "by transfer.",
+      "Thank you.",
+    ]
+    expect reply_for("24x6 wrap number refill=20", text) == reply_with(6, [
+      [
+        "1    Invoices fall due",
+        "2  on the last day of",
+        "3  the month.  Pay by",
+        "4  transfer.",
+        "5  Thank you.",
+      ],
+    ])
+  })
+}
+
+test "plain refill joins a line to one that's at least 40 wide" with scenarios {
+  with_server(() => {
+    (name, terms) =
+      ("Accounts Payable, Harbour Freight Lines", "Goods remain ours until they're paid for")
+    expect reply_for("60x4 wrap refill", [name, terms, "in full.", "12 Dock Road"])
+      == reply_with(4, [[name, "{terms} in full.", "12 Dock Road"]])
+  })
+}
+
+test "a list item's later lines start under its text" with scenarios {
+  with_server(() => {
+    text = [
+      "Send us these papers:",
+      "- the signed order and",
+      "its delivery note",
+      "(b) a copy of the last statement",
+      "10. one form",
+    ]
+    expect reply_for("20x8 wrap refill=15", text) == reply_with(8, [
+      [
+        "Send us these",
+        "papers:",
+        "- the signed order",
+        "  and its delivery",
+        "  note",
+        "(b) a copy of the",
+        "    last statement",
+        "10. one form",
+      ],
+    ])
+  })
+}
+
+test "headings and table rows are never joined" with scenarios {
+  with_server(() => {
+    apart = "# Sums that are due\nThese are still open:\nPaper   12.00\nToner\t80.00\nInk | 9.50\n-----------"
+    reply = reply_for("40x9 wrap refill=10", [apart, "Pay them within", "ten days."])
+    expect reply == reply_for("40x9 wrap", [apart, "Pay them within ten days."])
+    expect reply.lines()[7] == "Pay them within ten days."
+  })
+}
+
+test "a new indent or a form feed ends a passage" with scenarios {
+  with_server(() => {
+    above = "The terms say\nthis and that:\n    no refunds after\n    ten days of use"
+    form_feed = each("\u{c}", "\n\u{c}", "\n\u{c}\n", "\r\u{c}")
+    expect reply_for("30x4 wrap refill=10", ["{above}{form_feed}    or of storage."])
+      == reply_with(4, [
+        ["The terms say this and that:", "    no refunds after ten days", "    of use"],
+        ["    or of storage."],
+      ])
+  })
+}
+
+test "a passage's last printed line isn't left alone" with scenarios {
+  with_server(() => {
+    (odd, even) = ("aaa bbb aaa", "bbb aaa bbb")
+    expect reply_for("12x3 wrap refill=5", List.filled(10, "aaa bbb"))
+      == reply_with(3, [[odd, even, odd], [even, odd], [even, "aaa bbb"]])
+  })
+}
+
+test "pages come back in the middle of a passage" with scenarios {
+  with_server(() => {
+    reply = send("a", "layout 12x3 wrap refill=5\ntext END\n{"aaa bbb\n".repeat(100)}")
+    expect reply.count("page ") == 21
+  })
+}
+
+test "a passage that's cut short is printed before the error" with scenarios {
+  with_server(() => {
+    opening = "layout 20x3 wrap refill=5\ntext END\none two three\nfour five six\n"
+    page = "page 1\none two three four\nfive six\n\n"
+    expect send_and_close(opening)
+      == "ok width=20 rows=3\n{page}error the text stopped before its end mark\n"
+    expect send_and_close(opening + long_lines)
+      == "ok width=20 rows=3\n{page}error a line is longer than 65536 bytes\n"
+
+    _ = send("a", opening)
+    wait(61m)
+    expect send("a", "") == "{page}error nothing arrived for too long\n"
+    _ = send("b", opening)
+    send_sigterm()
+    wait(4s)
+    expect send("b", "") == "{page}error the server is shutting down\n"
+  })
+}
+
+test "a passage that a heading ends stays in its own section" with scenarios {
+  with_server(() => {
+    expect reply_for("30x3 wrap refill=1 header", ["# Sales", "a", "b", "# Costs", "c"])
+      == "page 1\n{header_line("Sales", 1)}# Sales\npage 2\n{header_line("Sales", 2)}a b\n"
+        + "page 3\n{header_line("Costs", 3)}# Costs\npage 4\n{header_line("Costs", 4)}c\n"
+        + "done pages=4\n"
+  })
+}
+
 type Few = Int where 0 <= it <= 9
 type Block = heading(words: Few) | paragraph(words: Few) | indented(words: Few) | blank | form_feed
 

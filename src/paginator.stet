@@ -7,6 +7,8 @@ import ./header
 import ./input { Input, ink_of_inputs }
 import ./layout { Layout }
 import ./lines { Line, Outline, Role, all_fit, ink_of_lines, line_of, lines_of }
+import ./prose
+import ./refilling { Passage }
 import ./wrapping { Pieces }
 
 pub data Page { number: Size, columns: List<Column> }
@@ -32,6 +34,9 @@ spec fn ink_of_page(page: Page?) -> [Glyph] { ink_of_columns(page?.columns else 
 pub type Paginator {
   pub readonly layout: Layout,
   heading_mark: List<Glyph>,
+  pub readonly passage: Passage,
+  ended: Pieces,  // what's left of a passage that has just ended, which goes before `pieces`
+  ended_outline: Outline = Outline {},
   pieces: Pieces,  // what's left of the latest line
   pub readonly role: Role = :body,
   pub readonly outline: Outline = Outline {},
@@ -75,7 +80,9 @@ pub spec fn Paginator.pending_lines(self) -> [Line] { @sheet.lines }
 // The lines that are still to come from the caller's latest line.
 spec fn Paginator.uncut(self) -> [Line] { lines_of(@pieces.remaining(), @role, @outline) }
 
-pub spec fn Paginator.needs_text(self) -> Bool { @pieces.is_done and @ending is none }
+pub spec fn Paginator.needs_text(self) -> Bool {
+  @ended.is_done and @pieces.is_done and @ending is none
+}
 
 pub fn Paginator.page_count(self) -> Size { @sheet.earlier_pages }
 
@@ -87,6 +94,8 @@ pub fn Paginator.new(layout: Layout) -> Paginator {
   Paginator {
     layout,
     heading_mark: glyphs.decode(layout.request.heading_mark),
+    passage: Passage(layout.text_width),
+    ended: wrapping.empty(layout.text_width),
     pieces: wrapping.empty(layout.text_width),
     flow: Flow(layout.text_width, layout.rows),
   }
@@ -114,13 +123,22 @@ pub fn Paginator.add(edit self, bytes: [u8]) {
   line = glyphs.decode(bytes, @layout.request.tab_stop)
   prove @uncut().is_empty() and @sheet.left() == from_top(@flow.waiting())
   room = @layout.text_width
-  @pieces = if @layout.request.wraps {
-    wrapping.wrap(line, room)
+  has_mark = is_heading(line, @heading_mark)
+  if @layout.request.refill is some(min_width)
+      and not has_mark
+      and prose.of(bytes, line) is some(words) {
+    if not @passage.takes(words) { @end_passage() }
+    @pieces = @passage.add(words, min_width)
   } else {
-    wrapping.fold(line, room)
+    @end_passage()
+    @pieces = if @layout.request.wraps {
+      wrapping.wrap(line, room)
+    } else {
+      wrapping.fold(line, room)
+    }
   }
 
-  if is_heading(line, @heading_mark) {
+  if has_mark {
     @role = if @pieces.count() + 2 <= @layout.rows { :short_heading } else { :tall_heading }
     @outline.is_banner = header.is_banner(line, @heading_mark)
     if not @outline.is_banner {
@@ -136,6 +154,12 @@ pub fn Paginator.add(edit self, bytes: [u8]) {
   proof filling.from_top_joins(@flow.waiting(), added)
   @sheet.lines = proof_only(@sheet.lines + added)
   @inputs = proof_only(@inputs + [:line(bytes)])
+}
+
+fn Paginator.end_passage(edit self) {
+  if not @passage.is_open() { return }
+  @ended = @passage.end()
+  @ended_outline = @outline
 }
 
 // A blank line is never a heading, even if the mark is an indent.
@@ -156,6 +180,7 @@ pub fn Paginator.end(edit self, ending: Ending) {
   claim @pending_lines() == (old self).pending_lines() and @page_count() == (old self).page_count()
   claim @inputs == old @inputs + [:end(ending)] and @printed() == (old self).printed()
 
+  @end_passage()
   proof filling.columns_stay_next(@sheet.columns, @sheet.lines, @layout.rows, [], ending)
   @ending = ending
   @inputs = proof_only(@inputs + [:end(ending)])
@@ -178,7 +203,8 @@ pub fn Paginator.next_page(edit self) -> Page? {
 
   claim terminates
 
-  if @ending is some(ending) { @drain_page(ending) } else { @fill_page() }
+  if @fill_page() is some(page) { return page }
+  @drain_page(try @ending)
 }
 
 // A page has the next number and the next lines, and each of its columns ends in the right place.
@@ -203,7 +229,6 @@ pub spec fn is_next_page(next: Page?, before: Paginator, after: Paginator) -> Bo
 }
 
 fn Paginator.fill_page(edit self) -> Page? {
-  proved require @ending is none
   claim @layout == old @layout and @ending is none
   claim if result is some(page) { page_fits(page, @layout) } else { @needs_text() }
   claim ink_of_page(result) + @pending() == (old self).pending()
@@ -216,9 +241,15 @@ fn Paginator.fill_page(edit self) -> Page? {
     invariant @sheet.lines == old @sheet.lines and @page_count() == (old self).page_count()
     decreases (@pieces.most_left(), @flow.blanks)
 
-    if @pieces.is_done { return none }
+    if @ended.is_done and @pieces.is_done { return none }
     proof filling.starts_with_text(@sheet.columns, @sheet.lines)
-    column = next_column(edit @flow, edit @pieces, @role, @outline) else continue
+    finished = if @ended.is_done {
+      next_column(edit @flow, edit @pieces, @role, @outline)
+    } else {
+      next_column(edit @flow, edit @ended, :body, @ended_outline)
+    }
+
+    column = finished else continue
     prove @sheet.columns.size < @layout.request.columns and columns_fit(@sheet.columns, @layout)
     prove ink_of_columns(@sheet.columns)
         + ink_of_lines(column)

@@ -1,7 +1,9 @@
 // Reads the arguments of the `layout` command: a page size, and then stages in any order.
 import ./layout { Conflict, PageSize, Request, max_page_size, max_tab_stop }
 
-type Stage = tabs | wrap | number | columns | gap | header | headings
+type Stage = tabs | wrap | number | columns | gap | header | headings | refill
+
+const default_refill = 40
 
 pub fn parse(arguments: Str) -> Request fails Conflict {
   words = split_words(arguments)
@@ -22,6 +24,7 @@ pub fn parse(arguments: Str) -> Request fails Conflict {
   }
 
   if seen.has(:gap) and not seen.has(:columns) { fail Conflict { reason: "gap needs columns" } }
+  if seen.has(:refill) and not seen.has(:wrap) { fail Conflict { reason: "refill needs wrap" } }
   request
 }
 
@@ -42,6 +45,8 @@ fn add_stage(edit request: Request, stage: Stage, value: Str?) {
     :gap => request.gap = parse_number(stage, value, max_page_size)
     :header => request.header = value else ""
     :headings => request.heading_mark = value else fail Conflict { reason: "headings needs a mark" }
+    :refill if value is none => request.refill = default_refill
+    :refill => request.refill = parse_number(stage, value, max_page_size)
   }
 }
 

@@ -24,3 +24,13 @@ test "a bad stage is explained" {
   expect refusal("9x9 headings") == "headings needs a mark"
   expect refusal(`9x9 headings="Part`) == "a quote isn't closed"
 }
+
+test "refill takes a number or none, and needs wrap" {
+  expect parse("9x9 refill wrap").refill == 40
+  number = each(1, 500)
+  expect parse("9x9 wrap refill={number}").refill == number
+  expect refusal(each("9x9 refill", "9x9 refill=9")) == "refill needs wrap"
+  expect refusal("9x9 wrap refill={each("", "0", "501", "x")}")
+    == "refill needs a number from 1 to 500"
+  expect refusal("9x9 wrap refill refill=9") == "refill is asked for twice"
+}
