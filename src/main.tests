@@ -724,3 +724,68 @@ test "every byte of the pages is as the model has it, spaces and blank lines inc
     }
   )
 }
+
+const indents: List<Text> = ["", "", "", "", " ", "  ", "  ", "\t", "               "]
+const labels: List<Text> = ["- ", "• ", "7. ", "(12)    ", "b)\t", "1234. ", "*", "(a. "]
+const prose_ends: List<Text> = ["\n", "\n", "\n", "  \n", "\t\n", "\r\n"]
+
+// Unlike `random_text`, this is mostly lines that can be joined.
+fn random_prose(edit rng: random.Rng, mark: Str) -> List<u8> {
+  var text = List<u8>(), indent = ""
+  for _ in 0..rng.below(40) {
+    if rng.below(4) == 0 { indent = pick(edit rng, indents) }
+    if rng.below(10) == 0 { text.extend(pick(edit rng, line_starts) + mark) }
+    text.extend(indent)
+    if rng.below(6) == 0 { text.extend(pick(edit rng, labels)) }
+    for _ in 0..rng.below(6) {
+      text.extend(pick(edit rng, vocabulary))
+      text.extend(if rng.below(8) == 0 { pick(edit rng, spacing + ["  ", "|"]) } else { " " })
+      if rng.below(50) == 0 { text.extend(pick(edit rng, oddities)) }
+    }
+
+    text.extend(pick(edit rng, if rng.below(10) == 0 { line_ends } else { prose_ends }))
+  }
+
+  text
+}
+
+test "every byte of refilled pages is as the model has it" (seed: u64) with scenarios {
+  set_time_limit(120s)
+  var rng = random.new(seed)
+  with_server(
+    () => for round in 0..10 {
+      stages = Stages { ..random_stages(edit rng), wraps: true, refill: 1 + rng.below(16) }
+      text = if round == 0 {
+        random_text(edit rng, stages.mark)
+      } else {
+        random_prose(edit rng, stages.mark)
+      }
+
+      expect send("a", stages.command()) == "ok width={stages.room()} rows={stages.rows}\n"
+      expect send("a", concat(["text END\n", text, "END\n"])) == model.reply_to(text, stages)
+    }
+  )
+}
+
+// Reads the page as a person would, and knows nothing of the model.
+test "a refilled passage has the same words, and no room for the next at the end of a line" (
+  lines: List<(Few, Few)>,
+  extra_width: Few,
+  indent: Few,
+  is_item: Bool,
+) with scenarios {
+  room = 20 + extra_width
+  text = "{" ".repeat(indent)}{if is_item { "10. " } else { "" }}first\n"
+    + lines.first_items(40)
+      .map(((a, b)) => " {"x".repeat(a)} {"y".repeat(b)}z".trim() + "\n")
+      .join("")
+  with_server(() => {
+    reply = reply_for("{room}x100 wrap refill=1", [text])
+    rows = reply.lines()[1..101].filter(row => not row.is_empty())
+    expect rows.join(" ").words().list() == text.words().list()
+    for at in 1..rows.size {
+      expect rows[at - 1].size <= room
+      expect rows[at - 1].size + 1 + rows[at].words().list()[0].size > room
+    }
+  })
+}

@@ -11,6 +11,7 @@ pub data Stages {
   tab_stop: Int,
   mark: Text,
   wraps: Bool,
+  refill: Int? = none,
   numbers: Bool,
   title: Text?,
 }
@@ -30,6 +31,7 @@ pub fn Stages.room(self) -> Int { @column_width() - @margin() }
 pub fn Stages.command(self) -> Text {
   var line = "layout {@width}x{@top() + @rows} columns={@columns} gap={@gap} tabs={@tab_stop}"
   if @wraps { line.add(" wrap") }
+  if @refill is some(least) { line.add(" refill={least}") }
   if @numbers { line.add(" number") }
   if @title is some(title) { line.add(" header=\"{title}\"") }
   "{line} headings=\"{@mark}\"\n"
@@ -75,31 +77,110 @@ pub fn sketch_of(text: [u8], stages: Stages) -> Text {
 
 fn printed_lines(text: [u8], stages: Stages) -> List<Printed> {
   var printed = List<Printed>(), section = ""
-  for whole in text.utf8_lossy().lines() {
-    parts =
-      whole.replace("\r\u{c}", "\u{c}").split(0x0c).map(part => copy part.trim_prefix("\u{feff}"))
-    for at, part in parts {
-      if at > 0 { printed.push(Printed { kind: "f" }) }
-      if part.is_empty() and parts.size > 1 { continue }
+  for passage in passages_of(text, stages) {
+    first = passage.first() else {
+      printed.push(Printed { kind: "f" })
+      continue
+    }
 
-      line = with_tabs_expanded(spelled_out(part), stages.tab_stop)
-      is_heading =
-        not stages.mark.is_empty() and line.starts_with(stages.mark) and not line.is_blank()
-      is_banner = is_heading
-        and not has_letter_or_digit(stages.mark)
-        and line.char_list().all(each => each == ' ' or stages.mark.contains("{each}"))
-      if is_heading and not is_banner { section = section_name(line, stages.mark) }
-      pieces = pieces_of(line.trim_end(), stages)
-      heading = if pieces.size > stages.rows - 2 { "T" } else { "H" }
-      for piece in pieces {
-        kind = if piece.is_empty() { "." } else if is_heading { heading } else { "b" }
-        printed.push(Printed { kind, text: piece, section, is_banner })
-      }
+    line = expanded(first, stages)
+    is_heading = has_mark(first, stages)
+    is_banner = is_heading
+      and not has_letter_or_digit(stages.mark)
+      and line.char_list().all(each => each == ' ' or stages.mark.contains("{each}"))
+    if is_heading and not is_banner { section = section_name(line, stages.mark) }
+    pieces = if is_refilled(first, stages) {
+      refilled(passage.map(each => copy expanded(each, stages).trim_end()), stages.room())
+    } else {
+      pieces_of(line.trim_end(), stages)
+    }
+
+    heading = if pieces.size > stages.rows - 2 { "T" } else { "H" }
+    for piece in pieces {
+      kind = if piece.is_empty() { "." } else if is_heading { heading } else { "b" }
+      printed.push(Printed { kind, text: piece, section, is_banner })
     }
   }
 
   printed
 }
+
+// The lines of each passage. A line that isn't in one is by itself, and a form feed has no lines.
+fn passages_of(text: [u8], stages: Stages) -> List<List<Text>> {
+  var passages = List<List<Text>>()
+  for whole in text.utf8_lossy().lines() {
+    parts =
+      whole.replace("\r\u{c}", "\u{c}").split(0x0c).map(part => copy part.trim_prefix("\u{feff}"))
+    for at, part in parts {
+      if at > 0 { passages.push([]) }
+      if part.is_empty() and parts.size > 1 { continue }
+      line = spelled_out(part)
+      if not joins(line, passages.last() else [], stages) { passages.push([]) }
+      passages[passages.size - 1].push(line)
+    }
+  }
+
+  passages
+}
+
+fn joins(line: Str, passage: [Text], stages: Stages) -> Bool {
+  least = stages.refill else return false
+  above = passage.last() else return false
+  is_refilled(line, stages)
+    and is_refilled(above, stages)
+    and width(expanded(above, stages).trim()) >= least
+    and item_text(line) is none
+    and (passage.size == 1
+      or indent_of(expanded(line, stages)) == indent_of(expanded(passage[1], stages)))
+}
+
+fn has_mark(line: Str, stages: Stages) -> Bool {
+  not stages.mark.is_empty()
+    and expanded(line, stages).starts_with(stages.mark)
+    and not line.is_blank()
+}
+
+fn is_refilled(line: Str, stages: Stages) -> Bool {
+  text = item_text(line) else line.trim()
+  is_table_row =
+    ["\t", "|", "   "].any(sign => text.contains(sign)) or not has_letter_or_digit(text)
+  stages.refill is not none and not has_mark(line, stages) and not is_table_row
+}
+
+// What follows a list item's label.
+fn item_text(line: Str) -> Str? {
+  words = line.words().list()
+  if words.size < 2 { return none }
+  label = words[0]
+  name = label.trim_prefix("(").trim_suffix(".").trim_suffix(")")
+  is_name = (name.size == 1 and name[0].is_letter())
+    or (name.size <= 3 and name.parse_digits(10) is not none)
+  is_label = label is "-" | "*" | "•"
+    or (is_name and (label == "{name}." or label == "{name})" or label == "({name})"))
+  if is_label { line.trim()[label.size..].trim() } else { none }
+}
+
+fn indent_of(line: Str) -> Int { line.skip(0, " ") }
+
+fn refilled(lines: [Text], room: Int) -> List<Text> {
+  first = lines[0]
+  whole = ([copy first] + lines[1..].map(line => copy line.trim())).join(" ")
+  if width(whole) <= room { return [whole] }
+  later = if item_text(first) is some(text) {
+    width(first) - width(text)
+  } else {
+    indent_of(lines[min(1, lines.size - 1)])
+  }
+
+  first_indent = " ".repeat(min(indent_of(first), (room - 1) / 2))
+  later_indent = " ".repeat(min(later, (room - 1) / 2))
+  top = wrapped(whole.trim(), room - first_indent.size)[0]
+  rest = whole.trim()[top.size..].trim()
+  below = if rest.is_empty() { [] } else { wrapped(rest, room - later_indent.size) }
+  [first_indent + top] + below.map(piece => later_indent + piece)
+}
+
+fn expanded(line: Str, stages: Stages) -> Text { with_tabs_expanded(line, stages.tab_stop) }
 
 // These are all that the tests send of what can't be printed. The only stray byte is E9.
 fn spelled_out(text: Str) -> Text {
