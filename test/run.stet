@@ -16,6 +16,7 @@ fn main() {
   check_endings(port)
   check_largest(port)
   check_endless(port)
+  check_refill(port)
   check_many_callers(port)
   if exec.stop(server, :term, 10s) is not :exited(0) { panic("the server didn't stop cleanly") }
 }
@@ -74,6 +75,20 @@ fn check_endless(port: net.Port) {
   check(exchange(port, opening + blanks) == one_page, "blank lines at the end")
   moved = "ok width=9 rows=3\npage 1\na\nb\n\npage 2\n# H\n\n\npage 3\nc\n\n\ndone pages=3\n"
   check(exchange(port, opening + blanks + "c\n") == moved, "blank lines below a heading")
+}
+
+fn check_refill(port: net.Port) {
+  // As glyphs, this passage is larger than a session's memory limit.
+  opening = "layout 12x3 wrap refill=5\ntext\n"
+  endless = exchange(port, opening, "aaa bbb\n".repeat(10_000), 1000)
+  check(endless.ends_with("\naaa bbb\n\ndone pages=2222223\n"), "an endless passage")
+
+  escapes = exchange(port, "layout 2x500 wrap refill\ntext\n", "\u{1}".repeat(65_536) + "\n", 3)
+  check(escapes.count("<U\n") == 3 * 65_536, "the longest lines of a passage")
+
+  deep = "{"\t".repeat(65_535)}x\n"
+  tabs = exchange(port, "layout 500x1 wrap refill=1 tabs=16\ntext\n", deep, 3)
+  check(tabs.ends_with("page 1\n{" ".repeat(249)}x x x\ndone pages=1\n"), "the deepest indents")
 }
 
 fn check_many_callers(port: net.Port) {
