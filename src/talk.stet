@@ -190,7 +190,8 @@ spec fn is_one_line(taken: [u8], text: [u8]) -> Bool {
   taken == text or taken == text + "\n".bytes or taken == text + "\r\n".bytes
 }
 
-fn print_line(edit connection: listener.Connection, edit paginator: Paginator, line: [u8]) {
+// It's inline, since a call for each line had to grow the task's stack, which slowed every text.
+inline fn print_line(edit connection: listener.Connection, edit paginator: Paginator, line: [u8]) {
   proved require paginator.needs_text()
   claim paginator.layout == (old paginator).layout
   claim if succeeds { send_pages never failed }
