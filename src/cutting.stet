@@ -6,6 +6,7 @@ import ./layout { min_text_width }
 pub spec fn pieces_of(line: [Glyph], room: Int, wraps: Bool) -> List<List<Glyph>> {
   require room >= min_text_width
   claim every piece in result { piece.size <= line.size }
+  claim ink_of_pieces(result) == ink(line)
 
   text = trim_end(line)
   if wraps { hung(text, text.size - trim_start(text).size, room) } else { folded(text, room) }
@@ -15,6 +16,7 @@ pub spec fn pieces_of(line: [Glyph], room: Int, wraps: Bool) -> List<List<Glyph>
 // both are cut to under half of the room.
 pub spec fn hung(text: [Glyph], hang: Int, room: Int) -> List<List<Glyph>> {
   require room >= min_text_width, hang >= 0
+  claim result.size > 0 and ink_of_pieces(result) == ink(text)
 
   if width(text) <= room { return [text] }
   most = (room - 1) / 2
@@ -25,6 +27,7 @@ pub spec fn hung(text: [Glyph], hang: Int, room: Int) -> List<List<Glyph>> {
 pub spec fn folded(text: [Glyph], room: Int) -> List<List<Glyph>> {
   require room >= min_text_width
   claim every piece in result { piece.size <= text.size }
+  claim ink_of_pieces(result) == ink(text)
   claim if text.last() is some(last) and last != ' ' {
     any piece in result { not piece.is_empty() }
   }
@@ -40,14 +43,17 @@ pub spec fn folded(text: [Glyph], room: Int) -> List<List<Glyph>> {
 pub spec fn wrapped(text: [Glyph], indent: Int, hang: Int, room: Int) -> List<List<Glyph>> {
   require 0 <= indent <= room - min_text_width, 0 <= hang <= room - min_text_width
   claim every piece in result { piece.size <= max(indent, hang) + text.size }
-  claim if text.last() is some(last) and last != ' ' {
-    any piece in result { not piece.is_empty() }
+  claim result.size > 0 and ink_of_pieces(result) == ink(text)
+  claim if is_trimmed(text) {
+    every piece in result { ends_in_word(piece) and width(piece) <= room }
   }
 
   decreases text.size
 
   cut = word_edge(text, room - indent)
   rest = trim_start(text[cut..])
+  proof cut_keeps_ink(text, cut, indent)
+  proof if is_trimmed(text) { cut_fits(text, indent, room) }
   [blank_run(indent) + trim_end(text[..cut])]
     + if rest.is_empty() { [] } else { wrapped(rest, hang, hang, room) }
 }
@@ -82,6 +88,120 @@ pub spec fn trim_end(text: [Glyph]) -> [Glyph] {
   if text.find_last_where(glyph => glyph != ' ') is some(last) { text[..last + 1] } else { [] }
 }
 
+pub spec fn ends_in_word(text: [Glyph]) -> Bool { text.size > 0 and text[text.size - 1] != ' ' }
+
+pub spec fn is_trimmed(text: [Glyph]) -> Bool { ends_in_word(text) and text[0] != ' ' }
+
+proof fn cut_keeps_ink(text: [Glyph], cut: Int, indent: Int) {
+  require 0 <= cut <= text.size
+  claim ink(blank_run(indent) + trim_end(text[..cut])) + ink(trim_start(text[cut..])) == ink(text)
+
+  prove ink(trim_end(text[..cut])) == ink(text[..cut])
+  prove ink(trim_start(text[cut..])) == ink(text[cut..])
+  prove ink(text) == ink(text[..cut]) + ink(text[cut..])
+}
+
+proof fn cut_fits(text: [Glyph], indent: Int, room: Int) {
+  require is_trimmed(text), 0 <= indent <= room - min_text_width
+
+  spec cut = word_edge(text, room - indent)
+  spec piece = blank_run(indent) + trim_end(text[..cut])
+  claim ends_in_word(piece) and width(piece) <= room
+  claim if cut < text.size { is_trimmed(trim_start(text[cut..])) }
+
+  prove width(text[..cut]) <= room - indent
+  prove width(trim_end(text[..cut])) <= width(text[..cut])
+  prove width(blank_run(indent)) == indent
+}
+
+// Wrapping never cuts before a word that would have fitted, and only cuts inside a piece's first.
+pub proof fn pieces_are_full(text: [Glyph], room: Int) {
+  require room >= min_text_width
+
+  spec cut = word_edge(text, room)
+  claim every end in cut + 1..text.size + 1 {
+    if end == text.size or text[end] == ' ' { width(text[..end]) > room }
+  }
+
+  claim cut == text.size or text[cut] == ' ' or text[cut - 1] == ' ' or not text[..cut].has(' ')
+}
+
+// More words can only change the last piece, which is why a passage can be wrapped as it grows.
+pub proof fn only_last_grows(text: [Glyph], more: [Glyph], hang: Int, room: Int) {
+  require room >= min_text_width, hang >= 0, ends_in_word(text), ends_in_word(more)
+  claim grows(hung(text, hang, room), hung(text + more, hang, room), more, hang, room)
+
+  if width(text) > room {
+    indent = min(text.size - trim_start(text).size, (room - 1) / 2)
+    prove trim_start(text + more) == trim_start(text) + more
+    prove every glyph in trim_start(text) { not glyph.is_unsafe_to_print() }
+    wrapped_grows(trim_start(text), more, indent, hang, room)
+  }
+}
+
+pub spec fn grows(
+  before: [List<Glyph>],
+  after: [List<Glyph>],
+  more: [Glyph],
+  hang: Int,
+  room: Int,
+) -> Bool {
+  require room >= min_text_width, hang >= 0, before.size > 0
+
+  after == before[..before.size - 1] + hung(before[before.size - 1] + more, hang, room)
+}
+
+proof fn wrapped_grows(text: [Glyph], more: [Glyph], indent: Int, hang: Int, room: Int) {
+  require room >= min_text_width, hang >= 0, 0 <= indent <= (room - 1) / 2
+  require is_trimmed(text), ends_in_word(more)
+
+  spec later = min(hang, (room - 1) / 2)
+  claim grows(
+    wrapped(text, indent, later, room),
+    wrapped(text + more, indent, later, room),
+    more,
+    hang,
+    room,
+  )
+
+  decreases text.size
+
+  if width(text) <= room - indent {
+    prove wrapped(text, indent, later, room) == [blank_run(indent) + text]
+    prove trim_start(blank_run(indent) + text + more) == text + more
+    prove width(blank_run(indent) + text + more) == indent + width(text + more)
+    prove if width(text + more) <= room - indent {
+      wrapped(text + more, indent, later, room) == [blank_run(indent) + text + more]
+    }
+
+    prove hung(blank_run(indent) + text + more, hang, room)
+      == wrapped(text + more, indent, later, room)
+  } else {
+    edge_stays(text, more, room - indent)
+    cut = word_edge(text, room - indent)
+    prove word_edge(text + more, room - indent) == cut
+    rest = trim_start(text[cut..])
+    prove trim_start((text + more)[cut..]) == rest + more
+    wrapped_grows(rest, more, later, hang, room)
+  }
+}
+
+proof fn edge_stays(text: [Glyph], more: [Glyph], room: Int) {
+  require room >= min_text_width, width(text) > room
+  claim edge(text + more, room) == edge(text, room)
+  decreases more.size
+
+  if not more.is_empty() { edge_stays(text, more[..more.size - 1], room) }
+}
+
+// A piece is the last just if all that's left fits.
+pub proof fn is_last_piece(text: [Glyph], indent: Int, hang: Int, room: Int) {
+  require 0 <= indent <= room - min_text_width, 0 <= hang <= room - min_text_width, is_trimmed(text)
+  claim (wrapped(text, indent, hang, room).size == 1) == (width(text) <= room - indent)
+
+  cut_fits(text, indent, room)
+}
+
 // No two words run together, and no figures shift: past its indent, each piece is a stretch of the
 // line with all of its spaces.
 pub proof fn pieces_are_unchanged(line: [Glyph], room: Int, wraps: Bool) {
@@ -91,8 +211,20 @@ pub proof fn pieces_are_unchanged(line: [Glyph], room: Int, wraps: Bool) {
   text = trim_end(line)
   start = text.size - trim_start(text).size
   indent = min(start, (room - 1) / 2)
+  prove is_part_at(trim_start(text), line, start)
   folded_parts(line, 0, text.size, room)
   wrapped_parts(line, start, text.size, indent, indent, room)
+}
+
+// The same goes for a passage.
+pub proof fn hung_pieces_are_unchanged(text: [Glyph], hang: Int, room: Int) {
+  require room >= min_text_width, hang >= 0
+  claim every piece in hung(text, hang, room) { is_part(trim_start(piece), text) }
+
+  start = text.size - trim_start(text).size
+  most = (room - 1) / 2
+  prove is_part_at(trim_start(text), text, start)
+  wrapped_parts(text, start, text.size, min(start, most), min(hang, most), room)
 }
 
 spec fn is_part(part: [Glyph], text: [Glyph]) -> Bool {

@@ -8,7 +8,7 @@ import ./input { Input, ink_of_inputs }
 import ./layout { Layout }
 import ./lines { Line, Outline, Role, all_fit, ink_of_lines, line_of, lines_of }
 import ./prose
-import ./refilling { Passage }
+import ./refilling { Passage, ends, refills }
 import ./wrapping { Pieces }
 
 pub data Page { number: Size, columns: List<Column> }
@@ -46,9 +46,10 @@ pub type Paginator {
   pub readonly inputs: ProofOnly<List<Input>> = proof_only([]),  // all that it has been given
 }
   claim @heading_mark == decoded(@layout.request.heading_mark, 1)
-  claim @pieces.room == @layout.text_width
+  claim @pieces.room == @ended.room == @passage.room == @layout.text_width
   claim @flow.room == @layout.text_width and @flow.rows == @layout.rows
   claim if @ending is not none { @pieces.is_done }
+  claim if @ending is not none or @layout.request.refill is none { not @passage.is_open() }
   // A page is handed over as soon as its last column is finished.
   claim @sheet.columns.size < @layout.request.columns and columns_fit(@sheet.columns, @layout)
   claim are_next_columns(@sheet.columns, @sheet.lines, @layout.rows, @ending)
@@ -71,14 +72,25 @@ pub spec fn Paginator.printed(self) -> [Glyph] { @sheet.earlier_ink }
 
 // The text that has been added, but isn't yet on a finished page.
 pub spec fn Paginator.pending(self) -> [Glyph] {
-  ink_of_columns(@sheet.columns) + ink_of_lines(@flow.held) + @pieces.pending()
+  ink_of_columns(@sheet.columns)
+    + ink_of_lines(@flow.held)
+    + @ended.pending()
+    + @pieces.pending()
+    + @passage.pending()
 }
 
-// That text as whole lines, which have their spaces and include the blank ones.
+// That text as whole lines, which have their spaces and include the blank ones. What an open
+// passage holds isn't yet among them.
 pub spec fn Paginator.pending_lines(self) -> [Line] { @sheet.lines }
 
-// The lines that are still to come from the caller's latest line.
-spec fn Paginator.uncut(self) -> [Line] { lines_of(@pieces.remaining(), @role, @outline) }
+// The lines that are still to come from the caller's latest line, and any passage that it ended.
+spec fn Paginator.uncut(self) -> [Line] {
+  @ended_lines() + lines_of(@pieces.remaining(), @role, @outline)
+}
+
+spec fn Paginator.ended_lines(self) -> [Line] {
+  lines_of(@ended.remaining(), :body, @ended_outline)
+}
 
 pub spec fn Paginator.needs_text(self) -> Bool {
   @ended.is_done and @pieces.is_done and @ending is none
@@ -112,7 +124,23 @@ pub fn Paginator.add(edit self, bytes: [u8]) {
   claim @layout == old @layout and @page_count() == (old self).page_count()
   claim @inputs == old @inputs + [:line(bytes)] and @printed() == (old self).printed()
   claim @pending() == (old self).pending() + ink(text)
-  claim @pending_lines() == (old self).pending_lines() + lines_of(pieces, @role, @outline)
+  claim @pending_lines()
+    == (old self).pending_lines()
+      + lines_of(@ended.remaining(), :body, old @outline)
+      + lines_of(@pieces.remaining(), @role, @outline)
+
+  // Only prose is refilled. Any other line ends the passage above, and is cut as it is without
+  // refill.
+  claim if request.refill is some(min_width)
+      and not is_marked
+      and prose.of(bytes, text) is some(words) {
+    refills(old @passage, @passage, words, min_width, @ended.remaining(), @pieces.remaining())
+  } else {
+    ends(old @passage, @ended.remaining())
+      and not @passage.is_open()
+      and @pieces.remaining() == pieces
+  }
+
   claim (@role is not :body) == is_marked
   claim (@role is :short_heading) == (is_marked and pieces.size + 2 <= @layout.rows)
   claim @outline.is_banner == (is_marked and header.is_banner_row(text, mark))
@@ -121,7 +149,6 @@ pub fn Paginator.add(edit self, bytes: [u8]) {
   claim if not is_marked or @outline.is_banner { @outline.section == old @outline.section }
 
   line = glyphs.decode(bytes, @layout.request.tab_stop)
-  prove @uncut().is_empty() and @sheet.left() == from_top(@flow.waiting())
   room = @layout.text_width
   has_mark = is_heading(line, @heading_mark)
   if @layout.request.refill is some(min_width)
@@ -151,15 +178,31 @@ pub fn Paginator.add(edit self, bytes: [u8]) {
 
   spec added = lines_of(@pieces.remaining(), @role, @outline)
   proof filling.columns_stay_next(@sheet.columns, @sheet.lines, @layout.rows, added, none)
-  proof filling.from_top_joins(@flow.waiting(), added)
+  proof filling.from_top_joins(@flow.waiting() + @ended_lines(), added)
   @sheet.lines = proof_only(@sheet.lines + added)
   @inputs = proof_only(@inputs + [:line(bytes)])
+  prove @pending() == (old self).pending() + ink(text)
+  prove ink_of_inputs(@inputs, request.tab_stop)
+    == ink_of_inputs(old @inputs, request.tab_stop) + ink(text)
 }
 
 fn Paginator.end_passage(edit self) {
+  proved require @needs_text()
+  claim ends(old @passage, @ended.remaining()) and not @passage.is_open()
+  claim @ended_lines() == lines_of(@ended.remaining(), :body, @outline)
+  claim @pending_lines() == (old self).pending_lines() + @ended_lines()
+  claim @pending() == (old self).pending() and @printed() == (old self).printed()
+  claim @page_count() == (old self).page_count()
+
   if not @passage.is_open() { return }
+  prove @uncut().is_empty() and @sheet.left() == from_top(@flow.waiting())
   @ended = @passage.end()
   @ended_outline = @outline
+  spec added = lines_of(@ended.remaining(), :body, @outline)
+  proof filling.columns_stay_next(@sheet.columns, @sheet.lines, @layout.rows, added, none)
+  proof filling.from_top_joins(@flow.waiting(), added)
+  @sheet.lines = proof_only(@sheet.lines + added)
+  prove @uncut() == added
 }
 
 // A blank line is never a heading, even if the mark is an indent.
@@ -177,7 +220,10 @@ pub spec fn begins_with_mark(line: [Glyph], mark: [Glyph]) -> Bool {
 pub fn Paginator.end(edit self, ending: Ending) {
   proved require @needs_text()
   claim @layout == old @layout and @pending() == (old self).pending() and @ending == ending
-  claim @pending_lines() == (old self).pending_lines() and @page_count() == (old self).page_count()
+  claim @page_count() == (old self).page_count()
+  claim @pending_lines()
+    == (old self).pending_lines() + lines_of(@ended.remaining(), :body, old @outline)
+  claim ends(old @passage, @ended.remaining()) and not @passage.is_open()
   claim @inputs == old @inputs + [:end(ending)] and @printed() == (old self).printed()
 
   @end_passage()
@@ -188,7 +234,7 @@ pub fn Paginator.end(edit self, ending: Ending) {
 
 // Returns the next finished page, or none if that takes more text.
 pub fn Paginator.next_page(edit self) -> Page? {
-  claim @layout == old @layout
+  claim @layout == old @layout and @passage == old @passage and @outline == old @outline
   claim if result is some(page) { page_fits(page, @layout) } else { @needs_text() }
   claim ink_of_page(result) + @pending() == (old self).pending()
   claim @inputs == old @inputs and @printed() == (old self).printed() + ink_of_page(result)
@@ -229,24 +275,33 @@ pub spec fn is_next_page(next: Page?, before: Paginator, after: Paginator) -> Bo
 }
 
 fn Paginator.fill_page(edit self) -> Page? {
-  claim @layout == old @layout and @ending is none
-  claim if result is some(page) { page_fits(page, @layout) } else { @needs_text() }
+  claim @layout == old @layout and @ending == old @ending
   claim ink_of_page(result) + @pending() == (old self).pending()
   claim @inputs == old @inputs and @printed() == (old self).printed() + ink_of_page(result)
-  claim is_next_page(result, old self, self)
+  claim if result is some(page) {
+    page_fits(page, @layout) and is_next_page(result, old self, self)
+  } else {
+    @ended.is_done
+      and @pieces.is_done
+      and @pending_lines() == (old self).pending_lines()
+      and @page_count() == (old self).page_count()
+  }
 
   loop {
-    invariant @layout == old @layout and @ending is none and @pending() == (old self).pending()
+    invariant @layout == old @layout
+      and @ending == old @ending
+      and @pending() == (old self).pending()
     invariant @printed() == (old self).printed()
     invariant @sheet.lines == old @sheet.lines and @page_count() == (old self).page_count()
-    decreases (@pieces.most_left(), @flow.blanks)
+    decreases (@ended.most_left() + @pieces.most_left(), @flow.blanks)
 
     if @ended.is_done and @pieces.is_done { return none }
     proof filling.starts_with_text(@sheet.columns, @sheet.lines)
     finished = if @ended.is_done {
-      next_column(edit @flow, edit @pieces, @role, @outline)
+      next_column(edit @flow, edit @pieces, @role, @outline, proof_only([]))
     } else {
-      next_column(edit @flow, edit @ended, :body, @ended_outline)
+      spec below = lines_of(@pieces.remaining(), @role, @outline)
+      next_column(edit @flow, edit @ended, :body, @ended_outline, proof_only(below))
     }
 
     column = finished else continue
@@ -254,34 +309,45 @@ fn Paginator.fill_page(edit self) -> Page? {
     prove ink_of_columns(@sheet.columns)
         + ink_of_lines(column)
         + ink_of_lines(@flow.held)
+        + @ended.pending()
         + @pieces.pending()
+        + @passage.pending()
       == (old self).pending()
-    if @sheet.place(column, @layout, proof_only(none)) is some(page) { return page }
+    proof filling.stays_next(column, @sheet.left(), @layout.rows, [], @ending)
+    if @sheet.place(column, @layout, proof_only(@ending)) is some(page) { return page }
   }
 }
 
-// Moves one line into the flow, and returns the column that it completes, if any.
-fn next_column(edit flow: Flow, edit pieces: Pieces, role: Role, outline: Outline) -> Column? {
+// Moves one line into the flow, and returns the column that it completes, if any. `below` are
+// the lines that follow these pieces.
+fn next_column(
+  edit flow: Flow,
+  edit pieces: Pieces,
+  role: Role,
+  outline: Outline,
+  below: ProofOnly<List<Line>>,
+) -> Column? {
   proved require not pieces.is_done and pieces.room == flow.room
-  spec lines = from_top((old flow).waiting() + lines_of((old pieces).remaining(), role, outline))
+  spec lines =
+    from_top((old flow).waiting() + lines_of((old pieces).remaining(), role, outline) + below)
   claim flow.room == old flow.room and flow.rows == old flow.rows and pieces.room == old pieces.room
   claim if result is some(column) {
     is_next_column(column, lines, flow.rows, none) and all_fit(column, flow.room)
   }
 
-  claim from_top(flow.waiting() + lines_of(pieces.remaining(), role, outline))
+  claim from_top(flow.waiting() + lines_of(pieces.remaining(), role, outline) + below)
     == from_top(lines[(result else []).size..])
   claim ink_of_lines(result else []) + ink_of_lines(flow.held) + pieces.pending()
     == ink_of_lines(old flow.held) + (old pieces).pending()
   claim pieces.most_left() < (old pieces).most_left()
     or (pieces == old pieces and flow.blanks < old flow.blanks)
 
-  spec uncut = lines_of(pieces.remaining(), role, outline)
+  spec uncut = lines_of(pieces.remaining(), role, outline) + below
   if flow.blanks > 0 and pieces.has_text() { return flow.release_blank(proof_only(uncut)) }
 
   spec waiting = flow.waiting()
   line = line_of(try pieces.next(), role, outline)
-  spec later = lines_of(pieces.remaining(), role, outline)
+  spec later = lines_of(pieces.remaining(), role, outline) + below
   spec seen = waiting + [line]
   prove waiting + uncut == seen + later
   column = flow.add(line)
@@ -291,7 +357,7 @@ fn next_column(edit flow: Flow, edit pieces: Pieces, role: Role, outline: Outlin
 }
 
 fn Paginator.drain_page(edit self, ending: Ending) -> Page? {
-  proved require @ending == ending
+  proved require @ending == ending and @ended.is_done and @pieces.is_done
   claim @layout == old @layout
   claim if result is some(page) {
     page_fits(page, @layout) and @ending == ending

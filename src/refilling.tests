@@ -8,7 +8,7 @@ fn released(lines: [Str], room: PageSize, min_width: PageSize) -> List<Text> {
     found.push(shown(passage.add(line, min_width)))
   }
 
-  found + ["end: {shown(passage.end())}"]
+  found + ["end: {if passage.is_open() { shown(passage.end()) } else { "" }}"]
 }
 
 fn shown(take pieces: Pieces) -> Text {

@@ -13,9 +13,13 @@ pub type Pieces {
   hang: Size = 0,            // the indent of those after it
   lacks_last: Bool = false,  // The last piece has been taken away.
   pub readonly is_done: Bool = false,
-} where at <= text.size and room - max(indent, hang) >= min_text_width
+} where at <= text.size <= Size.max_items() - room and room - max(indent, hang) >= min_text_width
   claim if @lacks_last and not @is_done { @keeps_words and width(@text[@at..]) > @room - @indent }
-  claim if @keeps_words { @is_done or @at < @text.size } else { @indent == 0 and @hang == 0 }
+  claim if @keeps_words {
+    @is_done or cutting.is_trimmed(@text[@at..])
+  } else {
+    @indent == 0 and @hang == 0
+  }
   claim @text.last() != ' '
 
 // What hasn't been handed out yet.
@@ -23,7 +27,7 @@ pub spec fn Pieces.pending(self) -> [Glyph] { cutting.ink_of_pieces(@remaining()
 
 // The same, as the pieces that it will be handed out in.
 pub spec fn Pieces.remaining(self) -> List<List<Glyph>> {
-  claim every piece in result { piece.size <= @text.size }
+  claim every piece in result { piece.size <= Size.max_items() }
 
   if @is_done { return [] }
   rest = @text[@at..]
@@ -67,7 +71,7 @@ pub fn wrap_hanging(text: [Glyph], hang: Size, room: Size) -> Pieces {
   require room >= min_text_width
   proved require text.last() != ' '
   claim result.room == room and result.pending() == ink(text)
-  claim result.remaining() == cutting.hung(text, hang, room)
+  claim result.remaining() == cutting.hung(text, hang, room) and result.is_wrapping()
 
   if fits(text, room) { return Pieces { room, text } }
 
@@ -103,7 +107,15 @@ pub fn Pieces.take_last(edit self) -> List<Glyph> {
   claim @room == old @room and @remaining() + [result] == (old self).remaining()
 
   var rest = copy self, last = List<Glyph>()
-  while rest.next() is some(piece) { last = piece }
+  spec var earlier: List<List<Glyph>> = []
+  while rest.next() is some(piece) {
+    invariant earlier + rest.remaining() == @remaining()
+    invariant earlier.is_empty() or earlier.last() == last
+
+    spec earlier += [piece]
+    last = piece
+  }
+
   @is_done = fits(@text[@at..], @room - @indent)
   @lacks_last = true
   last
@@ -132,9 +144,23 @@ pub fn Pieces.next(edit self) -> List<Glyph>? {
   gap = if @keeps_words { leading_spaces(rest[size..]) } else { 0 }
   piece = spaces(@indent) + without_trailing_spaces(rest[..size])
   prove if not @keeps_words { size == cutting.edge(rest, room) }
+  spec all = @remaining()
+  spec after = @text[@at + size + gap..]
+  prove if @keeps_words { after == cutting.trim_start(rest[size..]) }
+  prove if @keeps_words and not after.is_empty() {
+    cutting.is_trimmed(after)
+      and cutting.wrapped(rest, @indent, @hang, @room)
+        == [piece] + cutting.wrapped(after, @hang, @hang, @room)
+  }
+
+  proof if @lacks_last { cutting.is_last_piece(rest, @indent, @hang, @room) }
+  prove if @lacks_last { not after.is_empty() }
+  proof if @lacks_last { cutting.is_last_piece(after, @hang, @hang, @room) }
   @at += size + gap
   @indent = @hang
   @is_done = if @lacks_last { fits(@text[@at..], @room - @indent) } else { @at == @text.size }
+  prove [piece] + @remaining() == all by { cases @lacks_last }
+  prove cutting.ink_of_pieces([piece] + @remaining()) == ink(piece) + @pending()
   piece
 }
 
