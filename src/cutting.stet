@@ -109,9 +109,7 @@ proof fn cut_fits(text: [Glyph], indent: Int, room: Int) {
   claim ends_in_word(piece) and width(piece) <= room
   claim if cut < text.size { is_trimmed(trim_start(text[cut..])) }
 
-  prove width(text[..cut]) <= room - indent
   prove width(trim_end(text[..cut])) <= width(text[..cut])
-  prove width(blank_run(indent)) == indent
 }
 
 // Wrapping never cuts before a word that would have fitted, and only cuts inside a piece's first.
@@ -211,7 +209,6 @@ pub proof fn pieces_are_unchanged(line: [Glyph], room: Int, wraps: Bool) {
   text = trim_end(line)
   start = text.size - trim_start(text).size
   indent = min(start, (room - 1) / 2)
-  prove is_part_at(trim_start(text), line, start)
   folded_parts(line, 0, text.size, room)
   wrapped_parts(line, start, text.size, indent, indent, room)
 }
@@ -223,7 +220,6 @@ pub proof fn hung_pieces_are_unchanged(text: [Glyph], hang: Int, room: Int) {
 
   start = text.size - trim_start(text).size
   most = (room - 1) / 2
-  prove is_part_at(trim_start(text), text, start)
   wrapped_parts(text, start, text.size, min(start, most), min(hang, most), room)
 }
 

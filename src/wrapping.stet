@@ -154,12 +154,10 @@ pub fn Pieces.next(edit self) -> List<Glyph>? {
   }
 
   proof if @lacks_last { cutting.is_last_piece(rest, @indent, @hang, @room) }
-  prove if @lacks_last { not after.is_empty() }
-  proof if @lacks_last { cutting.is_last_piece(after, @hang, @hang, @room) }
   @at += size + gap
   @indent = @hang
   @is_done = if @lacks_last { fits(@text[@at..], @room - @indent) } else { @at == @text.size }
-  prove [piece] + @remaining() == all by { cases @lacks_last }
+  prove [piece] + @remaining() == all
   prove cutting.ink_of_pieces([piece] + @remaining()) == ink(piece) + @pending()
   piece
 }
