@@ -1,6 +1,6 @@
 # Plain text paginator
 
-A TCP server that turns plain text into pages that can be printed, and cited by page and line. It wraps, numbers and sets the text in columns under a running header, and moves breaks so that headings stay with their paragraphs.
+A TCP server that turns plain text into pages that can be printed, and cited by page and line. It wraps, refills, numbers and sets the text in columns under a running header, and moves breaks so that headings stay with their paragraphs.
 
     stet build
     tmp/main --listen 127.0.0.1:9000
@@ -42,6 +42,7 @@ Lines are UTF-8, end in LF or CR LF, and have at most 65,536 bytes. Only spaces 
 | `tabs=N` | Sets a tab stop every N positions, up to 16 | A tab is one space |
 | `headings=MARK` | A line that begins with MARK is a heading. With an empty MARK, none is | The mark is `#` |
 | `wrap` | Breaks a long line between words, and keeps its indent | It's cut at the column's edge, and goes on below |
+| `refill`, `refill=N` | Rejoins prose that was wrapped for another width. N is from 1 to 500, or 40 if it's left out. It needs `wrap` | Lines are never joined |
 | `columns=N`, `gap=N` | Sets the text in columns, `gap` spaces apart | One column, or a gap of 2 |
 | `number` | Numbers the lines that aren't blank, from 1 on each page | |
 | `header`, `header=TITLE` | Tops each page with the title, its section and its number, and then a blank line | |
@@ -54,12 +55,25 @@ Each page comes back as the line `page N`, and then exactly HEIGHT lines. After 
 
 **`error`** and a reason closes the connection. If that cuts a text short, the pages for the lines that were accepted come first.
 
+## Refilling
+`refill` judges a line with its tabs expanded, and without the spaces at its end.
+
+- A *list item* begins, after its indent, with a label, then spaces, then text. A label is `-`, `*` or `•`, or one to three digits or one ASCII letter in the form `1.`, `1)` or `(1)`.
+- A *table row* has a tab, a `|`, three spaces in a row, or no letter or digit, past its indent and any label and the spaces after that. A line that's both is a table row.
+
+Blank lines, headings and table rows are never joined. Any other line starts a *passage*, or joins the one just above, with one space in place of the break and its indent. It joins if the line above is at least N positions wide without its indent, no form feed lies between them, it isn't a list item, and it would be the passage's second line or has that line's indent.
+
+A passage is wrapped as one long line, and its first printed line has the indent of its first line. The later ones start under a list item's text, or else have the indent of its second line, or of its only one. Pages keep coming back in the middle of a passage.
+
+The text can't always show what's a table, a list or an address. Wide tables with only two spaces between their columns are joined, and so is the line below an address line that's N or more wide. A line of prose that happens to begin like `7. ` is taken for a list item.
+
 ## What's proved
 The proofs follow a text from the lines that are read to the bytes that are handed to the connection. They take each line as it was decoded, with its tabs expanded.
 
 - **Size.** A page is sent as its `page N` line and exactly the agreed number of lines, and none of those is wider than agreed.
 - **Nothing is lost.** Each line that's read is split at its form feeds, and its characters go onto the pages once and in order, apart from spaces, one CR just before a form feed, and a byte order mark that begins a line or follows a form feed. Each page is sent once, as it was drawn. `done` is sent only after the end mark, or the caller's close if there's no mark, and only when nothing is still held.
-- **Spaces.** A line loses only the spaces at its end and where it's cut. Past its indent, each piece is an unchanged stretch of the line. Where it's cut and how far it's indented are as src/cutting.stet says.
+- **Spaces.** A line or a passage loses only the spaces at its end and where it's cut. Past its indent, each piece is an unchanged stretch of it. Where it's cut and how far it's indented are as src/cutting.stet says.
+- **Refilling.** Lines are joined with one space, in place of the spaces that were between their words. A passage is printed just as if it had all come at once, and no cut comes before a word that would have fitted. A narrow line, a heading, a form feed or the end of the text ends it. Headings, and lines that aren't taken for prose, are cut as they are without `refill`. Telling prose, list items and table rows apart, finding where an item's text starts, and the rules that a list item or a new indent starts a passage are only tested.
 - **Blank lines** are dropped only at the top of a column, just above a form feed and at the end of the text.
 - **Position.** Each line is drawn whole, in its own row and column, with the agreed gap between columns. A row of the body has nothing else but line numbers.
 - **Numbers.** Pages are numbered 1, 2, 3 and so on, and `done` gives their count. A header ends with its page's number, if that fits on the line. A line's number is its place among the page's lines that aren't blank, down each column in turn.
@@ -67,12 +81,12 @@ The proofs follow a text from the lines that are read to the bytes that are hand
 - **Banner rows** are told from other headings as the protocol says. Reading one, or a line of body text, leaves the section as it was. Which section a header names is only tested.
 - **Lone lines.** A paragraph's first or last line is stranded only at a form feed, or if every other break in that column would strand a line or a heading. A column doesn't end early when a later break is clean, unless a form feed says to, and nothing moves to the next column just because of blank lines after it. These rules and those for headings hold of the whole text, though the server sees only two lines past a column.
 - **Form feeds.** All the body text above one is sent before any more is added. Only a form feed or the end of the text leaves a page with columns to spare, and no page is empty.
-- **What's held.** Besides the latest line and the page that's being sent, a text holds less than a page of finished columns, at most a column and one line more, and a count of blank lines.
+- **What's held.** Besides the latest line and the page that's being sent, a text holds less than a page of finished columns, at most a column and one line more, and a count of blank lines. With `refill`, what it keeps of a passage for the next line is the passage's first line, or else one printed line.
 - **Long lines.** No line of a text that's over 65,536 bytes is accepted, with or without a line ending.
 - **Layouts.** The usable width is the most that fits, and a well-formed layout is refused only if there's too little room.
 
 ## What's only tested
-Generated texts go through the server, and every byte of the reply is compared with a plain model that sees the whole text (src/model.tests). They have wide characters, accents, stray bytes, tabs, blank lines and form feeds, under all of the stages. The model's breaks are also compared on every text of eight headings, body lines, blank lines and form feeds, in six layouts.
+Generated texts go through the server, and every byte of the reply is compared with a plain model that sees the whole text (src/model.tests). They have wide characters, accents, stray bytes, tabs, blank lines and form feeds, under all of the stages, and some are mostly prose and list items for `refill`. The model's breaks are also compared on every text of eight headings, body lines, blank lines and form feeds, in six layouts.
 
 - Reading commands, giving each text the latest layout, decoding bytes and expanding tabs.
 - How wide each character is, which comes from Unicode's tables.
@@ -81,6 +95,6 @@ Generated texts go through the server, and every byte of the reply is compared w
 - The title and the section in a header, and how much room headers and line numbers take.
 - `ok`, `conflict` and `error`, sending what's held when a text is cut short, time limits and shutdown.
 - Waiting for a slow caller. The hour is tested on a simulated clock, and slow/printer.stet, which the gate doesn't run, tries a printer's pace on real sockets.
-- Memory in bytes. Ordinary text runs in about 3 MB however long it is, and the worst page that we could make took 62 MB. The server admits callers as if each needed 64 MB.
+- Memory in bytes. Ordinary text runs in about 3 MB however long it is, and the worst page that we could make took 62 MB. With `refill`, the longest lines took up to 10 MB more than without it. The server admits callers as if each needed 64 MB.
 
 It isn't proved that the server never panics. Indexes and arithmetic are checked at run time where they aren't proved, and a failed check ends that one connection, without `done`.
