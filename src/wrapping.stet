@@ -14,6 +14,7 @@ pub type Pieces {
   lacks_last: Bool = false,  // The last piece has been taken away.
   pub readonly is_done: Bool = false,
 } where at <= text.size <= Size.max_items() - room and room - max(indent, hang) >= min_text_width
+  claim if @is_done and not @lacks_last { @at == @text.size }
   claim if @lacks_last and not @is_done { @keeps_words and width(@text[@at..]) > @room - @indent }
   claim if @keeps_words {
     @is_done or cutting.is_trimmed(@text[@at..])
