@@ -1,8 +1,7 @@
 # Notes
 
 ## Open questions
-- With `refill`, is a label that's alone on its line, such as `7.`, a table row? I took a label to need text after it. So `7.` is prose, which may end the sentence above, and a lone `-` is a table row, since it has no letter or digit.
-- Which digits does `refill` mean? I took a label's to be 0 to 9, and let any script's letters and digits keep a line from being a table row.
+- With `newpage`, may a heading that has no body text below it end a page? The ticket puts each picked heading at the top of a page, but rule 3 forbids leaving the heading just above it behind. I kept rule 3, as a form feed does. That suits `# North` above `## Late`, and a title between banner rows. But **an account with no lines, or an empty last section, has its heading on the next customer's page, whose header then names it.** A line of body text below the heading prevents that.
 
 ## Rules that must always hold
 1. Every page has exactly the number of lines that I agreed to.
@@ -16,18 +15,24 @@
 9. A banner row never takes away a section's name, and no header names a section that starts on a later page.
 10. With `refill`, no printed line of a passage ends while its next word would still fit on it.
 11. Refilling changes only spaces and line breaks. It never runs two words together, and headings and table rows are cut into the same lines as without it.
+12. No page has body text from both above and below a heading that `newpage` picks.
+13. `newpage` never makes an empty page, and never loses or reorders my text.
 
 ## Other rules that a user would notice
 - A heading is a line that begins with the mark, which is printed too. A blank line is never a heading.
 - Blank lines and spaces aren't body text. Blank lines are dropped at the top of a column, just above a form feed and at the end of the text, and spaces at the end of a line and where it's wrapped. All others are kept.
 - A paragraph is a run of lines between blank lines or headings. It may hold several of `refill`'s passages, and the rules for breaks go by its printed lines. Without `refill`, lines are never joined.
 - `refill` judges a line as it would be printed, so `<E9>` is four positions wide and has a letter. A label counts toward its line's width, and indents are compared before they're cut. A tab at the end of a line doesn't make a table row.
+- A label needs text after it, so `7.` alone is prose, and a lone `-` is a table row. A label's digits are 0 to 9, while any script's letters and digits keep a line from being a table row.
 - A heading is kept with the first two lines of its paragraph, or with all of a shorter one. If no break is clean, a lone line is chosen over a stranded heading.
 - Blank lines count as a heading's next two lines, and the run isn't shortened. So a heading with a column's worth of blank lines below it is printed alone in that column.
 - If headings fill a column by themselves, it ends on one that's too tall to fit with two more lines. If there's none, no break can meet rule 3, and the column is filled. A break at a blank line comes before either, so `# Title`, a blank, `## Part` and a blank fill a column of four rows, and the paragraph goes in the next. A heading that ends the text has no next lines, so it ends its column, even if blank lines follow it.
-- A full page is sent once two more lines have come, or a form feed or the end of the text. If only blank lines follow a heading at the foot of a column, its page waits until more text comes or the text ends.
+- A full page is sent once two more lines have come, or a form feed, a heading that `newpage` picks or the end of the text. If only blank lines follow a heading at the foot of a column, its page waits until more text comes or the text ends.
 - With `refill`, a passage's last printed line hasn't come until no more can join it. If a passage isn't a list item, all of its first line waits in that way, since the second would set its indent.
 - Headings just above a form feed move past it, to the next page, whose header may then name them. But if they overflow a column, the columns that they've already filled may stay behind. Form feeds never make an empty page, and an empty text has no pages.
+- Headings just above one that `newpage` picks move to its page as they would past a form feed, but keep the blank lines below them. They stay behind if the last of them is too tall to fit with two more lines, since rule 3 then allows it.
+- A picked heading always starts in a page's first column. If the headings that moved with it take a column to themselves, that column gets its own page, which is sent when a full one would be.
+- `newpage` picks a banner row as it does any heading.
 - The last page's columns aren't balanced. Lines have no trailing spaces.
 - Width is counted in print positions: two for a wide character, and none for a combining mark. An emoji that's made of several characters counts as their sum, so it may come out narrower, and a cut may fall inside it.
 - What can't be printed is spelled out, as `<E9>` for a byte that isn't UTF-8, or `<U+001B>` for a control character, a mark of text direction or any combining mark after the eighth in a row. A byte order mark that begins a line or follows a form feed is dropped.
