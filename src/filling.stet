@@ -27,12 +27,17 @@ pub spec fn is_next_column(column: [Line], lines: [Line], rows: Int, ending: End
     and (is_last(column, lines, ending) or is_good_break(lines, rows, column.size, ending))
 }
 
-// The column takes all that's due. Before a form feed, it mustn't end with a heading.
+// The column takes all that's due. Before a form feed, it mustn't end with a heading, and at the
+// end of a statement, only with a tall one that's the last of the lines.
 spec fn is_last(column: [Line], lines: [Line], ending: Ending?) -> Bool {
   require 1 <= column.size <= lines.size
 
-  is_nothing_due(lines[column.size..], ending)
-    and (ending == :text or column[column.size - 1].kind() is :body)
+  last = column[column.size - 1]
+  rest = lines[column.size..]
+  is_nothing_due(rest, ending)
+    and (ending == :text
+      or last.kind() is :body
+      or (ending == :statement and last.role is :tall_heading and not has_text(rest)))
 }
 
 // None of `lines` has to be printed before `ending`.
@@ -40,6 +45,8 @@ pub spec fn is_nothing_due(lines: [Line], ending: Ending?) -> Bool {
   match ending {
     some(:text) => every line in lines { line.kind() is :blank }
     some(:page) => every line in lines { line.kind() is not :body }
+    some(:statement) => (every line in lines { line.kind() is not :body })
+      and to_foot(lines).last()?.role != :tall_heading
     none => false
   }
 }

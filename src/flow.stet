@@ -7,8 +7,9 @@ import ./lines { Line, all_fit, blank_line, ink_of_lines }
 
 pub type Column = List<Line>
 
-// What is ending: just the page, as at a form feed, or the whole text.
-pub type Ending = page | text
+// What is ending: just the page, as at a form feed, the statement above a heading that `newpage`
+// picks, or the whole text.
+pub type Ending = page | statement | text
 
 pub type Flow {
   pub readonly room: PageSize,  // the width of a column
@@ -123,17 +124,18 @@ pub fn Flow.drop_padding(edit self) {
   @blanks = 0
 }
 
-// How many lines go before `ending`. Headings just above a page break wait for the next page.
+// How many lines go before `ending`. Headings just above a page break wait for the next page. But a
+// statement may end on a heading that's too tall to be kept with its next two lines.
 fn due_count(held: [Line], ending: Ending) -> Size {
   claim result <= held.size
   claim if ending is :page and result > 0 { held[result - 1].kind() is :body }
 
-  last = match ending {
-    :page => held.find_last_where(line => line.kind() is :body)
-    :text => held.find_last_where(line => line.kind() is not :blank)
+  foot = held.find_last_where(line => line.kind() is not :blank) else return 0
+  if ending is :text or (ending is :statement and held[foot].role is :tall_heading) {
+    return foot + 1
   }
 
-  if last is some(at) { at + 1 } else { 0 }
+  if held.find_last_where(line => line.kind() is :body) is some(at) { at + 1 } else { 0 }
 }
 
 // Removes a column from the first `count` lines, and the blank lines that would top the next one.

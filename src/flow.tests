@@ -1,10 +1,11 @@
 import ./model
 
-// A sketch has a character for each line: H for a heading, b for body text and . for a blank.
+// A sketch has a character for each line: H for a heading, b for body text and . for a blank. A T
+// is a line of a heading that's too tall to fit with two more.
 fn line_for(mark: Char) -> Line {
   Line {
     text: if mark == '.' { [] } else { [mark] },
-    role: if mark == 'H' { :short_heading } else { :body },
+    role: if mark == 'H' { :short_heading } else if mark == 'T' { :tall_heading } else { :body },
   }
 }
 
@@ -59,6 +60,22 @@ test "blank lines finish a column too, unless a heading ends it" {
   }
 
   expect flow.add(line_for('.')) is not none
+}
+
+// The columns that are due when a statement ends, and then what waits for the next page.
+fn at_statement_end(sketch: Str) -> Text {
+  var flow = Flow(2, 4), found = List<Text>()
+  for mark in sketch.chars { expect flow.add(line_for(mark)) is none }
+  while flow.drain(:statement) is some(column) { found.push(sketch_of(column)) }
+  "{found.join("|")} / {sketch_of(flow.held)}"
+}
+
+test "a statement's last headings wait for the next page, unless the last is too tall" {
+  expect at_statement_end("Hb..") == "Hb / "
+  expect at_statement_end("bbbbb") == "bbb|bb / "
+  expect at_statement_end("b.HH.") == "b / HH."
+  expect at_statement_end("bTTT.") == "bTTT / "
+  expect at_statement_end("bTTTH") == "b / TTTH"
 }
 
 fn modeled(sketch: Str, rows: Int) -> Text { model.columns_of(sketch, rows).join("|") }

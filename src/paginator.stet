@@ -382,7 +382,7 @@ fn Paginator.drain_page(edit self, ending: Ending) -> Page? {
   }
 
   if not @sheet.columns.is_empty() { return @sheet.turn() }
-  @flow.drop_padding()
+  if ending is not :statement { @flow.drop_padding() }
   @sheet.lines = proof_only(@flow.waiting())
   @ending = none
   none
