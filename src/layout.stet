@@ -28,6 +28,7 @@ pub data Request {
   gap: PageSize = 2,         // the spaces between columns
   heading_mark: Text = "#",  // If it's empty, no line is a heading.
   header: Text? = none,      // its title, which may be empty
+  new_page: Text? = none,    // A heading that begins with this starts a page.
 }
 
 // Why a request was refused, in words for the caller.

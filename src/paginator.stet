@@ -34,6 +34,7 @@ spec fn ink_of_page(page: Page?) -> [Glyph] { ink_of_columns(page?.columns else 
 pub type Paginator {
   pub readonly layout: Layout,
   heading_mark: List<Glyph>,
+  page_mark: List<Glyph>,  // what the headings that `newpage` picks begin with
   pub readonly passage: Passage,
   ended: Pieces,  // what's left of a passage that has just ended, which goes before `pieces`
   ended_outline: Outline = Outline {},
@@ -106,11 +107,19 @@ pub fn Paginator.new(layout: Layout) -> Paginator {
   Paginator {
     layout,
     heading_mark: glyphs.decode(layout.request.heading_mark),
+    page_mark: glyphs.decode(layout.request.new_page else ""),
     passage: Passage(layout.text_width),
     ended: wrapping.empty(layout.text_width),
     pieces: wrapping.empty(layout.text_width),
     flow: Flow(layout.text_width, layout.rows),
   }
+}
+
+// Whether `newpage` picks a line. If so, end the statement above before adding it.
+pub fn Paginator.starts_page(self, bytes: [u8]) -> Bool {
+  if @layout.request.new_page is none { return false }
+  line = glyphs.decode(bytes, @layout.request.tab_stop)
+  is_heading(line, @heading_mark) and line.starts_with(@page_mark)
 }
 
 // Adds a line of the caller's text.
@@ -216,7 +225,7 @@ pub spec fn begins_with_mark(line: [Glyph], mark: [Glyph]) -> Bool {
   mark.size > 0 and mark.is_prefix_of(line) and ink(line).size > 0
 }
 
-// Ends the page or the text, so that what's held becomes pages.
+// Ends the page, the statement or the text, so that what's held becomes pages.
 pub fn Paginator.end(edit self, ending: Ending) {
   proved require @needs_text()
   claim @layout == old @layout and @pending() == (old self).pending() and @ending == ending

@@ -34,3 +34,12 @@ test "refill takes a number or none, and needs wrap" {
     == "refill needs a number from 1 to 500"
   expect refusal("9x9 wrap refill refill=9") == "refill is asked for twice"
 }
+
+test "newpage takes a text or none, which has to begin with the heading mark" {
+  expect parse("9x9 {each("newpage", "newpage=", `newpage=""`)}").new_page == ""
+  expect parse(`9x9 newpage="# "`).new_page == "# "
+  expect refusal(`9x9 headings="" ` + each("newpage", "newpage=#"))
+    == "newpage needs a heading mark"
+  expect refusal(each(`9x9 newpage=" #"`, "9x9 newpage=# headings=##"))
+    == "newpage must begin with the heading mark"
+}

@@ -224,6 +224,11 @@ inline fn print_line(edit connection: listener.Connection, edit paginator: Pagin
     done += 1
     text = bare.strip_prefix(byte_order_mark) else bare
     if text.is_empty() and form_feeds > 0 { continue }
+    if paginator.starts_page(text) {
+      paginator.end(:statement)
+      send_pages(edit connection, edit paginator)
+    }
+
     paginator.add(text)
     send_pages(edit connection, edit paginator)
   }
