@@ -25,6 +25,8 @@ pub fn Line.kind(self) -> Kind {
   if @text.is_empty() { :blank } else if @role is :body { :body } else { :heading }
 }
 
+pub fn count_text(lines: [Line]) -> Size { lines.count(line => line.kind() is not :blank) }
+
 pub spec fn ink_of_lines(lines: [Line]) -> [Glyph] { lines.flat_map(line => ink(line.text)) }
 
 pub spec fn all_fit(lines: [Line], room: Int) -> Bool {

@@ -622,6 +622,25 @@ test "a heading that's too tall for two more lines stays above the new page" wit
   })
 }
 
+test "headings that take a column to themselves don't push a picked one into the second"
+    with scenarios {
+  with_server(() => {
+    layout = `8x3 columns=2 newpage="# "`
+    blanks = "\n".repeat(each(1, 2, 3, 60))
+    expect reply_for(layout, ["a", "# N{blanks}", "# S", "b", "c"])
+      == reply_with(3, [["a"], ["# N"], ["# S", "b", "c"]])
+    expect reply_for(layout, ["#1", "#2", "#3", "#4", "# S", "b", "", "c"])
+      == reply_with(3, [["#1", "#2", "#3"], ["#4   c", "# S", "b"]])
+  })
+}
+
+test "a picked heading that's taller than a column goes on in the next" with scenarios {
+  with_server(() => {
+    expect reply_for("8x2 columns=2 newpage", ["a", "#12345678", "b"])
+      == reply_with(2, [["a"], ["#12  678", "345  b"]])
+  })
+}
+
 type Few = Int where 0 <= it <= 9
 type Block = heading(words: Few) | paragraph(words: Few) | indented(words: Few) | blank | form_feed
 

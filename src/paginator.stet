@@ -6,7 +6,7 @@ import ./glyphs { Glyph, decoded, ink }
 import ./header
 import ./input { Input, ink_of_inputs }
 import ./layout { Layout }
-import ./lines { Line, Outline, Role, all_fit, ink_of_lines, line_of, lines_of }
+import ./lines { Line, Outline, Role, all_fit, count_text, ink_of_lines, line_of, lines_of }
 import ./prose
 import ./refilling { Passage, ends, refills }
 import ./wrapping { Pieces }
@@ -64,6 +64,9 @@ type Sheet {
   earlier_ink: ProofOnly<List<Glyph>> = proof_only([]),
   columns: List<Column> = [],                     // those that are finished
   lines: ProofOnly<List<Line>> = proof_only([]),  // all that have been added, from its top on
+  // How many lines of text are still to be placed, up to and including the first of the latest
+  // heading that `newpage` picked. Those above it are headings that moved with it.
+  to_heading: Size = 0,
 }
 
 spec fn Sheet.left(self) -> [Line] { left_after(@columns, @lines) }
@@ -117,9 +120,14 @@ pub fn Paginator.new(layout: Layout) -> Paginator {
 
 // Whether `newpage` picks a line. If so, end the statement above before adding it.
 pub fn Paginator.starts_page(self, bytes: [u8]) -> Bool {
-  if @layout.request.new_page is none { return false }
-  line = glyphs.decode(bytes, @layout.request.tab_stop)
-  is_heading(line, @heading_mark) and line.starts_with(@page_mark)
+  // Without the stage, this saves decoding each line twice.
+  @layout.request.new_page is not none and @picks(glyphs.decode(bytes, @layout.request.tab_stop))
+}
+
+fn Paginator.picks(self, line: [Glyph]) -> Bool {
+  @layout.request.new_page is not none
+    and is_heading(line, @heading_mark)
+    and line.starts_with(@page_mark)
 }
 
 // Adds a line of the caller's text.
@@ -175,6 +183,7 @@ pub fn Paginator.add(edit self, bytes: [u8]) {
   }
 
   if has_mark {
+    if @picks(line) { @sheet.to_heading = count_text(@flow.held) + 1 }
     @role = if @pieces.count() + 2 <= @layout.rows { :short_heading } else { :tall_heading }
     @outline.is_banner = header.is_banner(line, @heading_mark)
     if not @outline.is_banner {
@@ -397,7 +406,8 @@ fn Paginator.drain_page(edit self, ending: Ending) -> Page? {
   none
 }
 
-// Adds a column, and returns the page if it's now full.
+// Adds a column, and returns the page if it's now full, or if a picked heading is still to come,
+// since that has to be in a first column.
 fn Sheet.place(
   edit self,
   take column: Column,
@@ -425,8 +435,9 @@ fn Sheet.place(
   claim ink_of_page(result) + ink_of_columns(@columns)
     == ink_of_columns(old @columns) + ink_of_lines(old column)
 
+  if @to_heading > 0 { @to_heading -= min(count_text(column), @to_heading) }
   @columns.push(column)
-  if @columns.size < layout.request.columns { return none }
+  if @columns.size < layout.request.columns and @to_heading == 0 { return none }
   @turn()
 }
 
