@@ -883,6 +883,27 @@ test "every byte of refilled pages is as the model has it" (seed: u64) with scen
   )
 }
 
+test "every byte of the pages is as the model has it with newpage" (seed: u64) with scenarios {
+  set_time_limit(120s)
+  var rng = random.new(seed)
+  with_server(
+    () => for round in 0..10 {
+      var stages = random_stages(edit rng)
+      if stages.mark.is_empty() { stages.mark = "#" }
+      stages.new_page = pick(edit rng, ["", copy stages.mark, "{stages.mark}to", "{stages.mark} "])
+      text = if round < 3 {
+        stages = Stages { ..stages, wraps: true, refill: 1 + rng.below(16) }
+        random_prose(edit rng, stages.mark)
+      } else {
+        random_text(edit rng, stages.mark)
+      }
+
+      expect send("a", stages.command()) == "ok width={stages.room()} rows={stages.rows}\n"
+      expect send("a", concat(["text END\n", text, "END\n"])) == model.reply_to(text, stages)
+    }
+  )
+}
+
 // Reads the page as a person would, and knows nothing of the model.
 test "a refilled passage has the same words, and no room for the next at the end of a line" (
   lines: List<(Few, Few)>,

@@ -1,6 +1,7 @@
 // A slow, plain model of NOTES.md, which sees a whole text at once and shares no code with the
 // server. A sketch has a character for each line: H for a heading, b for body text and . for a
 // blank. A T is a line of a heading that's too tall to fit with two more, and an f is a form feed.
+// A p comes before each heading that `newpage` picks.
 import unicode
 
 pub data Stages {
@@ -12,6 +13,7 @@ pub data Stages {
   mark: Text,
   wraps: Bool,
   refill: Int? = none,
+  new_page: Text? = none,
   numbers: Bool,
   title: Text?,
 }
@@ -32,18 +34,19 @@ pub fn Stages.command(self) -> Text {
   var line = "layout {@width}x{@top() + @rows} columns={@columns} gap={@gap} tabs={@tab_stop}"
   if @wraps { line.add(" wrap") }
   if @refill is some(least) { line.add(" refill={least}") }
+  if @new_page is some(start) { line.add(" newpage=\"{start}\"") }
   if @numbers { line.add(" number") }
   if @title is some(title) { line.add(" header=\"{title}\"") }
   "{line} headings=\"{@mark}\"\n"
 }
 
-// A line as it's printed, or a form feed. `kind` is its character in a sketch.
+// A line as it's printed, or a page break. `kind` is its character in a sketch.
 data Printed { kind: Text, text: Text = "", section: Text = "", is_banner: Bool = false }
 
 // All that the server sends for a text.
 pub fn reply_to(text: [u8], stages: Stages) -> Text {
   lines = printed_lines(text, stages)
-  var unset = lines.filter(line => line.kind != "." and line.kind != "f").reversed(), reply = ""
+  var unset = lines.filter(line => not line.text.is_empty()).reversed(), reply = ""
   pages = pages_of(sketch_of(text, stages), stages.rows, stages.columns)
   for at, page in pages {
     reply.add("page {at + 1}\n")
@@ -93,6 +96,10 @@ fn printed_lines(text: [u8], stages: Stages) -> List<Printed> {
       refilled(passage.map(each => copy expanded(each, stages).trim_end()), stages.room())
     } else {
       pieces_of(line.trim_end(), stages)
+    }
+
+    if is_heading and stages.new_page is some(start) and line.starts_with(start) {
+      printed.push(Printed { kind: "p" })
     }
 
     heading = if pieces.size > stages.rows - 2 { "T" } else { "H" }
@@ -289,13 +296,17 @@ fn badness(above: Str, below: Str) -> Int {
 // The columns on each page of a sketch.
 pub fn pages_of(sketch: Str, rows: Int, columns_on_a_page: Int) -> List<List<Text>> {
   var pages = List<List<Text>>(), moved = ""
-  parts = sketch.split('f').list()
+  var printed = 0, above_picked = 0  // counts of lines that aren't blank
+  separated = sketch.replace("p", "pf")
+  parts = separated.split('f').list()
   for at, part in parts {
-    text = moved + part
-    end = if at + 1 == parts.size { text.size } else { (text.find_last('b') else -1) + 1 }
+    text = moved + part.trim_suffix("p")
+    is_picked = part.ends_with("p")
+    keeps_all = at + 1 == parts.size or (is_picked and text.trim_chars(".").ends_with("T"))
+    end = if keeps_all { text.size } else { (text.find_last('b') else -1) + 1 }
     var columns = columns_of(text[..end], rows)
 
-    // Headings above a form feed move on, apart from any columns that they've already filled.
+    // Headings above a page break move on, apart from any columns that they've already filled.
     moved = without_top_blanks(text[end..])
     while moved.trim_chars(".").size > rows and moved.size >= rows + 2 {
       size = best_break(moved, rows)
@@ -303,11 +314,24 @@ pub fn pages_of(sketch: Str, rows: Int, columns_on_a_page: Int) -> List<List<Tex
       moved = without_top_blanks(moved[size..])
     }
 
-    moved = copy moved.trim_chars(".")
+    // A column that's wholly above a picked heading can't share its page.
+    while columns.first() is some(first) and printed + text_size(first) <= above_picked {
+      printed += text_size(first)
+      pages.push([columns.remove(0)])
+    }
+
     for page in columns.chunks(columns_on_a_page) { pages.push(page) }
+    printed += text_size(columns.join(""))
+    if is_picked {
+      above_picked = printed + text_size(moved)
+    } else {
+      moved = copy moved.trim_chars(".")
+    }
   }
 
   pages
 }
+
+fn text_size(sketch: Str) -> Int { sketch.size - sketch.count(".") }
 
 fn without_top_blanks(sketch: Str) -> Text { sketch[sketch.skip(0, ".")..] }

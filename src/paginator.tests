@@ -4,10 +4,12 @@ import ./model
 // The columns on each page of a sketch, as model.tests describes one.
 fn pages_of(sketch: Str, agreed: Layout) -> List<List<Text>> {
   var paginator = Paginator(agreed), found = List<List<Text>>()
-  for mark in sketch.bytes {
+  for at, mark in sketch.bytes {
     match mark {
       'f' => paginator.end(:page)
+      'p' => paginator.end(:statement)
       '.' => paginator.add("")
+      'H' if sketch.get(at - 1) == 'p' => paginator.add("Hp")
       else => paginator.add([mark])
     }
 
@@ -32,8 +34,8 @@ fn shown(pages: [List<Text>]) -> Text {
   pages.map(page => page.map(column => copy column.trim_chars(".")).join("|")).join(" / ")
 }
 
-fn layout_of(rows: Int, columns: Int) -> Layout {
-  layout.agree(Request { width: 20, height: rows, columns, heading_mark: "H" })
+fn layout_of(rows: Int, columns: Int, new_page: Text? = none) -> Layout {
+  layout.agree(Request { width: 20, height: rows, columns, heading_mark: "H", new_page })
 }
 
 test "headings above a form feed move, apart from columns that they've filled" {
@@ -66,5 +68,37 @@ test "every short text with form feeds gets the model's pages" {
     sketch = code.to_radix(4, 8).replace("0", ".").replace("1", "b").replace("2", "H")
     text = sketch.replace("3", "f")
     expect shown(pages_of(text, agreed)) == shown(model.pages_of(text, rows, columns))
+  }
+}
+
+// Reads the pages as a person would, and knows nothing of the model.
+fn keeps_statements_apart(sketch: Str, pages: [List<Text>]) -> Bool {
+  var rest = sketch.replace(".", "").replace("f", "").replace("pH", "P").bytes.reversed()
+  for page in pages {
+    if not page[0].starts_with("b") and not page[0].starts_with("H") { return false }
+    var has_body = false
+    for position, column in page {
+      for kind in column.replace(".", "").bytes {
+        if rest.pop() == 'P' and (has_body or position > 0) { return false }
+        if kind == 'b' { has_body = true }
+      }
+    }
+  }
+
+  rest.is_empty()
+}
+
+test "every short text with picked headings gets the model's pages, and keeps statements apart" {
+  set_time_limit(120s)
+  (rows, columns) = each((1, 1), (1, 3), (2, 2), (3, 1), (3, 2), (4, 2))
+  agreed = layout_of(rows, columns, "Hp")
+  heading = if rows < 3 { "T" } else { "H" }
+  for code in 0..5.pow(7) {
+    sketch = code.to_radix(5, 7).replace("0", ".").replace("1", "b").replace("2", "H")
+    text = sketch.replace("3", "f").replace("4", "pH")
+    pages = pages_of(text, agreed)
+    expect keeps_statements_apart(text, pages)
+    expect shown(pages)
+      == shown(model.pages_of(text.replace("H", heading), rows, columns)).replace("T", "H")
   }
 }
