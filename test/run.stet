@@ -17,6 +17,7 @@ fn main() {
   check_largest(port)
   check_endless(port)
   check_refill(port)
+  check_newpage(port)
   check_many_callers(port)
   if exec.stop(server, :term, 10s) is not :exited(0) { panic("the server didn't stop cleanly") }
 }
@@ -89,6 +90,28 @@ fn check_refill(port: net.Port) {
   deep = "{"\t".repeat(65_535)}x\n"
   tabs = exchange(port, "layout 500x1 wrap refill=1 tabs=16\ntext\n", deep, 3)
   check(tabs.ends_with("page 1\n{" ".repeat(249)}x x x\ndone pages=1\n"), "the deepest indents")
+}
+
+fn check_newpage(port: net.Port) {
+  statement = "# North\nPaper 12.00\n"
+  run = exchange(port, "layout 40x3 columns=2 newpage\ntext\n", statement.repeat(1000), 500)
+  check(run.ends_with("page 500000\n{statement}\ndone pages=500000\n"), "a long run of statements")
+
+  // Each of these headings moves with the next, but they mustn't pile up.
+  headings = exchange(port, "layout 9x500 columns=2 newpage\ntext\n", "#\n".repeat(500), 1000)
+  check(headings.ends_with("done pages=1000\n"), "a long run of picked headings")
+
+  start = "#{"x".repeat(65_000)}"
+  longest = "{start}{"y".repeat(535)}\na\n"
+  picked = exchange(port, "layout 500x500 newpage={start}\ntext\n", longest, 100)
+  check(picked.ends_with("done pages=100\n"), "the longest picked headings")
+
+  widest = "#{"\t".repeat(65_534)}x\na\n"
+  tabs = exchange(port, "layout 500x500 wrap tabs=16 newpage\ntext\n", widest, 3)
+  check(
+    tabs.count("\n#\nx\na\n") == 3 and tabs.ends_with("done pages=3\n"),
+    "the widest picked headings",
+  )
 }
 
 fn check_many_callers(port: net.Port) {
