@@ -8,6 +8,11 @@ pub const byte_order_mark = "\u{feff}"
 
 pub spec type Input = line(List<u8>) | end(Ending)
 
+// The end of a statement isn't a part of the text, since it's only the layout that puts it there.
+pub spec fn of_ending(ending: Ending) -> [Input] {
+  if ending is :statement { [] } else { [:end(ending)] }
+}
+
 // A form feed ends the page. It makes no blank line, even if it has a line to itself. What follows
 // it is read as any other line is.
 pub spec fn inputs_of(line: [u8]) -> [Input] {

@@ -25,7 +25,14 @@ pub fn Line.kind(self) -> Kind {
   if @text.is_empty() { :blank } else if @role is :body { :body } else { :heading }
 }
 
-pub fn count_text(lines: [Line]) -> Size { lines.count(line => line.kind() is not :blank) }
+// How many of the lines aren't blank.
+pub fn count_text(lines: [Line]) -> Size {
+  claim result == text_count(lines)
+
+  lines.count(line => line.kind() is not :blank)
+}
+
+pub spec fn text_count(lines: [Line]) -> Int { lines.count(line => not line.text.is_empty()) }
 
 pub spec fn ink_of_lines(lines: [Line]) -> [Glyph] { lines.flat_map(line => ink(line.text)) }
 

@@ -5,8 +5,10 @@ import ./flow { Column, Ending, Flow }
 import ./glyphs { Glyph, decoded, ink }
 import ./header
 import ./input { Input, ink_of_inputs }
-import ./layout { Layout }
-import ./lines { Line, Outline, Role, all_fit, count_text, ink_of_lines, line_of, lines_of }
+import ./layout { Layout, Request }
+import ./lines {
+  Line, Outline, Role, all_fit, count_text, ink_of_lines, line_of, lines_of, text_count,
+}
 import ./prose
 import ./refilling { Passage, ends, refills }
 import ./wrapping { Pieces }
@@ -47,6 +49,7 @@ pub type Paginator {
   pub readonly inputs: ProofOnly<List<Input>> = proof_only([]),  // all that it has been given
 }
   claim @heading_mark == decoded(@layout.request.heading_mark, 1)
+  claim @page_mark == decoded(@layout.request.new_page else "", 1)
   claim @pieces.room == @ended.room == @passage.room == @layout.text_width
   claim @flow.room == @layout.text_width and @flow.rows == @layout.rows
   claim if @ending is not none { @pieces.is_done }
@@ -55,6 +58,9 @@ pub type Paginator {
   claim @sheet.columns.size < @layout.request.columns and columns_fit(@sheet.columns, @layout)
   claim are_next_columns(@sheet.columns, @sheet.lines, @layout.rows, @ending)
   claim @sheet.left() == from_top(@flow.waiting() + @uncut())
+  claim if @sheet.to_heading > 0 {
+    @layout.request.new_page is not none and @sheet.columns.is_empty()
+  }
   // None of the text is lost, repeated or reordered, however many pages it takes.
   claim @printed() + @pending() == ink_of_inputs(@inputs, @layout.request.tab_stop)
 
@@ -100,6 +106,16 @@ pub spec fn Paginator.needs_text(self) -> Bool {
   @ended.is_done and @pieces.is_done and @ending is none
 }
 
+// All of the body text so far is on pages that have been handed over, and so is every finished
+// column.
+pub spec fn Paginator.is_on_fresh_page(self) -> Bool {
+  @sheet.columns.is_empty()
+    and not @passage.is_open()
+    and every line in @pending_lines() { line.kind() is not :body }
+}
+
+pub spec fn Paginator.to_heading(self) -> Int { @sheet.to_heading }
+
 pub fn Paginator.page_count(self) -> Size { @sheet.earlier_pages }
 
 pub fn Paginator.new(layout: Layout) -> Paginator {
@@ -120,19 +136,35 @@ pub fn Paginator.new(layout: Layout) -> Paginator {
 
 // Whether `newpage` picks a line. If so, end the statement above before adding it.
 pub fn Paginator.starts_page(self, bytes: [u8]) -> Bool {
+  claim result == is_picked(decoded(bytes, @layout.request.tab_stop), @layout.request)
+
   // Without the stage, this saves decoding each line twice.
   @layout.request.new_page is not none and @picks(glyphs.decode(bytes, @layout.request.tab_stop))
 }
 
 fn Paginator.picks(self, line: [Glyph]) -> Bool {
+  claim result == is_picked(line, @layout.request)
+
   @layout.request.new_page is not none
     and is_heading(line, @heading_mark)
     and line.starts_with(@page_mark)
 }
 
+pub spec fn is_picked(line: [Glyph], request: Request) -> Bool {
+  request.new_page is some(start)
+    and begins_with_mark(line, decoded(request.heading_mark, 1))
+    and decoded(start, 1).is_prefix_of(line)
+}
+
 // Adds a line of the caller's text.
 pub fn Paginator.add(edit self, bytes: [u8]) {
   proved require @needs_text()
+
+  // So no page has body text from both above and below a heading that `newpage` picks.
+  proved require if is_picked(decoded(bytes, @layout.request.tab_stop), @layout.request) {
+    @is_on_fresh_page()
+  }
+
   spec request = (old @layout).request
   spec text = decoded(bytes, request.tab_stop)
   spec pieces = pieces_of(text, (old @layout).text_width, request.wraps)
@@ -162,10 +194,18 @@ pub fn Paginator.add(edit self, bytes: [u8]) {
   claim (@role is :short_heading) == (is_marked and pieces.size + 2 <= @layout.rows)
   claim @outline.is_banner == (is_marked and header.is_banner_row(text, mark))
 
+  claim @to_heading()
+    == if is_picked(text, request) {
+      text_count(old @flow.held) + 1
+    } else {
+      (old self).to_heading()
+    }
+
   // Neither body text nor a banner row changes the section.
   claim if not is_marked or @outline.is_banner { @outline.section == old @outline.section }
 
   line = glyphs.decode(bytes, @layout.request.tab_stop)
+  is_page_start = @picks(line)
   room = @layout.text_width
   has_mark = is_heading(line, @heading_mark)
   if @layout.request.refill is some(min_width)
@@ -182,8 +222,8 @@ pub fn Paginator.add(edit self, bytes: [u8]) {
     }
   }
 
+  if is_page_start { @sheet.to_heading = count_text(@flow.held) + 1 }
   if has_mark {
-    if @picks(line) { @sheet.to_heading = count_text(@flow.held) + 1 }
     @role = if @pieces.count() + 2 <= @layout.rows { :short_heading } else { :tall_heading }
     @outline.is_banner = header.is_banner(line, @heading_mark)
     if not @outline.is_banner {
@@ -210,7 +250,7 @@ fn Paginator.end_passage(edit self) {
   claim @ended_lines() == lines_of(@ended.remaining(), :body, @outline)
   claim @pending_lines() == (old self).pending_lines() + @ended_lines()
   claim @pending() == (old self).pending() and @printed() == (old self).printed()
-  claim @page_count() == (old self).page_count()
+  claim @page_count() == (old self).page_count() and @to_heading() == (old self).to_heading()
 
   if not @passage.is_open() { return }
   prove @uncut().is_empty() and @sheet.left() == from_top(@flow.waiting())
@@ -238,16 +278,16 @@ pub spec fn begins_with_mark(line: [Glyph], mark: [Glyph]) -> Bool {
 pub fn Paginator.end(edit self, ending: Ending) {
   proved require @needs_text()
   claim @layout == old @layout and @pending() == (old self).pending() and @ending == ending
-  claim @page_count() == (old self).page_count()
+  claim @page_count() == (old self).page_count() and @to_heading() == (old self).to_heading()
   claim @pending_lines()
     == (old self).pending_lines() + lines_of(@ended.remaining(), :body, old @outline)
   claim ends(old @passage, @ended.remaining()) and not @passage.is_open()
-  claim @inputs == old @inputs + [:end(ending)] and @printed() == (old self).printed()
+  claim @inputs == old @inputs + input.of_ending(ending) and @printed() == (old self).printed()
 
   @end_passage()
   proof filling.columns_stay_next(@sheet.columns, @sheet.lines, @layout.rows, [], ending)
   @ending = ending
-  @inputs = proof_only(@inputs + [:end(ending)])
+  @inputs = proof_only(@inputs + input.of_ending(ending))
 }
 
 // Returns the next finished page, or none if that takes more text.
@@ -259,8 +299,9 @@ pub fn Paginator.next_page(edit self) -> Page? {
   claim is_next_page(result, old self, self)
   claim if result is not none { @ending == old @ending }
   claim if result is none and old @ending == :text { @pending().is_empty() }
+  claim if result is none and old @ending == :statement { @is_on_fresh_page() }
 
-  // The blank lines that pad a page never get onto the next one.
+  // The blank lines that pad a page never get past its form feed.
   claim if result is none and old @ending == :page and @pending_lines().last() is some(last) {
     last.kind() is :heading
   }
@@ -272,8 +313,8 @@ pub fn Paginator.next_page(edit self) -> Page? {
 }
 
 // A page has the next number and the next lines, and each of its columns ends in the right place.
-// It only has columns to spare at a form feed or the end of the text, and all that's due by then is
-// handed over.
+// It only has columns to spare at an ending, and all that's due by then is handed over. But if its
+// first column stops short of a picked heading, it has no other.
 pub spec fn is_next_page(next: Page?, before: Paginator, after: Paginator) -> Bool {
   lines = before.pending_lines()
   if next is some(page) {
@@ -282,14 +323,30 @@ pub spec fn is_next_page(next: Page?, before: Paginator, after: Paginator) -> Bo
       and not page.columns.is_empty()
       and are_next_columns(page.columns, lines, before.layout.rows, before.ending)
       and after.pending_lines() == left_after(page.columns, lines)
-      and (page.columns.size == before.layout.request.columns
-        or is_nothing_due(after.pending_lines(), before.ending))
+      and after.to_heading() == count_down(before.to_heading(), page.columns)
+      and if after.to_heading() > 0 {
+        page.columns.size == 1
+      } else {
+        page.columns.size == before.layout.request.columns
+          or is_nothing_due(after.pending_lines(), before.ending)
+      }
   } else {
+    kept = match before.ending {
+      none => lines
+      some(:statement) => from_top(lines)
+      some(:page | :text) => to_foot(from_top(lines))
+    }
+
     after.page_count() == before.page_count()
-      and after.pending_lines()
-        == (if before.ending is none { lines } else { to_foot(from_top(lines)) })
+      and after.pending_lines() == kept
+      and after.to_heading() == count_down(before.to_heading(), after.sheet.columns)
       and (before.ending is none or is_nothing_due(from_top(lines), before.ending))
   }
+}
+
+// How many lines are left to a picked heading after the first of a page's columns.
+pub spec fn count_down(to_heading: Int, columns: [Column]) -> Int {
+  max(to_heading - text_count(columns.first() else []), 0)
 }
 
 fn Paginator.fill_page(edit self) -> Page? {
@@ -303,6 +360,7 @@ fn Paginator.fill_page(edit self) -> Page? {
       and @pieces.is_done
       and @pending_lines() == (old self).pending_lines()
       and @page_count() == (old self).page_count()
+      and @to_heading() == count_down((old self).to_heading(), @sheet.columns)
   }
 
   loop {
@@ -311,6 +369,7 @@ fn Paginator.fill_page(edit self) -> Page? {
       and @pending() == (old self).pending()
     invariant @printed() == (old self).printed()
     invariant @sheet.lines == old @sheet.lines and @page_count() == (old self).page_count()
+    invariant @to_heading() == count_down((old self).to_heading(), @sheet.columns)
     decreases (@ended.most_left() + @pieces.most_left(), @flow.blanks)
 
     if @ended.is_done and @pieces.is_done { return none }
@@ -383,6 +442,11 @@ fn Paginator.drain_page(edit self, ending: Ending) -> Page? {
     @needs_text()
   }
 
+  claim if result is some(page) { (old @sheet.columns).is_prefix_of(page.columns) }
+  claim if result is none {
+    (old @sheet.columns).is_empty() and @sheet.columns.is_empty()
+  }
+
   claim if result is none and ending is :text { @pending().is_empty() }
   claim ink_of_page(result) + @pending() == (old self).pending()
   claim @inputs == old @inputs and @printed() == (old self).printed() + ink_of_page(result)
@@ -392,6 +456,8 @@ fn Paginator.drain_page(edit self, ending: Ending) -> Page? {
     invariant @layout == old @layout and @ending == ending and @pending() == (old self).pending()
     invariant @printed() == (old self).printed()
     invariant @sheet.lines == old @sheet.lines and @page_count() == (old self).page_count()
+    invariant @to_heading() == count_down((old self).to_heading(), @sheet.columns)
+    invariant (old @sheet.columns).is_prefix_of(@sheet.columns)
     decreases @flow.held.size
 
     prove @uncut().is_empty() and @sheet.left() == @flow.waiting()
@@ -418,13 +484,17 @@ fn Sheet.place(
   proved require all_fit(column, layout.text_width)
   proved require are_next_columns(@columns, @lines, layout.rows, ending)
     and is_next_column(column, @left(), layout.rows, ending)
+  proved require @to_heading == 0 or @columns.is_empty()
+  claim (result?.columns else @columns) == old @columns + [old column]
+  claim @to_heading == count_down(old @to_heading, result?.columns else @columns)
+  claim @to_heading == 0 or @columns.is_empty()
   claim @earlier_ink == old @earlier_ink + ink_of_page(result)
   claim @left() == from_top((old self).left()[(old column).size..])
   claim @columns.size < layout.request.columns and columns_fit(@columns, layout)
   claim are_next_columns(@columns, @lines, layout.rows, ending)
   claim if result is some(page) {
     page_fits(page, layout)
-      and page.columns.size == layout.request.columns
+      and page.columns.size == (if @to_heading > 0 { 1 } else { layout.request.columns })
       and are_next_columns(page.columns, old @lines, layout.rows, ending)
       and @lines == left_after(page.columns, old @lines)
       and page.number == @earlier_pages == old @earlier_pages + 1

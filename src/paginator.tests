@@ -1,4 +1,3 @@
-import ./layout { Request }
 import ./model
 
 // The columns on each page of a sketch, as model.tests describes one.

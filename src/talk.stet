@@ -199,6 +199,11 @@ inline fn print_line(edit connection: listener.Connection, edit paginator: Pagin
     paginator.needs_text() and paginator.inputs == (old paginator).inputs + inputs_of(line)
   }
 
+  // A statement only ends at a heading that `newpage` picks.
+  claim before Paginator.end(_, ending) {
+    ending is :page or last Paginator.starts_page returned true
+  }
+
   form_feeds = line.count(byte => byte == form_feed)
   spec parts = line.parts(form_feed)
   spec trimmed = input.parts_of(line)
@@ -240,6 +245,7 @@ fn send_pages(edit connection: listener.Connection, edit paginator: Paginator) {
 
   // Nothing is still held once the end of a text has been sent.
   claim if succeeds and (old paginator).ending == :text { paginator.pending().is_empty() }
+  claim if succeeds and (old paginator).ending == :statement { paginator.is_on_fresh_page() }
 
   // Each page is sent once, before the next is made, and nothing else is sent.
   claim before listener.Connection.send(_, bytes) {
