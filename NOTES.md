@@ -20,7 +20,7 @@
 
 ## Other rules that a user would notice
 - A heading is a line that begins with the mark, which is printed too. A blank line is never a heading.
-- Blank lines and spaces aren't body text. Blank lines are dropped at the top of a column, just above a form feed and at the end of the text, and spaces at the end of a line and where it's wrapped. All others are kept.
+- Blank lines and spaces aren't body text. Blank lines are dropped at the top of a column, just above a form feed, at the foot of a page that `newpage` ends and at the end of the text, and spaces at the end of a line and where it's wrapped. All others are kept.
 - A paragraph is a run of lines between blank lines or headings. It may hold several of `refill`'s passages, and the rules for breaks go by its printed lines. Without `refill`, lines are never joined.
 - `refill` judges a line as it would be printed, so `<E9>` is four positions wide and has a letter. A label counts toward its line's width, and indents are compared before they're cut. A tab at the end of a line doesn't make a table row.
 - A label needs text after it, so `7.` alone is prose, and a lone `-` is a table row. A label's digits are 0 to 9, while any script's letters and digits keep a line from being a table row.

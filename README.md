@@ -43,6 +43,7 @@ Lines are UTF-8, end in LF or CR LF, and have at most 65,536 bytes. Only spaces 
 | `headings=MARK` | A line that begins with MARK is a heading. With an empty MARK, none is | The mark is `#` |
 | `wrap` | Breaks a long line between words, and keeps its indent | It's cut at the column's edge, and goes on below |
 | `refill`, `refill=N` | Rejoins prose that was wrapped for another width. N is from 1 to 500, or 40 if it's left out. It needs `wrap` | Lines are never joined |
+| `newpage`, `newpage=TEXT` | Starts a new page at each heading, or just at those that begin with TEXT. It needs a heading mark, and TEXT has to be empty or begin with that | Headings flow on |
 | `columns=N`, `gap=N` | Sets the text in columns, `gap` spaces apart | One column, or a gap of 2 |
 | `number` | Numbers the lines that aren't blank, from 1 on each page | |
 | `header`, `header=TITLE` | Tops each page with the title, its section and its number, and then a blank line | |
@@ -67,6 +68,11 @@ A passage is wrapped as one long line, and its first printed line has the indent
 
 The text can't always show what's a table, a list or an address. Wide tables with only two spaces between their columns are joined, and so is the line below an address line that's N or more wide. A line of prose that happens to begin like `7. ` is taken for a list item.
 
+## A page for each statement
+`newpage` compares TEXT with a line just as the heading mark is compared, so `newpage="# "` picks `# North` and not `## Late`. A picked heading goes at the top of the first column, and the rest of the page before stays empty. That page is sent as soon as the heading's line has arrived. Page numbers run on, and no page is empty.
+
+Headings just above a picked one move to its page, so that they aren't stranded, unless the last of them is too tall to fit with two more lines. So `# North` and a `## Late` just below it start one page. **Give an empty account or an empty last section a line of body text,** or its heading will be on the next customer's page, and that page's header will name it.
+
 ## What's proved
 The proofs follow a text from the lines that are read to the bytes that are handed to the connection. They take each line as it was decoded, with its tabs expanded.
 
@@ -74,23 +80,24 @@ The proofs follow a text from the lines that are read to the bytes that are hand
 - **Nothing is lost.** Each line that's read is split at its form feeds, and its characters go onto the pages once and in order, apart from spaces, one CR just before a form feed, and a byte order mark that begins a line or follows a form feed. Each page is sent once, as it was drawn. `done` is sent only after the end mark, or the caller's close if there's no mark, and only when nothing is still held.
 - **Spaces.** A line or a passage loses only the spaces at its end and where it's cut. Past its indent, each piece is an unchanged stretch of it. Where it's cut and how far it's indented are as src/cutting.stet says.
 - **Refilling.** Lines are joined with one space, in place of the spaces that were between their words. A passage is printed just as if it had all come at once, and no cut comes before a word that would have fitted. A narrow line, a heading, a form feed or the end of the text ends it. Headings, and lines that aren't taken for prose, are cut as they are without `refill`. Telling prose, list items and table rows apart, finding where an item's text starts, and the rules that a list item or a new indent starts a passage are only tested.
-- **Blank lines** are dropped only at the top of a column, just above a form feed and at the end of the text.
+- **Blank lines** are dropped only at the top of a column, just above a form feed, at the foot of a page that `newpage` ends and at the end of the text.
 - **Position.** Each line is drawn whole, in its own row and column, with the agreed gap between columns. A row of the body has nothing else but line numbers.
 - **Numbers.** Pages are numbered 1, 2, 3 and so on, and `done` gives their count. A header ends with its page's number, if that fits on the line. A line's number is its place among the page's lines that aren't blank, down each column in turn.
-- **Headings.** Every piece of a line that begins with the mark is a heading, unless it's blank. A page's column ends on a heading only if it has nothing but headings and blank lines, and no line of the paragraph would have fitted below them. Its last row holds a heading that would fit in a fresh column with two more lines only if every row does. The end of the text is the one exception to both.
+- **Headings.** Every piece of a line that begins with the mark is a heading, unless it's blank. A page's column ends on a heading only if it has nothing but headings and blank lines, and no line of the paragraph would have fitted below them. Its last row holds a heading that would fit in a fresh column with two more lines only if every row does. The end of the text is an exception to both. The only other is that a page that `newpage` ends may end on a heading that's too tall to fit with two more lines.
 - **Banner rows** are told from other headings as the protocol says. Reading one, or a line of body text, leaves the section as it was. Which section a header names is only tested.
-- **Lone lines.** A paragraph's first or last line is stranded only at a form feed, or if every other break in that column would strand a line or a heading. A column doesn't end early when a later break is clean, unless a form feed says to, and nothing moves to the next column just because of blank lines after it. These rules and those for headings hold of the whole text, though the server sees only two lines past a column.
-- **Form feeds.** All the body text above one is sent before any more is added. Only a form feed or the end of the text leaves a page with columns to spare, and no page is empty.
+- **Lone lines.** A paragraph's first or last line is stranded only at a form feed, or if every other break in that column would strand a line or a heading. A column doesn't end early when a later break is clean, unless a form feed or `newpage` says to, and nothing moves to the next column just because of blank lines after it. These rules and those for headings hold of the whole text, though the server sees only two lines past a column.
+- **Form feeds.** All the body text above one is sent before any more is added. Only a form feed, `newpage` or the end of the text leaves a page with columns to spare, and no page is empty.
+- **Statements.** `newpage` picks just the headings that begin with its TEXT. All the body text above one is sent before the heading is added, so no page has body text from both sides of it. That the heading is in the first column, even when others move with it, is only tested.
 - **What's held.** Besides the latest line and the page that's being sent, a text holds less than a page of finished columns, at most a column and one line more, and a count of blank lines. With `refill`, what it keeps of a passage for the next line is the passage's first line, or else one printed line.
 - **Long lines.** No line of a text that's over 65,536 bytes is accepted, with or without a line ending.
 - **Layouts.** The usable width is the most that fits, and a well-formed layout is refused only if there's too little room.
 
 ## What's only tested
-Generated texts go through the server, and every byte of the reply is compared with a plain model that sees the whole text (src/model.tests). They have wide characters, accents, stray bytes, tabs, blank lines and form feeds, under all of the stages, and some are mostly prose and list items for `refill`. The model's breaks are also compared on every text of eight headings, body lines, blank lines and form feeds, in six layouts.
+Generated texts go through the server, and every byte of the reply is compared with a plain model that sees the whole text (src/model.tests). They have wide characters, accents, stray bytes, tabs, blank lines and form feeds, under all of the stages, and some are mostly prose and list items for `refill`. The model's breaks are also compared on every text of eight headings, body lines, blank lines and form feeds, in six layouts, and on every text of seven that may also have headings that `newpage` picks.
 
 - Reading commands, giving each text the latest layout, decoding bytes and expanding tabs.
 - How wide each character is, which comes from Unicode's tables.
-- Which break is chosen when none is clean, and which headings move past a form feed.
+- Which break is chosen when none is clean, and which headings move past a form feed or with a picked heading.
 - How soon a column is finished, which is usually two lines past its last row.
 - The title and the section in a header, and how much room headers and line numbers take.
 - `ok`, `conflict` and `error`, sending what's held when a text is cut short, time limits and shutdown.
