@@ -108,8 +108,6 @@ proof fn cut_fits(text: [Glyph], indent: Int, room: Int) {
   spec piece = blank_run(indent) + trim_end(text[..cut])
   claim ends_in_word(piece) and width(piece) <= room
   claim if cut < text.size { is_trimmed(trim_start(text[cut..])) }
-
-  prove width(trim_end(text[..cut])) <= width(text[..cut])
 }
 
 // Wrapping never cuts before a word that would have fitted, and only cuts inside a piece's first.

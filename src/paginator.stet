@@ -457,7 +457,6 @@ fn Paginator.drain_page(edit self, ending: Ending) -> Page? {
     invariant @printed() == (old self).printed()
     invariant @sheet.lines == old @sheet.lines and @page_count() == (old self).page_count()
     invariant @to_heading() == count_down((old self).to_heading(), @sheet.columns)
-    invariant (old @sheet.columns).is_prefix_of(@sheet.columns)
     decreases @flow.held.size
 
     prove @uncut().is_empty() and @sheet.left() == @flow.waiting()

@@ -147,7 +147,6 @@ pub fn Pieces.next(edit self) -> List<Glyph>? {
   prove if not @keeps_words { size == cutting.edge(rest, room) }
   spec all = @remaining()
   spec after = @text[@at + size + gap..]
-  prove if @keeps_words { after == cutting.trim_start(rest[size..]) }
   prove if @keeps_words and not after.is_empty() {
     cutting.is_trimmed(after)
       and cutting.wrapped(rest, @indent, @hang, @room)
