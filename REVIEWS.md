@@ -1,5 +1,33 @@
 # Reviews
 
+## 2027-01-07, at 4cb993c
+**I found one bug, which delays a page.**
+
+### The bug
+**A page that ends with a form feed isn't sent until the next LF arrives.** Print files often end each job with a form feed and no LF.
+- **Input.** At `layout 20x3`, after `text END`, send `# Ann`, `Paper 12.00` and `Total 12.00`, each with its LF, and then a form feed. Keep the connection open, and wait.
+- **The right answer** is page 1, at once. NOTES.md says that a full page is sent once a form feed has come, and rule 6 that I get each page as it's finished. It names only the limit on a line and the end mark as going by LF alone.
+- **The program** sent nothing after `ok`. With an LF after the form feed, the page comes at once. So a quiet feed's latest statement isn't printed until more text comes or the text ends.
+- If the last line ends in CR and a form feed, as in `a`, CR LF, `b`, CR LF, `Total 12`, CR, form feed, a shutdown in that wait prints the page without `Total 12`. The caller does get `error`.
+
+### For the owner to decide, worst first
+1. **One customer's name or figures can still be on the next customer's page,** as in the first item of the review below. It happens without `newpage` too. At `layout 30x6`, send `Invoice 17`, `Paper 12.00`, `#1041 Toner 80.00`, a form feed, `Invoice 18` and `Ink 9.50`. The toner tops invoice 18's page, though this caller never asked for headings. The other three items below are also unanswered.
+2. **An end mark just after a form feed is printed, and the next job is taken for text.** That's what a script sends if it adds `END` to a print file that ends with a form feed. At `layout 20x3`, after `text END`, send `a`, a form feed and `END` on one line, `layout 30x3`, `text END`, `b` and `END`. The first `END` and both commands are printed, and there's one `done pages=3` and no error. NOTES.md says that the end mark goes by LF alone. Should a form feed count too?
+3. **A very slow printer is cut off while it's still reading.** I sent 2,000 short statements at `layout 80x66 number header newpage`, and read 15 bytes a second, which is nearly two pages a minute. The connection was reset after an hour, and I got 126 KB of 1,080 KB, with no `error` or `done`. At 30 bytes a second it wasn't. README.md allows this, since reading is noticed in steps of up to 360 KB, but it doesn't say that only 100 bytes a second or more is then safe.
+4. **A stray CR hides a heading from `newpage`.** At `layout 30x6 header newpage`, send `# Ann`, `Paper 12.00`, a CR and `# Bob` on one line, and `Ink 9.50`. Both accounts are on Ann's page, with `<U+000D># Bob` between them. A Ctrl-Z left over from joining two files does the same. Spelling these out is deliberate. But NOTES.md's "A CR and a form feed end a printed line" reads as if a CR alone would, when it means the pair.
+
+### What I tried
+All of this was on the built server, over real sockets.
+- The limits of an hour, on the real clock. Callers that read nothing for 57 minutes, or were silent for as long in mid-text or mid-line, got everything, and those that took 63 were cut off. Callers that read 30 to 1,000 bytes a second for up to 75 minutes got all of 1 MB and 16 MB jobs.
+- 20,000 random texts from six callers at once, with `newpage`, `refill`, columns, form feeds and CR LF. A checker of my own found no wrong size, lost or reordered word, empty page, mixed body text, stranded heading or wrong section in a header.
+- Every character from U+00A0 up, against the C library's widths. Only 21 rare signs are counted as narrower than it has them.
+- Text that resembles HTTP, TLS, commands or the end mark.
+- 472 MB in one text, which took 20 seconds, and the heaviest pages, titles and lines that I could make. Memory peaked at 50 MB.
+- A full server, which kept its quiet callers, and shutdowns under a flood, between lines and in mid-line. Each caller got its held page and then `error`.
+
+### What's called proved
+In a scratch copy, I let any line that begins with the end mark end the text, split a line that's over the limit instead of refusing it, and let a banner row choose the header's section. All 255 claims were still proved, though `ENDORSED by Ann` then ended a text with `done`. The committed program gets these right, but `stet test` also passed when a line only had to begin with the end mark, so that needs a test. README.md now says that finding the ends of lines and of the text, and the section in a header, are only tested.
+
 ## 2027-01-06, at 542d010
 **I found no bug.** But some limits that README.md and NOTES.md name could hurt a user.
 
