@@ -74,32 +74,34 @@ The text can't always show what's a table, a list or an address. Wide tables wit
 Headings just above a picked one move to its page, so that they aren't stranded, unless the last of them is too tall to fit with two more lines. So `# North` and a `## Late` just below it start one page. **Give an empty account or an empty last section a line of body text,** or its heading will be on the next customer's page, and that page's header will name it.
 
 ## What's proved
-The proofs follow a text from the lines that are read to the bytes that are handed to the connection. They take each line as it was decoded, with its tabs expanded. *Body text* here leaves out headings, and a heading is *short* if it would fit in a fresh column with two more lines.
+The proofs start from your lines, once they've been read and decoded, and stop when a page is handed to the connection. So it's only tested that the server finds the end of each line and of the text, reads your characters correctly, and gets the pages to you.
+
+*Body text* here leaves out headings, and a heading is *short* if it would fit in a fresh column with two more lines.
 
 - **Size.** A page is sent as its `page N` line and exactly the agreed number of lines, and none of those is wider than agreed.
-- **Nothing is lost.** Your characters go onto the pages once and in order, apart from spaces, line endings, form feeds, and a byte order mark that begins a line or follows a form feed. Each page is sent once. `done` is sent only when your text has ended and all of it has been sent.
+- **Nothing is lost.** Your characters go onto the pages once and in order, apart from spaces, line endings, form feeds, and a byte order mark that begins a line or follows a form feed. Each page is sent once. `done` comes only once all that was read has been sent, and never if an error cut the text short. It's only tested that the last pages are sent before such an error.
 - **Spaces.** A line or a passage loses spaces only at its end and where it's cut. Its indent is the exception: when it's wrapped, that's cut to under half of the width.
 - **Refilling.** Joined lines have one space between them. A passage is printed just as if it had all come at once, and no cut comes before a word that would have fitted. A narrow line, a heading, a form feed or the end of the text ends it. Headings, and lines that aren't taken for prose, are cut as they are without `refill`. Which other lines are joined, and where a list item's text starts, are only tested.
 - **Blank lines** are dropped only at the top of a column, just above a form feed, at the foot of a page that `newpage` ends and at the end of the text.
 - **Position.** Each line is drawn whole, in its own row and column, with the agreed gap between columns. Nothing but line numbers is added to those rows.
 - **Numbers.** Pages are numbered 1, 2, 3 and so on, and `done` gives their count. A header ends with its page's number, if that fits on the line. A line's number is its place among the page's lines that aren't blank, down each column in turn.
 - **Headings.** A column ends on a heading only if it has no body text, and none would have fitted below its headings and blank lines. A short heading is in a column's last row only if short headings fill every row. There are two exceptions: the text may end on any heading, and a page that `newpage` ends may end on one that isn't short.
-- **Banner rows** are told from other headings as the protocol says. Neither they nor body text start or end a section.
+- **Banner rows** are told from other headings as the protocol says. Neither they nor body text start or end a section. Which section a header names is only tested.
 - **Lone lines.** A paragraph's first or last line is stranded only at a form feed, or if every other break in that column would strand a line or a heading. A column doesn't end early if a later break would strand nothing, unless a form feed or `newpage` ends it. Nothing moves to the next column just because of blank lines after it.
 - **Page breaks.** All the body text above a form feed is sent before anything below it is placed. Only a form feed, `newpage` or the end of the text leaves a page with columns to spare, and no page is empty.
 - **Statements.** `newpage` picks every heading that begins with its TEXT, and no page has body text from both sides of one. **Headings from above it may still be on its page,** and so may a statement's last lines if they happen to begin with the mark, as `#1041 Paper 12.00` does. It's only tested that a picked heading is in the first column, and that `newpage` starts a page at no other line.
 - **What's held.** Besides the latest line and the page that's being sent, the server holds at most a page and one line of your text, and a count of blank lines. With `refill`, it also holds a passage's first line, or else one printed line of it.
-- **Long lines.** No line of a text that's over the limit is accepted, with or without a line ending. It's only tested that the limit is 65,536 bytes, and that lines up to it are accepted.
+- **Long lines.** The server never takes more than the limit as one line of a text. It's only tested that the limit is 65,536 bytes, that lines up to it are accepted, and that a longer one is refused rather than split.
 - **Layouts.** The usable width is the most that fits, and a page is refused as too small just when the stages don't fit on it. The other conflicts, such as `refill` without `wrap`, are only tested.
 
 ## What's only tested
 Generated texts go through the server, and every byte of the reply is compared with a plain model that sees the whole text (src/model.tests). They have wide characters, accents, stray bytes, tabs, blank lines and form feeds, under all of the stages, and some are mostly prose and list items for `refill`. The model's breaks are also compared on every text of eight headings, body lines, blank lines and form feeds, in six layouts, and on every text of seven that may also have headings that `newpage` picks.
 
-- Reading commands, giving each text the latest layout, decoding bytes and expanding tabs.
+- Reading commands, giving each text the latest layout, finding line endings and the end mark, decoding bytes and expanding tabs.
 - How wide each character is, which comes from Unicode's tables.
 - Which break is chosen when each would strand something, and which headings move past a form feed or with a picked heading.
 - How soon a column is finished, which is usually two lines past its last row.
-- The title and the section in a header, and how much room headers and line numbers take.
+- The title in a header, and how much room headers and line numbers take.
 - `ok`, `conflict` and `error`, sending what's held when a text is cut short, time limits and shutdown.
 - Waiting for a slow caller. The hour is tested on a simulated clock, and slow/printer.stet, which the gate doesn't run, tries a printer's pace on real sockets.
 - Memory in bytes. Ordinary text runs in about 3 MB however long it is, and the worst page that we could make took 62 MB. With `refill`, the longest lines took up to 10 MB more than without it. The server admits callers as if each needed 64 MB.
