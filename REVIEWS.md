@@ -1,5 +1,28 @@
 # Reviews
 
+## 2027-01-07, at 8e66b7a
+**I found no new bug.** The code hasn't changed since the review below, so its bug and its questions still stand.
+
+### For the owner to decide, worst first
+1. **A caller that sends a whole job before it reads works until the job is large, and then hangs for an hour and loses it.** At `layout 80x66 number header newpage`, 3.4 MB sent in that way got `done`, and 4.1 MB stalled. With 6.8 MB, the send blocked for an hour and then succeeded. The caller read 272 of 5,000 pages, the last cut in mid-line, and was reset with no `error`. README.md says to read while you send, but its own example sends first, and small trials won't show the trouble.
+2. **A line that's cut short is printed as if it were whole.** At `layout 20x3`, after `text END`, send `# Ann` and just the `Total 12` of `Total 1234.50`, and close the sending side. A finished page says `Total 12`, and the `error` comes only after it. A timeout or a shutdown drops such a line. Should a missing end mark do so too?
+3. **A printer that keeps its connection can't send its next job.** At `layout 80x66 number header newpage`, I sent 50 statements and read their 79 KB at 1 KB a second, without a pause. Straight after `done` I sent the next text, and got `error nothing arrived for too long` and no pages. NOTES.md allows this, since the minute starts once the caller's system has the replies. But README.md says that you can take pages at a printer's pace and then send another command. Should the limit between commands be longer?
+4. **A ruled line with another sign in it takes the section's name.** At `layout 30x7 header`, send `#-------#`, `# Sales #`, `#-------#` and four lines of body text. Both headers say `-------#`. With `# Sales` above `# -----`, the pages after the first say `-----`. That's by the ticket's rule for banner rows. Should any heading with no letter or digit be one?
+5. **Only 0 to 9 count as digits in a heading mark.** At `layout 30x4 header headings=２０２７`, the heading `２０２７年 売上` is named `年 売上`, while with `2027` the year is kept. NOTES.md keeps a mark that "has a letter or a digit", and says which digits it means only for `refill`.
+
+### What I tried
+All of this was on the built server, over real sockets.
+- 12,000 random texts against a model of my own, for the exact lines that tabs, cutting, wrapping and `refill` give, with labels, table rows, several scripts and six heading marks. Each of eight callers changed its layout for every text on one connection, and sent every tenth again a few bytes at a time. Nothing differed.
+- When pages are sent, on 20,000 short texts that were left open in mid-line. With an LF after each form feed, no page was later than NOTES.md says.
+- A job cut at every byte, lines at the limit with their CR and LF sent apart, odd sizes, quotes and end marks, and page 10,000,000.
+- Callers that sent 677 KB, printed it for 52 and 65 minutes, and only then sent the end mark. Both got every page and `done`. A slow reader that went on sending after an over-long line got its pages and the `error`.
+- 3,000 callers that vanished at each stage, which left no sockets or memory behind. Of 900 at once, each got its exact pages or `error the server is full`.
+- Floods of tabs, blank lines, stray bytes, headings and commands, which held up another caller for 60 ms at most.
+- SIGTERM, SIGINT, SIGHUP and SIGKILL in mid-passage, each with a restart on the same port. Only the first two send the held page, and none gave `done`.
+- Pages of 83,000 headings full of combining marks. The whole server peaked at 67 MiB, a little over README.md's 62 MB, and the pages all came.
+
+I didn't check what README.md calls proved, since the issue left that out.
+
 ## 2027-01-07, at 4cb993c
 **I found one bug, which delays a page.**
 
