@@ -641,6 +641,28 @@ test "a picked heading that's taller than a column goes on in the next" with sce
   })
 }
 
+test "an item's number doesn't make its line a heading, unless the layout gives the mark"
+    with scenarios {
+  with_server(() => {
+    toner = "#1041 Toner 80.00"
+    text = ["Invoice 17", "Paper 12.00", toner, "\u{c}", "Invoice 18", "Ink 9.50"]
+    expect reply_for("30x6", text)
+      == reply_with(6, [["Invoice 17", "Paper 12.00", toner], ["Invoice 18", "Ink 9.50"]])
+    expect reply_for("30x6 headings=#", text)
+      == reply_with(6, [["Invoice 17", "Paper 12.00"], [toner, "Invoice 18", "Ink 9.50"]])
+  })
+}
+
+test "newpage doesn't pick a numbered item, and no header names one" with scenarios {
+  with_server(() => {
+    text = ["# Ann", "#1041 Paper 12.00", "# Bob", "#1042 Ink 9.50"]
+    expect reply_for("40x8 header newpage", text) == reply_with(8, [
+      ["Ann                               Page 1", "", "# Ann", "#1041 Paper 12.00"],
+      ["Bob                               Page 2", "", "# Bob", "#1042 Ink 9.50"],
+    ])
+  })
+}
+
 type Few = Int where 0 <= it <= 9
 type Block = heading(words: Few) | paragraph(words: Few) | indented(words: Few) | blank | form_feed
 
