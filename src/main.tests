@@ -829,6 +829,10 @@ fn random_stages(edit rng: random.Rng) -> Stages {
     title: if rng.below(2) == 0 { pick(edit rng, titles) } else { none },
   }
 
+  if rng.below(5) == 0 {
+    stages = Stages { ..stages, mark: "#", is_mark_given: false }
+  }
+
   while stages.room() < 2 { stages.width += 1 }
   stages
 }
@@ -922,6 +926,30 @@ test "every byte of the pages is as the model has it with newpage" (seed: u64) w
 
       expect send("a", stages.command()) == "ok width={stages.room()} rows={stages.rows}\n"
       expect send("a", concat(["text END\n", text, "END\n"])) == model.reply_to(text, stages)
+    }
+  )
+}
+
+// A % is never a mark, so its pages show what body text would get. This knows nothing of the model.
+test "a numbered item is body text in every way, if the layout gives no mark" (seed: u64)
+    with scenarios {
+  set_time_limit(120s)
+  var rng = random.new(seed)
+  with_server(
+    () => for _ in 0..5 {
+      var stages = Stages { ..random_stages(edit rng), mark: "#", is_mark_given: false }
+      if stages.wraps and rng.below(2) == 0 { stages.refill = 1 + rng.below(16) }
+      if rng.below(2) == 0 { stages.new_page = pick(edit rng, ["", "# ", "#1"]) }
+      var text = ""
+      for _ in 0..rng.below(20) {
+        text.add(pick(edit rng, line_starts))
+        text.add(pick(edit rng, ["%{rng.below(20)}", "%{rng.below(20)} Ink", "# Ann", "to pay"]))
+        text.add(pick(edit rng, line_ends))
+      }
+
+      _ = send("a", stages.command())
+      expect send("a", "text END\n{text.replace("%", "#")}END\n")
+        == send("a", "text END\n{text}END\n").replace("%", "#")
     }
   )
 }

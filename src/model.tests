@@ -11,6 +11,7 @@ pub data Stages {
   gap: Int,
   tab_stop: Int,
   mark: Text,
+  is_mark_given: Bool = true,  // If it isn't, it has to be #.
   wraps: Bool,
   refill: Int? = none,
   new_page: Text? = none,
@@ -37,7 +38,8 @@ pub fn Stages.command(self) -> Text {
   if @new_page is some(start) { line.add(" newpage=\"{start}\"") }
   if @numbers { line.add(" number") }
   if @title is some(title) { line.add(" header=\"{title}\"") }
-  "{line} headings=\"{@mark}\"\n"
+  if @is_mark_given { line.add(" headings=\"{@mark}\"") }
+  "{line}\n"
 }
 
 // A line as it's printed, or a page break. `kind` is its character in a sketch.
@@ -145,6 +147,7 @@ fn has_mark(line: Str, stages: Stages) -> Bool {
   not stages.mark.is_empty()
     and expanded(line, stages).starts_with(stages.mark)
     and not line.is_blank()
+    and (stages.is_mark_given or line.get(1)?.is_digit() != true)
 }
 
 fn is_refilled(line: Str, stages: Stages) -> Bool {
