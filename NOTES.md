@@ -19,7 +19,7 @@
 13. `newpage` never makes an empty page, and never loses or reorders my text.
 
 ## Other rules that a user would notice
-- A heading is a line that begins with the mark, which is printed too. A blank line is never a heading.
+- A heading is a line that begins with the mark, which is printed too. A blank line is never a heading. With no `headings`, a TEXT such as `newpage=#1` is agreed, but picks nothing.
 - Blank lines and spaces aren't body text. Blank lines are dropped at the top of a column, just above a form feed, at the foot of a page that `newpage` ends and at the end of the text, and spaces at the end of a line and where it's wrapped. All others are kept.
 - A paragraph is a run of lines between blank lines or headings. It may hold several of `refill`'s passages, and the rules for breaks go by its printed lines. Without `refill`, lines are never joined.
 - `refill` judges a line as it would be printed, so `<E9>` is four positions wide and has a letter. A label counts toward its line's width, and indents are compared before they're cut. A tab at the end of a line doesn't make a table row.

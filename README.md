@@ -40,7 +40,7 @@ Lines are UTF-8, end in LF or CR LF, and have at most 65,536 bytes. Only spaces 
 | Stage | What it does | Without it |
 |-|-|-|
 | `tabs=N` | Sets a tab stop every N positions, up to 16 | A tab is one space |
-| `headings=MARK` | A line that begins with MARK is a heading. With an empty MARK, none is | The mark is `#` |
+| `headings=MARK` | A line that begins with MARK is a heading. With an empty MARK, none is | The mark is `#`, but a line that begins with `#` and a digit from 0 to 9, such as `#1041 Toner`, is body text |
 | `wrap` | Breaks a long line between words, and keeps its indent | It's cut at the column's edge, and goes on below |
 | `refill`, `refill=N` | Rejoins prose that was wrapped for another width. N is from 1 to 500, or 40 if it's left out. It needs `wrap` | Lines are never joined |
 | `newpage`, `newpage=TEXT` | Starts a new page at each heading, or just at those that begin with TEXT. It needs a heading mark, and TEXT has to be empty or begin with that | Headings flow on |
@@ -89,7 +89,7 @@ The proofs start from your lines, once they've been read and decoded, and stop w
 - **Banner rows** are told from other headings as the protocol says. Neither they nor body text start or end a section. Which section a header names is only tested.
 - **Lone lines.** A paragraph's first or last line is stranded only at a form feed, or if every other break in that column would strand a line or a heading. A column doesn't end early if a later break would strand nothing, unless a form feed or `newpage` ends it. Nothing moves to the next column just because of blank lines after it.
 - **Page breaks.** All the body text above a form feed is sent before anything below it is placed. Only a form feed, `newpage` or the end of the text leaves a page with columns to spare, and no page is empty.
-- **Statements.** `newpage` picks every heading that begins with its TEXT, and no page has body text from both sides of one. **Headings from above it may still be on its page,** and so may a statement's last lines if they happen to begin with the mark, as `#1041 Paper 12.00` does. It's only tested that a picked heading is in the first column, and that `newpage` starts a page at no other line.
+- **Statements.** `newpage` picks every heading that begins with its TEXT, and no page has body text from both sides of one. **Headings from above it may still be on its page,** and so may a statement's last lines if they happen to begin with the mark, as `Account balance 12.00` does with `headings="Account "`. It's only tested that a picked heading is in the first column, and that `newpage` starts a page at no other line.
 - **What's held.** Besides the latest line and the page that's being sent, the server holds at most a page and one line of your text, and a count of blank lines. With `refill`, it also holds a passage's first line, or else one printed line of it.
 - **Long lines.** The server never takes more than the limit as one line of a text. It's only tested that the limit is 65,536 bytes, that lines up to it are accepted, and that a longer one is refused rather than split.
 - **Layouts.** The usable width is the most that fits, and a page is refused as too small just when the stages don't fit on it. The other conflicts, such as `refill` without `wrap`, are only tested.

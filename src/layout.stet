@@ -26,10 +26,12 @@ pub data Request {
   numbers_lines: Bool = false,
   columns: PageSize = 1,
   gap: PageSize = 2,         // the spaces between columns
-  heading_mark: Text = "#",  // If it's empty, no line is a heading.
+  given_mark: Text? = none,  // what headings begin with. If it's empty, no line is one.
   header: Text? = none,      // its title, which may be empty
   new_page: Text? = none,    // A heading that begins with this starts a page.
 }
+
+pub fn Request.heading_mark(self) -> Str { @given_mark else "#" }
 
 // Why a request was refused, in words for the caller.
 pub data Conflict { reason: Text }

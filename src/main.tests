@@ -625,7 +625,7 @@ test "a heading that's too tall for two more lines stays above the new page" wit
 test "headings that take a column to themselves don't push a picked one into the second"
     with scenarios {
   with_server(() => {
-    layout = `8x3 columns=2 newpage="# "`
+    layout = `8x3 columns=2 headings=# newpage="# "`
     blanks = "\n".repeat(each(1, 2, 3, 60))
     expect reply_for(layout, ["a", "# N{blanks}", "# S", "b", "c"])
       == reply_with(3, [["a"], ["# N"], ["# S", "b", "c"]])
@@ -636,7 +636,7 @@ test "headings that take a column to themselves don't push a picked one into the
 
 test "a picked heading that's taller than a column goes on in the next" with scenarios {
   with_server(() => {
-    expect reply_for("8x2 columns=2 newpage", ["a", "#12345678", "b"])
+    expect reply_for("8x2 columns=2 headings=# newpage", ["a", "#12345678", "b"])
       == reply_with(2, [["a"], ["#12  678", "345  b"]])
   })
 }

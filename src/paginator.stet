@@ -48,7 +48,7 @@ pub type Paginator {
   pub readonly ending: Ending? = none,
   pub readonly inputs: ProofOnly<List<Input>> = proof_only([]),  // all that it has been given
 }
-  claim @heading_mark == decoded(@layout.request.heading_mark, 1)
+  claim @heading_mark == decoded(@layout.request.heading_mark(), 1)
   claim @page_mark == decoded(@layout.request.new_page else "", 1)
   claim @pieces.room == @ended.room == @passage.room == @layout.text_width
   claim @flow.room == @layout.text_width and @flow.rows == @layout.rows
@@ -125,7 +125,7 @@ pub fn Paginator.new(layout: Layout) -> Paginator {
 
   Paginator {
     layout,
-    heading_mark: glyphs.decode(layout.request.heading_mark),
+    heading_mark: glyphs.decode(layout.request.heading_mark()),
     page_mark: glyphs.decode(layout.request.new_page else ""),
     passage: Passage(layout.text_width),
     ended: wrapping.empty(layout.text_width),
@@ -145,14 +145,12 @@ pub fn Paginator.starts_page(self, bytes: [u8]) -> Bool {
 fn Paginator.picks(self, line: [Glyph]) -> Bool {
   claim result == is_picked(line, @layout.request)
 
-  @layout.request.new_page is not none
-    and is_heading(line, @heading_mark)
-    and line.starts_with(@page_mark)
+  @layout.request.new_page is not none and @is_heading(line) and line.starts_with(@page_mark)
 }
 
 pub spec fn is_picked(line: [Glyph], request: Request) -> Bool {
   request.new_page is some(start)
-    and begins_with_mark(line, decoded(request.heading_mark, 1))
+    and is_heading_line(line, request)
     and decoded(start, 1).is_prefix_of(line)
 }
 
@@ -168,8 +166,8 @@ pub fn Paginator.add(edit self, bytes: [u8]) {
   spec request = (old @layout).request
   spec text = decoded(bytes, request.tab_stop)
   spec pieces = pieces_of(text, (old @layout).text_width, request.wraps)
-  spec mark = decoded(request.heading_mark, 1)
-  spec is_marked = begins_with_mark(text, mark)
+  spec mark = decoded(request.heading_mark(), 1)
+  spec is_marked = is_heading_line(text, request)
   claim @layout == old @layout and @page_count() == (old self).page_count()
   claim @inputs == old @inputs + [:line(bytes)] and @printed() == (old self).printed()
   claim @pending() == (old self).pending() + ink(text)
@@ -207,7 +205,7 @@ pub fn Paginator.add(edit self, bytes: [u8]) {
   line = glyphs.decode(bytes, @layout.request.tab_stop)
   is_page_start = @picks(line)
   room = @layout.text_width
-  has_mark = is_heading(line, @heading_mark)
+  has_mark = @is_heading(line)
   if @layout.request.refill is some(min_width)
       and not has_mark
       and prose.of(bytes, line) is some(words) {
@@ -263,15 +261,24 @@ fn Paginator.end_passage(edit self) {
   prove @uncut() == added
 }
 
-// A blank line is never a heading, even if the mark is an indent.
-fn is_heading(line: [Glyph], mark: [Glyph]) -> Bool {
-  claim result == begins_with_mark(line, mark)
+// A blank line is never a heading, even if the mark is an indent. Nor is a numbered item such as
+// "#1041 Toner", unless the caller chose the mark.
+fn Paginator.is_heading(self, line: [Glyph]) -> Bool {
+  claim result == is_heading_line(line, @layout.request)
 
-  not mark.is_empty() and line.starts_with(mark) and line.any(glyph => glyph != ' ')
+  if @layout.request.given_mark is none and line is ['#', '0'..='9', ..] { return false }
+  not @heading_mark.is_empty()
+    and line.starts_with(@heading_mark)
+    and line.any(glyph => glyph != ' ')
 }
 
-pub spec fn begins_with_mark(line: [Glyph], mark: [Glyph]) -> Bool {
-  mark.size > 0 and mark.is_prefix_of(line) and ink(line).size > 0
+pub spec fn is_heading_line(line: [Glyph], request: Request) -> Bool {
+  mark = decoded(request.heading_mark(), 1)
+  is_item = line.size >= 2 and line[0] == '#' and line[1].is_digit()
+  mark.size > 0
+    and mark.is_prefix_of(line)
+    and ink(line).size > 0
+    and (request.given_mark is not none or not is_item)
 }
 
 // Ends the page, the statement or the text, so that what's held becomes pages.

@@ -46,7 +46,7 @@ test "a heading that would fit with two more lines ends a column only if any bre
 
   // Each heading is folded into lines that say how tall it is.
   headings = heights.filter(height => height > 0).map(height => "#{height}".repeat(height) + "\n")
-  for column in pages("2x{rows}", each("", "b\n") + headings.join("") + "b\nb") {
+  for column in pages("2x{rows} headings=#", each("", "b\n") + headings.join("") + "b\nb") {
     would_fit = column.split('|').list()[..rows].map(line => {
       line.strip_prefix("#")?.to_int() is some(height) and height + 2 <= rows
     })

@@ -26,8 +26,11 @@ pub fn parse(arguments: Str) -> Request fails Conflict {
   if seen.has(:gap) and not seen.has(:columns) { fail Conflict { reason: "gap needs columns" } }
   if seen.has(:refill) and not seen.has(:wrap) { fail Conflict { reason: "refill needs wrap" } }
   if request.new_page is some(start) {
-    if request.heading_mark.is_empty() { fail Conflict { reason: "newpage needs a heading mark" } }
-    if not start.is_empty() and not start.starts_with(request.heading_mark) {
+    if request.heading_mark().is_empty() {
+      fail Conflict { reason: "newpage needs a heading mark" }
+    }
+
+    if not start.is_empty() and not start.starts_with(request.heading_mark()) {
       fail Conflict { reason: "newpage must begin with the heading mark" }
     }
   }
@@ -51,7 +54,7 @@ fn add_stage(edit request: Request, stage: Stage, value: Str?) {
     :columns => request.columns = parse_number(stage, value, max_page_size)
     :gap => request.gap = parse_number(stage, value, max_page_size)
     :header => request.header = value else ""
-    :headings => request.heading_mark = value else fail Conflict { reason: "headings needs a mark" }
+    :headings => request.given_mark = value else fail Conflict { reason: "headings needs a mark" }
     :refill if value is none => request.refill = default_refill
     :refill => request.refill = parse_number(stage, value, max_page_size)
     :newpage => request.new_page = value else ""

@@ -11,7 +11,7 @@ test "a page size has two numbers in range" {
 
 test "stages come in any order, and a value may be quoted" {
   arguments = each(`9x9 wrap headings="Part "`, ` 9x9  headings="Part "  wrap `)
-  expect parse(arguments) == Request { width: 9, height: 9, wraps: true, heading_mark: "Part " }
+  expect parse(arguments) == Request { width: 9, height: 9, wraps: true, given_mark: "Part " }
 }
 
 test "a bad stage is explained" {
