@@ -663,6 +663,41 @@ test "newpage doesn't pick a numbered item, and no header names one" with scenar
   })
 }
 
+// The reply at 30x7 that has these pages, each with the section that its header names.
+fn reply_with_headers(pages: [(Str, List<Str>)]) -> Text {
+  var reply = ""
+  for at, (section, body) in pages {
+    reply.add("page {at + 1}\n{header_line(section, at + 1)}")
+    reply.add("{body.join("\n")}\n{"\n".repeat(5 - body.size)}")
+  }
+
+  "{reply}done pages={pages.size}\n"
+}
+
+test "a header passes over the headings that moved with a picked one" with scenarios {
+  with_server(() => {
+    text: List<Str> = ["Account 17", "", "Account 18", "Ink 9.50"]
+    expect reply_for(`40x7 header headings="Account " newpage`, text)
+      == reply_with(7, [["Account 18                        Page 1", ""] + text])
+
+    (layout, section) = each(("30x7 header newpage", "Late"), (`30x7 header newpage="# "`, "North"))
+    late: List<Str> = ["# North", "## Late", "a"]
+    expect reply_for(layout, late) == reply_with_headers([(section, late)])
+    titled: List<Str> = ["####", "# Ann", "####", "a"]
+    expect reply_for(layout, titled) == reply_with_headers([("Ann", titled)])
+  })
+}
+
+test "a header passes over the headings that moved past a form feed, if the page has more"
+    with scenarios {
+  with_server(() => {
+    expect reply_for("30x7 header", ["# Ann", "a", "# Bob", "\u{c}", "# Cy", "b"])
+      == reply_with_headers([("Ann", ["# Ann", "a"]), ("Cy", ["# Bob", "# Cy", "b"])])
+    expect reply_for("30x7 header", ["# Ann", "a", "# Bob", "\u{c}"])
+      == reply_with_headers([("Ann", ["# Ann", "a"]), ("Bob", ["# Bob"])])
+  })
+}
+
 type Few = Int where 0 <= it <= 9
 type Block = heading(words: Few) | paragraph(words: Few) | indented(words: Few) | blank | form_feed
 
