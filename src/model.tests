@@ -49,13 +49,16 @@ data Printed { kind: Text, text: Text = "", section: Text = "", is_banner: Bool 
 pub fn reply_to(text: [u8], stages: Stages) -> Text {
   lines = printed_lines(text, stages)
   var unset = lines.filter(line => not line.text.is_empty()).reversed(), reply = ""
-  pages = pages_of(sketch_of(text, stages), stages.rows, stages.columns)
+  Paging { pages, moved_lines } = paging_of(sketch_of(text, stages), stages.rows, stages.columns)
+  line_count = unset.size
   for at, page in pages {
     reply.add("page {at + 1}\n")
     if stages.title is some(title) {
       on_page = unset.last_items(page.join("").replace(".", "").size).reversed()
-      named = on_page.first_where(line => not line.is_banner) else on_page[0]
-      reply.add("{header(title, named.section, at + 1, stages.width)}\n\n")
+      named = List.filled_by(on_page.size, i => i).filter(i => not on_page[i].is_banner)
+      unmoved = named.filter(i => not moved_lines.has(line_count - unset.size + i))
+      section = on_page[unmoved.first() else named.first() else 0].section
+      reply.add("{header(title, section, at + 1, stages.width)}\n\n")
     }
 
     var rows: List<Text> = List.filled(stages.rows, ""), count = 0
@@ -298,7 +301,15 @@ fn badness(above: Str, below: Str) -> Int {
 
 // The columns on each page of a sketch.
 pub fn pages_of(sketch: Str, rows: Int, columns_on_a_page: Int) -> List<List<Text>> {
-  var pages = List<List<Text>>(), moved = ""
+  paging_of(sketch, rows, columns_on_a_page).pages
+}
+
+// `moved_lines` are the headings that moved past a form feed or along with a picked heading, by
+// their places among the lines that aren't blank.
+data Paging { pages: List<List<Text>>, moved_lines: Set<Int> }
+
+fn paging_of(sketch: Str, rows: Int, columns_on_a_page: Int) -> Paging {
+  var pages = List<List<Text>>(), moved = "", moved_lines = Set<Int>()
   var printed = 0, above_picked = 0  // counts of lines that aren't blank
   separated = sketch.replace("p", "pf")
   parts = separated.split('f').list()
@@ -325,6 +336,7 @@ pub fn pages_of(sketch: Str, rows: Int, columns_on_a_page: Int) -> List<List<Tex
 
     for page in columns.chunks(columns_on_a_page) { pages.push(page) }
     printed += text_size(columns.join(""))
+    for line in printed..printed + text_size(moved) { moved_lines.add(line) }
     if is_picked {
       above_picked = printed + text_size(moved)
     } else {
@@ -332,7 +344,7 @@ pub fn pages_of(sketch: Str, rows: Int, columns_on_a_page: Int) -> List<List<Tex
     }
   }
 
-  pages
+  Paging { pages, moved_lines }
 }
 
 fn text_size(sketch: Str) -> Int { sketch.size - sketch.count(".") }

@@ -1,11 +1,17 @@
 import ./paginator { Paginator }
 import ./request
 
-// Runs `text` through the stages, and returns each page with a bar after each of its lines.
+// Runs `text` through the stages, and returns each page with a bar after each of its lines. A
+// form feed needs a line to itself.
 fn pages(arguments: Str, text: Str) -> List<Text> {
   var paginator = Paginator(layout.agree(request.parse(arguments))), finished = List<Text>()
   for line in text.lines() {
-    paginator.add(line)
+    if paginator.starts_page(line) {
+      paginator.end(:statement)
+      collect(edit paginator, edit finished)
+    }
+
+    if line == "\u{c}" { paginator.end(:page) } else { paginator.add(line) }
     collect(edit paginator, edit finished)
   }
 
@@ -119,6 +125,32 @@ test "a header names the section of its page's first words, wherever the banners
       expected = shown.min() else in_force
       expect top.cut_text("Page").0.trim() == if expected == '0' { "" } else { "s{expected}" }
       in_force = shown.max() else in_force
+    }
+  }
+}
+
+// Each heading and line of body text has the number of its statement, so a page shows whose it is.
+test "a statement's body text is never under another statement's header" {
+  set_time_limit(120s)
+  (rows, columns) = each((1, 2), (2, 2), (3, 1), (3, 2), (5, 1))
+  tail = each("", " of two lines")
+  for code in 0..6.pow(5) {
+    var text = "# s0\n", statement = 0
+    for kind in code.to_radix(6, 5).bytes {
+      if kind is '0' | '1' { statement += 1 }
+      text.add(match kind {
+        '0' => "# s{statement}{tail}\n"
+        '1' => "\u{c}\n##s{statement}\n"
+        '2' => "##s{statement} part{tail}\n"
+        '3' => "b{statement}\n"
+        '4' => "##\n"
+        else => "\n"
+      })
+    }
+
+    arguments = "16x{rows + 2} header newpage=\"# \" columns={columns} gap=1"
+    for page in pages(arguments, "{text}b{statement}") {
+      for after_b in page.split('b').list()[1..] { expect page.starts_with("s{after_b[..1]}") }
     }
   }
 }
