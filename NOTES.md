@@ -1,7 +1,7 @@
 # Notes
 
 ## Open questions
-- With `newpage`, may a heading that has no body text below it end a page? The ticket puts each picked heading at the top of a page, but rule 3 forbids leaving the heading just above it behind. I kept rule 3, as a form feed does. That suits `# North` above `## Late`, and a title between banner rows. But **an account with no lines, or an empty last section, has its heading on the next customer's page, whose header then names it.** A line of body text below the heading prevents that.
+None.
 
 ## Rules that must always hold
 1. Every page has exactly the number of lines that I agreed to.
@@ -17,6 +17,7 @@
 11. Refilling changes only spaces and line breaks. It never runs two words together, and headings and table rows are cut into the same lines as without it.
 12. No page has body text from both above and below a heading that `newpage` picks.
 13. `newpage` never makes an empty page, and never loses or reorders my text.
+14. If a statement opens with a heading that names it, none of its body text is under an earlier statement's header.
 
 ## Other rules that a user would notice
 - A heading is a line that begins with the mark, which is printed too. A blank line is never a heading. With no `headings`, a TEXT such as `newpage=#1` is agreed, but picks nothing.
@@ -29,7 +30,8 @@
 - If headings fill a column by themselves, it ends on one that's too tall to fit with two more lines. If there's none, no break can meet rule 3, and the column is filled. A break at a blank line comes before either, so `# Title`, a blank, `## Part` and a blank fill a column of four rows, and the paragraph goes in the next. A heading that ends the text has no next lines, so it ends its column, even if blank lines follow it.
 - A full page is sent once two more lines have come, or a form feed, a heading that `newpage` picks or the end of the text. If only blank lines follow a heading at the foot of a column, its page waits until more text comes or the text ends.
 - With `refill`, a passage's last printed line hasn't come until no more can join it. If a passage isn't a list item, all of its first line waits in that way, since the second would set its indent.
-- Headings just above a form feed move past it, to the next page, whose header may then name them. But if they overflow a column, the columns that they've already filled may stay behind. Form feeds never make an empty page, and an empty text has no pages.
+- A heading with no body text below it moves past a form feed or with a picked heading, since it mustn't end a column. The text can't show whether it's an empty account, a title, or a last line such as `Account balance 12.00`, so it may be on the next customer's page.
+- If the headings just above a form feed overflow a column, the columns that they've already filled may stay behind. A header doesn't pass over those. Form feeds never make an empty page, and an empty text has no pages.
 - Headings just above one that `newpage` picks move to its page as they would past a form feed, but keep the blank lines below them. They stay behind if the last of them is too tall to fit with two more lines, since rule 3 then allows it.
 - A picked heading always starts in a page's first column. If the headings that moved with it take a column to themselves, that column gets its own page, which is sent when a full one would be.
 - `newpage` picks a banner row as it does any heading.

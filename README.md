@@ -48,7 +48,7 @@ Lines are UTF-8, end in LF or CR LF, and have at most 65,536 bytes. Only spaces 
 | `number` | Numbers the lines that aren't blank, from 1 on each page | |
 | `header`, `header=TITLE` | Tops each page with the title, its section and its number, and then a blank line | |
 
-Each heading starts a section, unless it's a *banner row* such as `####`. That's a heading with nothing but spaces and characters of the mark, where the mark has no letter or digit. It's printed, numbered and moved as any heading is. A header names the section of the page's first line that's neither blank nor a banner row, going down each column in turn. If there's no such line, it names the section that's already in force.
+Each heading starts a section, unless it's a *banner row* such as `####`. That's a heading with nothing but spaces and characters of the mark, where the mark has no letter or digit. It's printed, numbered and moved as any heading is. A header names the section of the page's first line that's neither blank nor a banner row, going down each column in turn. It passes over headings that moved past a form feed or along with a picked heading, unless that leaves no such line. If the page has only banner rows, it names the section that's already in force.
 
 **`text MARK`** begins a text, which ends at a line that's exactly MARK. A plain **`text`** ends when you close your sending side. It uses the latest layout, which has to have been agreed. A form feed starts a new page, and one CR just before it is a line ending. Headings just above a form feed move past it, so a title page or an empty last section needs a line of body text to stay where it is.
 
@@ -71,7 +71,7 @@ The text can't always show what's a table, a list or an address. Wide tables wit
 ## A page for each statement
 `newpage` compares TEXT with a line just as the heading mark is compared, so `newpage="# "` picks `# North` and not `## Late`. A picked heading goes at the top of the first column, and the rest of the page before stays empty. That page is sent as soon as the heading's line has arrived. Page numbers run on, and no page is empty.
 
-Headings just above a picked one move to its page, so that they aren't stranded, unless the last of them is too tall to fit with two more lines. So `# North` and a `## Late` just below it start one page. **Give an empty account or an empty last section a line of body text,** or its heading will be on the next customer's page, and that page's header will name it.
+Headings just above a picked one move to its page, so that they aren't stranded, unless the last of them is too tall to fit with two more lines. So `# North` and a `## Late` just below it start one page, whose header names `Late` if that's picked too. **Give an empty account or an empty last section a line of body text,** or its heading will be on the next customer's page. So will a statement's last line if it begins with the mark. That page's header still names its own customer.
 
 ## What's proved
 The proofs start from your lines, once they've been read and decoded, and stop when a page is handed to the connection. So it's only tested that the server finds the end of each line and of the text, reads your characters correctly, and gets the pages to you.

@@ -13,7 +13,12 @@ import ./prose
 import ./refilling { Passage, ends, refills }
 import ./wrapping { Pieces }
 
-pub data Page { number: Size, columns: List<Column> }
+pub data Page {
+  number: Size,
+  columns: List<Column>,
+  // how many of its first lines of text came from above a form feed or a picked heading
+  moved: Size,
+}
 
 pub spec fn page_fits(page: Page, layout: Layout) -> Bool {
   page.columns.size <= layout.request.columns and columns_fit(page.columns, layout)
@@ -73,6 +78,9 @@ type Sheet {
   // How many lines of text are still to be placed, up to and including the first of the latest
   // heading that `newpage` picked. Those above it are headings that moved with it.
   to_heading: Size = 0,
+  // How many lines of text, from its top on, are headings that moved past a form feed or along with
+  // a picked heading. They may run on to later pages.
+  moved: Size = 0,
 }
 
 spec fn Sheet.left(self) -> [Line] { left_after(@columns, @lines) }
@@ -473,6 +481,7 @@ fn Paginator.drain_page(edit self, ending: Ending) -> Page? {
 
   if not @sheet.columns.is_empty() { return @sheet.turn() }
   if ending is not :statement { @flow.drop_padding() }
+  @sheet.moved = count_text(@flow.held)
   @sheet.lines = proof_only(@flow.waiting())
   @ending = none
   none
@@ -525,5 +534,7 @@ fn Sheet.turn(edit self) -> Page {
   @earlier_pages += 1
   @earlier_ink = proof_only(@earlier_ink + ink_of_columns(@columns))
   @lines = proof_only(@left())
-  Page { number: @earlier_pages, columns: replace(edit @columns, []) }
+  moved = if @moved > 0 { min(@columns.sum(column => count_text(column)), @moved) } else { 0 }
+  @moved -= moved
+  Page { number: @earlier_pages, columns: replace(edit @columns, []), moved }
 }
