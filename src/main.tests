@@ -315,6 +315,45 @@ test "a form feed sends the page at once, and never makes an empty one" with sce
   })
 }
 
+test "a page that ends with a form feed doesn't wait for an LF" with scenarios {
+  with_server(() => {
+    _ = send("a", "layout 20x3\ntext END\n")
+    expect send("a", "# Ann\r\nPaper 12.00\r\nTotal 12.00\r\u{c}")
+      == "page 1\n# Ann\nPaper 12.00\nTotal 12.00\n"
+    if each(false, true) {
+      send_sigterm()
+      wait(4s)
+      expect send("a", "") == "error the server is shutting down\n"
+    } else {
+      expect send("a", "\r\nb\nEND\n") == "page 2\nb\n\n\ndone pages=2\n"
+    }
+  })
+}
+
+test "a line ending after a form feed makes no blank line, however late it comes" with scenarios {
+  with_server(() => {
+    _ = send("a", "layout 9x4\ntext END\n# H\n\u{c}")
+    for byte in each("\n", "\r\n", "\u{feff}\r\n").bytes {
+      wait(10m)
+      expect send("a", [byte]) == ""
+    }
+
+    expect send("a", "a\n\nb\nEND\n") == "page 1\n# H\na\n\nb\ndone pages=1\n"
+  })
+}
+
+test "the limit on a line starts afresh after a form feed" with scenarios {
+  with_server(() => {
+    opening = "layout 500x500\ntext\n{"x".repeat(65_536)}\r\u{c}"
+    page = "{"x".repeat(500)}\n".repeat(131) + "x".repeat(36) + "\n".repeat(369)
+    first = "ok width=500 rows=500\npage 1\n{page}"
+    expect send_and_close("{opening}{"y".repeat(65_536)}\n")
+      == "{first}page 2\n{page.replace("x", "y")}done pages=2\n"
+    expect send_and_close("{opening}{"y".repeat(65_537)}\n")
+      == "{first}error a line is longer than 65536 bytes\n"
+  })
+}
+
 test "one CR just before a form feed is a line ending" with scenarios {
   with_server(() => {
     _ = send("a", "layout 20x2\n")
