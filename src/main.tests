@@ -354,6 +354,22 @@ test "the limit on a line starts afresh after a form feed" with scenarios {
   })
 }
 
+test "an end mark just after a form feed ends the text" with scenarios {
+  with_server(() => {
+    _ = send("a", "layout 20x3\ntext END\n")
+    expect send("a", "a\n\u{c}END\nlayout 30x3\ntext END\nb\nEND\n")
+      == "page 1\na\n\n\ndone pages=1\nok width=30 rows=3\npage 1\nb\n\n\ndone pages=1\n"
+  })
+}
+
+test "an end mark has to be a whole line, with no form feed after it" with scenarios {
+  with_server(() => {
+    _ = send("a", "layout 20x3\ntext END\n")
+    expect send("a", "ENDORSED by Ann\nEND\u{c}ENDS\nEND\n")
+      == "page 1\nENDORSED by Ann\nEND\n\npage 2\nENDS\n\n\ndone pages=2\n"
+  })
+}
+
 test "one CR just before a form feed is a line ending" with scenarios {
   with_server(() => {
     _ = send("a", "layout 20x2\n")
