@@ -290,10 +290,11 @@ test "a last line with no line ending has the same limit as any other" with scen
 
 test "a line is refused just if it's over the limit, however it ends" with scenarios {
   size = each(65_535, 65_536, 65_537, 65_538)
-  (last, ending) = each(("x", ""), ("x", "\n"), ("x", "\r\n"), ("\r", ""), ("\r", "\r\n"))
-  mark = each("", " END")
+  (last, ending) =
+    each(("x", each("", "\n", "\r\n", "\u{c}", "\r\u{c}")), ("\r", each("", "\r\n", "\r\u{c}")))
+  opening = "layout 500x500\ntext{each("", " END")}\n{each("", "\u{c}")}"
   with_server(() => {
-    reply = send_and_close("layout 500x500\ntext{mark}\n{"x".repeat(size - 1)}{last}{ending}")
+    reply = send_and_close("{opening}{"x".repeat(size - 1)}{last}{ending}")
     expect reply.ends_with("error a line is longer than 65536 bytes\n") == (size > 65_536)
     expect reply.contains("page 1\n") == (size <= 65_536)
   })
@@ -1018,6 +1019,57 @@ test "every byte of the pages is as the model has it with newpage" (seed: u64) w
       expect send("a", concat(["text END\n", text, "END\n"])) == model.reply_to(text, stages)
     }
   )
+}
+
+// None of these ends a text whose mark is END.
+const near_marks: List<Text> = [
+  "END\u{c}",
+  "END\r\u{c}",
+  "END\r\r\n",
+  "ENDS\n",
+  "END \n",
+  " END\n",
+  "\u{feff}END\n",
+]
+
+const page_ends: List<Text> = ["", "\u{c}", "\r\u{c}", "to\u{c}", "to\r\u{c}"]
+
+// Its last line ends with an LF or a form feed.
+fn random_print_file(edit rng: random.Rng, mark: Str) -> List<u8> {
+  var text = random_text(edit rng, mark)
+  for _ in 0..rng.below(3) {
+    text.extend(pick(edit rng, page_ends) + pick(edit rng, near_marks))
+  }
+
+  text.extend(pick(edit rng, page_ends))
+  text
+}
+
+test "a form feed sends its page at once, and how the bytes are split makes no difference" (
+  seed: u64,
+) with scenarios {
+  set_time_limit(120s)
+  var rng = random.new(seed)
+  stages = random_stages(edit rng)
+  text = random_print_file(edit rng, stages.mark)
+  job = concat([text, "END", pick(edit rng, ["\n", "\r\n"]), "layout 9x3\n"])
+  with_server(() => {
+    _ = send("a", "{stages.command()}text END\n")
+    var reply = "", sent = 0
+    while sent < job.size {
+      part = job[sent..].first_items(1 + rng.below(pick(edit rng, [2, 20])))
+      reply.add(send("a", part))
+      sent += part.size
+
+      // Unless a heading moves past the form feed, all of the pages so far are due.
+      if job[sent - 1] == 0x0c
+          and model.sketch_of(job[..sent], stages).replace("f", "").trim_chars(".").ends_with("b") {
+        expect reply == model.reply_to(job[..sent], stages).cut_text("done ").0
+      }
+    }
+
+    expect reply == model.reply_to(text, stages) + "ok width=9 rows=3\n"
+  })
 }
 
 // A % is never a mark, so its pages show what body text would get. This knows nothing of the model.
