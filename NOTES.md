@@ -18,6 +18,7 @@ None.
 12. No page has body text from both above and below a heading that `newpage` picks.
 13. `newpage` never makes an empty page, and never loses or reorders my text.
 14. If a statement opens with a heading that names it, none of its body text is under an earlier statement's header.
+15. How my bytes are split up on their way makes no difference to my pages.
 
 ## Other rules that a user would notice
 - A heading is a line that begins with the mark, which is printed too. A blank line is never a heading. With no `headings`, a TEXT such as `newpage=#1` is agreed, but picks nothing.
@@ -38,7 +39,6 @@ None.
 - The last page's columns aren't balanced. Lines have no trailing spaces.
 - Width is counted in print positions: two for a wide character, and none for a combining mark. An emoji that's made of several characters counts as their sum, so it may come out narrower, and a cut may fall inside it.
 - What can't be printed is spelled out, as `<E9>` for a byte that isn't UTF-8, or `<U+001B>` for a control character, a mark of text direction or any combining mark after the eighth in a row. A byte order mark that begins a line or follows a form feed is dropped.
-- A CR and a form feed end a printed line, but the limit on a line's size and the end mark go by LF alone.
 - A column's text is at least two positions wide. A word that's wider than the room after its indent is cut. A wrapped line's indent is cut to under half of the width, and so are both of a passage's, even if it then fits on one line. Without `wrap`, spaces that fill a column's whole width make a blank line.
 - A header keeps 14 positions for the page number, and a title that doesn't fit beside those is a conflict. The section's name is shortened with `...`, and so is the title after page 9,999,999. The name leaves out the heading's mark and any repeats of its last character, unless the mark has a letter or a digit.
 - A caller that shows no sign of reading for an hour is reset. That holds for the last pages too, even after it has closed its sending side or been sent an error. Until then it keeps its place in the server. There's no such wait after a shutdown, a panic or `error the server is full`.

@@ -33,7 +33,7 @@ The reply is this. The second heading would have ended the first column, so it h
     done pages=1
 
 ## Protocol
-Lines are UTF-8, end in LF or CR LF, and have at most 65,536 bytes. Only spaces separate the words of a command, so one with a tab in it is an unknown command. There's no sign-in, and nothing is saved.
+Lines are UTF-8, end in LF or CR LF, and have at most 65,536 bytes besides their ending. Only spaces separate the words of a command, so one with a tab in it is an unknown command. There's no sign-in, and nothing is saved.
 
 **`layout WIDTHxHEIGHT STAGE…`** asks for pages of up to 500 by 500, header included. The reply is `ok width=W rows=R`, the usable size of a column, or `conflict` and an explanation, after which you can ask again. Stages may be named in any order. Put a value in double quotes if it has spaces.
 
@@ -50,7 +50,9 @@ Lines are UTF-8, end in LF or CR LF, and have at most 65,536 bytes. Only spaces 
 
 Each heading starts a section, unless it's a *banner row* such as `####`. That's a heading with nothing but spaces and characters of the mark, where the mark has no letter or digit. It's printed, numbered and moved as any heading is. A header names the section of the page's first line that's neither blank nor a banner row, going down each column in turn. It passes over headings that moved past a form feed or along with a picked heading, unless that leaves no such line. If the page has only banner rows, it names the section that's already in force.
 
-**`text MARK`** begins a text, which ends at a line that's exactly MARK. A plain **`text`** ends when you close your sending side. It uses the latest layout, which has to have been agreed. A form feed starts a new page, and one CR just before it is a line ending. Headings just above a form feed move past it, so a title page or an empty last section needs a line of body text to stay where it is.
+**`text MARK`** begins a text, which ends at a line that's exactly MARK. A plain **`text`** ends when you close your sending side. It uses the latest layout, which has to have been agreed.
+
+In a text, a form feed ends a line too, with or without one CR just before it. It also ends the page, which is sent at once. An LF or CR LF straight after it makes no blank line. The end mark may come just after a form feed, but a mark with a form feed after it is text. Headings just above a form feed move past it, so a title page or an empty last section needs a line of body text to stay where it is.
 
 Each page comes back as the line `page N`, and then exactly HEIGHT lines. After the last comes `done pages=N`, and you can send another command. **Read while you send:** the server stops reading until you take its pages. You can take them at a printer's pace, since it gives up only after an hour with no sign of reading. It notices reading in steps of up to about 360 KB.
 

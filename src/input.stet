@@ -6,6 +6,9 @@ import ./layout { TabStop }
 pub const form_feed: u8 = 0x0c
 pub const byte_order_mark = "\u{feff}"
 
+// One of the caller's lines. It ends with an LF or a form feed, or else where the caller closed.
+pub data TextLine { bytes: List<u8>, ending: u8? }
+
 pub spec type Input = line(List<u8>) | end(Ending)
 
 // The end of a statement isn't a part of the text, since it's only the layout that puts it there.
@@ -13,28 +16,37 @@ pub spec fn of_ending(ending: Ending) -> [Input] {
   if ending is :statement { [] } else { [:end(ending)] }
 }
 
-// A form feed ends the page. It makes no blank line, even if it has a line to itself. What follows
-// it is read as any other line is.
-pub spec fn inputs_of(line: [u8]) -> [Input] {
-  if line.has(form_feed) { between_form_feeds(parts_of(line)) } else { [:line(without_mark(line))] }
+// `sent` is just this line and its ending. One CR just before an LF or a form feed is part of that.
+pub spec fn is_sent_as(line: TextLine, sent: [u8]) -> Bool {
+  has_no_ending(line.bytes) and match line.ending {
+    none => sent == line.bytes
+    some(ending) => (ending == '\n' or ending == form_feed)
+      and (sent == line.bytes + ['\r', ending]
+        or (sent == line.bytes + [ending] and line.bytes.last() != '\r'))
+  }
 }
 
-// What's between a line's form feeds. One CR just before a form feed is a line ending.
-pub spec fn parts_of(line: [u8]) -> [List<u8>] {
-  parts = line.parts(form_feed)
-  range_list(0, parts.size).map(at => {
-    part = parts[at]
-    if at + 1 < parts.size and part.last() == '\r' { part[..part.size - 1] } else { part }
-  })
+pub spec fn has_no_ending(bytes: [u8]) -> Bool {
+  every byte in bytes { byte != '\n' and byte != form_feed }
 }
 
-pub spec fn between_form_feeds(parts: [List<u8>]) -> [Input] {
-  last = parts.last() else return []
-  earlier = parts[..parts.size - 1]
-  page_break: [Input] = if earlier.is_empty() { [] } else { [:end(:page)] }
-  bytes = without_mark(last)
-  text: [Input] = if bytes.is_empty() { [] } else { [:line(bytes)] }
-  between_form_feeds(earlier) + page_break + text
+pub spec fn inputs_of(lines: [TextLine]) -> [Input] {
+  last = lines.last() else return []
+  earlier = lines[..lines.size - 1]
+  inputs_of(earlier) + inputs_of_line(last, ends_with_form_feed(earlier))
+}
+
+pub spec fn ends_with_form_feed(lines: [TextLine]) -> Bool {
+  lines.last() is some(last) and last.ending == form_feed
+}
+
+// A form feed ends the page. It makes no blank line, on either side of it.
+pub spec fn inputs_of_line(line: TextLine, follows_form_feed: Bool) -> [Input] {
+  bytes = without_mark(line.bytes)
+  page_break: [Input] = if line.ending == form_feed { [:end(:page)] } else { [] }
+  is_beside_form_feed = follows_form_feed or line.ending == form_feed
+  text: [Input] = if bytes.is_empty() and is_beside_form_feed { [] } else { [:line(bytes)] }
+  text + page_break
 }
 
 pub spec fn without_mark(line: [u8]) -> [u8] {
@@ -49,17 +61,9 @@ spec fn bytes_of(inputs: [Input]) -> [u8] {
   inputs.flat_map(input => if input is :line(bytes) { bytes } else { [form_feed] })
 }
 
-spec fn without_marks(parts: [List<u8>]) -> [u8] {
-  parts.map(part => without_mark(part)).join([form_feed])
-}
-
-// Reading a line loses and moves none of its bytes, apart from byte order marks and line endings.
-pub proof fn loses_nothing(line: [u8]) {
-  claim bytes_of(inputs_of(line)) == without_marks(parts_of(line))
-
-  joins(parts_of(line))
-}
-
-proof fn joins(parts: [List<u8>]) {
-  claim bytes_of(between_form_feeds(parts)) == without_marks(parts)
+// Reading a line loses and moves none of its bytes, apart from a byte order mark and an LF or a CR
+// that ends it.
+pub proof fn loses_nothing(line: TextLine, follows_form_feed: Bool) {
+  claim bytes_of(inputs_of_line(line, follows_form_feed))
+    == without_mark(line.bytes) + if line.ending == form_feed { [form_feed] } else { [] }
 }

@@ -3,13 +3,14 @@ import net
 import tasks
 import server/listener
 import ./delivery
-import ./input { byte_order_mark, form_feed, ink_of_inputs, inputs_of }
+import ./input { TextLine, byte_order_mark, form_feed, ink_of_inputs, inputs_of }
 import ./layout { Layout }
 import ./paginator { Paginator }
 import ./render
 import ./request
 
 const max_line_size = 64 << 10
+const line_endings = ascii_set("\n\u{c}")
 
 // A feed may be quiet for a long while, and it loses its page numbers if it has to reconnect.
 const text_timeout = 1h
@@ -84,7 +85,7 @@ fn negotiate(edit connection: listener.Connection, arguments: Str) -> Layout? {
 // sends the pages for what arrived, and then fails.
 fn paginate(edit connection: listener.Connection, agreed: Layout, end_mark: Text?) {
   // Each line that's read is printed once, before the next is read.
-  claim before print_line(_, _, line) {
+  claim before print_line(_, _, line, _) {
     print_line.calls.size + 1 == read_text_line.calls.size
       and last read_text_line(_, end_mark) returned some(next)
       and line == next
@@ -103,10 +104,12 @@ fn paginate(edit connection: listener.Connection, agreed: Layout, end_mark: Text
   claim if succeeds { send_done.calls.size == 1 }
 
   var paginator = Paginator(agreed), interruption: listener.EndReason? = none
-  spec var lines: List<List<u8>> = []
+  var follows_form_feed = false
+  spec var lines: List<TextLine> = []
   connection.idle_timeout = text_timeout
   loop {
-    invariant paginator.inputs == lines.flat_map(line => inputs_of(line))
+    invariant paginator.inputs == inputs_of(lines)
+    invariant follows_form_feed == input.ends_with_form_feed(lines)
 
     connection.mark_idle()  // A shutdown can't wait for the end of an endless text.
     next = read_text_line(edit connection, end_mark) catch reason {
@@ -117,7 +120,8 @@ fn paginate(edit connection: listener.Connection, agreed: Layout, end_mark: Text
 
     line = next else break
     spec lines += [line]
-    print_line(edit connection, edit paginator, line)
+    print_line(edit connection, edit paginator, line, follows_form_feed)
+    follows_form_feed = line.ending == form_feed
   }
 
   paginator.end(:text)
@@ -140,9 +144,9 @@ fn paginate(edit connection: listener.Connection, agreed: Layout, end_mark: Text
 fn send_done(
   edit connection: listener.Connection,
   paginator: Paginator,
-  lines: ProofOnly<List<List<u8>>>,
+  lines: ProofOnly<List<TextLine>>,
 ) {
-  spec inputs = lines.flat_map(line => inputs_of(line))
+  spec inputs = inputs_of(lines)
   proved require paginator.inputs == inputs + [:end(:text)]
   proved require paginator.printed() == ink_of_inputs(inputs, paginator.layout.request.tab_stop)
   claim before listener.Connection.send(_, bytes) {
@@ -153,50 +157,93 @@ fn send_done(
 }
 
 // Returns none at the end mark, or if there isn't one, when the caller has stopped sending.
-fn read_text_line(edit connection: listener.Connection, end_mark: Text?) -> List<u8>? {
+fn read_text_line(edit connection: listener.Connection, end_mark: Text?) -> TextLine? {
   // It takes nothing from the connection but that line, or the mark.
   claim if succeeds {
-    taken = connection.consumed
     before = (old connection).consumed
-    match (result, end_mark) {
-      (some(line), _) =>
-        is_one_line(taken, before + line) and (end_mark is not some(mark) or line != mark.bytes)
-      (none, some(mark)) => is_one_line(taken, before + mark.bytes)
-      (none, none) => taken == before
+    taken = connection.consumed[before.size..]
+    before.is_prefix_of(connection.consumed) and match (result, end_mark) {
+      (some(line), _) => input.is_sent_as(line, taken)
+        and (end_mark is not some(mark) or line.bytes != mark.bytes or line.ending == form_feed)
+      (none, some(mark)) => is_one_line(taken, mark.bytes)
+      (none, none) => taken.is_empty()
     }
   }
 
-  claim if succeeds and result is some(line) { line.size <= max_line_size }
+  claim if succeeds and result is some(line) { line.bytes.size <= max_line_size }
   claim if succeeds and result is none and end_mark is none {
-    listener.Connection.read_line failed :closed
+    listener.Connection.fill_buffer failed :closed
   }
 
-  line = connection.read_line(max_line_size) catch :closed {
-    if connection.buffered_size() == 0 {
-      if end_mark is none { return none }
-      fail listener.EndReason.closed
-    }
-
-    // The last line needs no line ending. read_line lets in a byte more, in case it's a CR LF's CR.
-    if connection.buffered_size() > max_line_size { fail listener.EndReason.too_long }
-    connection.read_some(connection.buffered_size())
+  line = line_of(read_to_ending(edit connection))
+  if line.bytes.size > max_line_size { fail listener.EndReason.too_long }
+  if line.ending is none and line.bytes.is_empty() {
+    if end_mark is none { return none }
+    fail listener.EndReason.closed
   }
 
-  if end_mark is some(mark) and line == mark.bytes { none } else { line }
+  is_mark = end_mark is some(mark) and line.bytes == mark.bytes and line.ending != form_feed
+  if is_mark { none } else { line }
 }
 
-// `taken` is `text` and its line ending, if it has one.
+// `taken` is `text` and an LF or a CR LF, if it has one.
 spec fn is_one_line(taken: [u8], text: [u8]) -> Bool {
   taken == text or taken == text + "\n".bytes or taken == text + "\r\n".bytes
 }
 
+// Reads up to and including the next LF or form feed, or all that's left if the caller closes
+// first.
+fn read_to_ending(edit connection: listener.Connection) -> List<u8> {
+  claim if succeeds {
+    connection.consumed == (old connection).consumed + result
+      and input.has_no_ending(result[..max(result.size - 1, 0)])
+  }
+
+  claim if succeeds and input.has_no_ending(result) {
+    listener.Connection.fill_buffer failed :closed
+  }
+
+  var sent = List<u8>()
+  loop {
+    invariant connection.consumed == (old connection).consumed + sent and input.has_no_ending(sent)
+
+    if connection.buffered().is_empty() {
+      connection.fill_buffer() catch :closed { return sent }
+    }
+
+    ending_at = connection.buffered().find_in(line_endings)
+    part =
+      connection.read_some(if ending_at is some(at) { at + 1 } else { connection.buffered_size() })
+    if sent.is_empty() { sent = part } else { sent.append(part) }
+    if line_endings.has(sent[sent.size - 1]) { return sent }
+
+    // One byte over the limit may be the CR of a line ending.
+    if sent.size > max_line_size + 1 { fail listener.EndReason.too_long }
+  }
+}
+
+fn line_of(take sent: List<u8>) -> TextLine {
+  proved require input.has_no_ending(sent[..max(sent.size - 1, 0)])
+  claim input.is_sent_as(result, old sent)
+
+  ending = if sent.last() is some(last) and line_endings.has(last) { sent.pop() } else { none }
+  if ending is not none and sent.last() == '\r' { _ = sent.pop() }
+  TextLine { bytes: sent, ending }
+}
+
 // It's inline, since a call for each line had to grow the task's stack, which slowed every text.
-inline fn print_line(edit connection: listener.Connection, edit paginator: Paginator, line: [u8]) {
+inline fn print_line(
+  edit connection: listener.Connection,
+  edit paginator: Paginator,
+  line: TextLine,
+  follows_form_feed: Bool,
+) {
   proved require paginator.needs_text()
   claim paginator.layout == (old paginator).layout
   claim if succeeds { send_pages never failed }
   claim if succeeds {
-    paginator.needs_text() and paginator.inputs == (old paginator).inputs + inputs_of(line)
+    paginator.needs_text()
+      and paginator.inputs == (old paginator).inputs + input.inputs_of_line(line, follows_form_feed)
   }
 
   // A statement only ends at a heading that `newpage` picks.
@@ -204,37 +251,20 @@ inline fn print_line(edit connection: listener.Connection, edit paginator: Pagin
     ending is :page or last Paginator.starts_page returned true
   }
 
-  form_feeds = line.count(byte => byte == form_feed)
-  spec parts = line.parts(form_feed)
-  spec trimmed = input.parts_of(line)
-  var done = 0
-  for part in line.split(form_feed) {
-    invariant 0 <= done <= parts.size and _rest.remaining() == parts[done..]
-    invariant paginator.needs_text() and paginator.layout == (old paginator).layout
-    invariant paginator.inputs
-      == (old paginator).inputs
-        + if form_feeds > 0 or done == 0 {
-          input.between_form_feeds(trimmed[..done])
-        } else {
-          [:line(input.without_mark(line))]
-        }
-
-    if done > 0 {
-      paginator.end(:page)
-      send_pages(edit connection, edit paginator)
-    }
-
-    bare = if done < form_feeds { part.strip_suffix("\r") else part } else { part }
-    prove bare == trimmed[done] and trimmed[..done + 1][..done] == trimmed[..done]
-    done += 1
-    text = bare.strip_prefix(byte_order_mark) else bare
-    if text.is_empty() and form_feeds > 0 { continue }
+  ends_page = line.ending == form_feed
+  text = line.bytes.strip_prefix(byte_order_mark) else line.bytes
+  if not text.is_empty() or not (follows_form_feed or ends_page) {
     if paginator.starts_page(text) {
       paginator.end(:statement)
       send_pages(edit connection, edit paginator)
     }
 
     paginator.add(text)
+    send_pages(edit connection, edit paginator)
+  }
+
+  if ends_page {
+    paginator.end(:page)
     send_pages(edit connection, edit paginator)
   }
 }
