@@ -275,6 +275,18 @@ fn send_and_close(job: Str) -> Text {
   reply
 }
 
+test "a line that's cut short before the end mark isn't printed" with scenarios {
+  with_server(() => {
+    text = "# Ann\nPaper 12.00\nTotal 12"
+    top = "ok width=20 rows=3\npage 1\n# Ann\nPaper 12.00\n"
+    stopped = "error the text stopped before its end mark\n"
+    expect send_and_close("layout 20x3\ntext END\n{text}") == "{top}\n{stopped}"
+    expect send_and_close("layout 20x3\ntext END\n{text}\u{c}") == "{top}Total 12\n{stopped}"
+    whole = each("text\n{text}", "text END\n{text}\nEND", "text END\n{text}\u{c}END")
+    expect send_and_close("layout 20x3\n{whole}") == "{top}Total 12\ndone pages=1\n"
+  })
+}
+
 test "a last line with no line ending has the same limit as any other" with scenarios {
   with_server(() => {
     opening = "layout 500x500\ntext\na\n"
