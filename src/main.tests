@@ -287,6 +287,44 @@ test "a line that's cut short before the end mark isn't printed" with scenarios 
   })
 }
 
+table Cut  | error: Str {
+  close    | "the text stopped before its end mark"
+  timeout  | "nothing arrived for too long"
+  shutdown | "the server is shutting down"
+}
+
+test "wherever and however a text is cut short, just its whole lines are printed" with scenarios {
+  set_time_limit(120s)
+  stages = Stages {
+    width: 20,
+    rows: 3,
+    columns: 1,
+    gap: 1,
+    tab_stop: 1,
+    mark: "#",
+    wraps: false,
+    numbers: false,
+    title: none,
+  }
+
+  text = "# A\r\n1.5\r\u{c}\r\n日\n\n12\u{c}EN".bytes
+  (arrived, cut) = (text[..each(0..=text.size)], each(Cut.all))
+  whole = arrived[..(arrived.find_last_where(byte => byte is '\n' | 0x0c) else -1) + 1]
+  with_server(() => {
+    socket = net.connect("127.0.0.1", scenarios.port)
+    socket.add(concat(["{stages.command()}text END\n", arrived]))
+    wait(59m)
+    match cut {
+      :close => Net.shutdown(socket)
+      :timeout => wait(2m)
+      :shutdown => send_sigterm()
+    }
+
+    pages = copy model.reply_to(whole, stages).cut_text("done ").0
+    expect read_to_end(socket, 64 << 10, 0s) == "ok width=20 rows=3\n{pages}error {cut.error}\n"
+  })
+}
+
 test "a last line with no line ending has the same limit as any other" with scenarios {
   with_server(() => {
     opening = "layout 500x500\ntext\na\n"

@@ -170,6 +170,11 @@ fn read_text_line(edit connection: listener.Connection, end_mark: Text?) -> Text
     }
   }
 
+  // A line is known to be whole by its ending, or else by the close that ends a text with no mark.
+  claim if succeeds and result is some(line) and line.ending is none {
+    end_mark is none and listener.Connection.fill_buffer failed :closed
+  }
+
   claim if succeeds and result is some(line) { line.bytes.size <= max_line_size }
   claim if succeeds and result is none and end_mark is none {
     listener.Connection.fill_buffer failed :closed
