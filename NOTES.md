@@ -18,7 +18,8 @@ None.
 12. No page has body text from both above and below a heading that `newpage` picks.
 13. `newpage` never makes an empty page, and never loses or reorders my text.
 14. If a statement opens with a heading that names it, none of its body text is under an earlier statement's header.
-15. How my bytes are split up on their way makes no difference to my pages.
+15. If I give an end mark, a line that only partly arrived is never printed.
+16. How my bytes are split up on their way makes no difference to my pages.
 
 ## Other rules that a user would notice
 - A heading is a line that begins with the mark, which is printed too. A blank line is never a heading. With no `headings`, a TEXT such as `newpage=#1` is agreed, but picks nothing.
@@ -42,4 +43,4 @@ None.
 - A column's text is at least two positions wide. A word that's wider than the room after its indent is cut. A wrapped line's indent is cut to under half of the width, and so are both of a passage's, even if it then fits on one line. Without `wrap`, spaces that fill a column's whole width make a blank line.
 - A header keeps 14 positions for the page number, and a title that doesn't fit beside those is a conflict. The section's name is shortened with `...`, and so is the title after page 9,999,999. The name leaves out the heading's mark and any repeats of its last character, unless the mark has a letter or a digit.
 - A caller that shows no sign of reading for an hour is reset. That holds for the last pages too, even after it has closed its sending side or been sent an error. Until then it keeps its place in the server. There's no such wait after a shutdown, a panic or `error the server is full`.
-- A caller may be silent for a minute between commands, and for an hour inside a text. The minute starts once the caller's system has received all of the replies. The server can't see what's unread there, so a slow caller may find the timeout's error after `done`. On a timeout or a shutdown, a line that has only partly arrived isn't printed.
+- A caller may be silent for a minute between commands, and for an hour inside a text. The minute starts once the caller's system has received all of the replies. The server can't see what's unread there, so a slow caller may find the timeout's error after `done`. On a timeout or a shutdown, a line that has only partly arrived isn't printed, even in a plain `text`.

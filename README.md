@@ -50,7 +50,7 @@ Lines are UTF-8, end in LF or CR LF, and have at most 65,536 bytes besides their
 
 Each heading starts a section, unless it's a *banner row* such as `####`. That's a heading with nothing but spaces and characters of the mark, where the mark has no letter or digit. It's printed, numbered and moved as any heading is. A header names the section of the page's first line that's neither blank nor a banner row, going down each column in turn. It passes over headings that moved past a form feed or along with a picked heading, unless that leaves no such line. If the page has only banner rows, it names the section that's already in force.
 
-**`text MARK`** begins a text, which ends at a line that's exactly MARK. A plain **`text`** ends when you close your sending side. It uses the latest layout, which has to have been agreed.
+**`text MARK`** begins a text, which ends at a line that's exactly MARK. That needs no line ending if you then close your sending side, but any other line without one was cut short, and isn't printed. A plain **`text`** ends when you close your sending side, and its last line is printed with or without an ending. A text uses the latest layout, which has to have been agreed.
 
 In a text, a form feed ends a line too, with or without one CR just before it. It also ends the page, which is sent at once. An LF or CR LF straight after it makes no blank line. The end mark may come just after a form feed, but a mark with a form feed after it is text. Headings just above a form feed move past it, so a title page or an empty last section needs a line of body text to stay where it is.
 

@@ -342,11 +342,13 @@ test "a line is refused just if it's over the limit, however it ends" with scena
   size = each(65_535, 65_536, 65_537, 65_538)
   (last, ending) =
     each(("x", each("", "\n", "\r\n", "\u{c}", "\r\u{c}")), ("\r", each("", "\r\n", "\r\u{c}")))
-  opening = "layout 500x500\ntext{each("", " END")}\n{each("", "\u{c}")}"
+  mark = each("", " END")
+  opening = "layout 500x500\ntext{mark}\n{each("", "\u{c}")}"
+  is_whole = mark == "" or ending != ""
   with_server(() => {
     reply = send_and_close("{opening}{"x".repeat(size - 1)}{last}{ending}")
     expect reply.ends_with("error a line is longer than 65536 bytes\n") == (size > 65_536)
-    expect reply.contains("page 1\n") == (size <= 65_536)
+    expect reply.contains("page 1\n") == (size <= 65_536 and is_whole)
   })
 }
 

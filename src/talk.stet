@@ -82,7 +82,7 @@ fn negotiate(edit connection: listener.Connection, arguments: Str) -> Layout? {
 }
 
 // Reads one text, and sends each page as soon as it's finished. If the text is cut short, this
-// sends the pages for what arrived, and then fails.
+// sends the pages for the whole lines that arrived, and then fails.
 fn paginate(edit connection: listener.Connection, agreed: Layout, end_mark: Text?) {
   // Each line that's read is printed once, before the next is read.
   claim before print_line(_, _, line, _) {
@@ -182,13 +182,13 @@ fn read_text_line(edit connection: listener.Connection, end_mark: Text?) -> Text
 
   line = line_of(read_to_ending(edit connection))
   if line.bytes.size > max_line_size { fail listener.EndReason.too_long }
-  if line.ending is none and line.bytes.is_empty() {
-    if end_mark is none { return none }
-    fail listener.EndReason.closed
+  mark = end_mark else {
+    return if line.ending is none and line.bytes.is_empty() { none } else { line }
   }
 
-  is_mark = end_mark is some(mark) and line.bytes == mark.bytes and line.ending != form_feed
-  if is_mark { none } else { line }
+  if line.bytes == mark.bytes and line.ending != form_feed { return none }
+  if line.ending is none { fail listener.EndReason.closed }
+  line
 }
 
 // `taken` is `text` and an LF or a CR LF, if it has one.

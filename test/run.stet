@@ -28,7 +28,7 @@ fn check_endings(port: net.Port) {
     check(exchange(port, "layout 9x2\n{text}") == "{pages}done pages=1\n", "a whole text")
   }
 
-  reply = exchange(port, "layout 9x2\ntext END\na\nb")
+  reply = exchange(port, "layout 9x2\ntext END\na\nb\nhalf a li")
   check(reply == "{pages}error the text stopped before its end mark\n", "a text that's cut short")
 }
 
