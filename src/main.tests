@@ -806,6 +806,21 @@ test "a header passes over the headings that moved past a form feed, if the page
   })
 }
 
+test "a ruled line doesn't take the section's name" with scenarios {
+  with_server(() => {
+    rule = "#-------#"
+    expect reply_for("30x7 header", [rule, "# Sales", rule, "a", "b", "c", "d"])
+      == reply_with_headers([("Sales", [rule, "# Sales", rule, "a", "b"]), ("Sales", ["c", "d"])])
+    expect reply_for("30x7 header", ["# Sales", "# -----", "a", "b", "c", "d", "e"])
+      == reply_with_headers([
+        ("Sales", ["# Sales", "# -----", "a", "b", "c"]),
+        ("Sales", ["d", "e"]),
+      ])
+    expect reply_for("30x7 header", ["# ２０２７", "a"])
+      == reply_with(7, [["２０２７                Page 1", "", "# ２０２７", "a"]])
+  })
+}
+
 type Few = Int where 0 <= it <= 9
 type Block = heading(words: Few) | paragraph(words: Few) | indented(words: Few) | blank | form_feed
 
