@@ -24,16 +24,15 @@ pub fn section_name(heading: [Glyph], mark: [Glyph], room: PageSize) -> List<Gly
 
 // Whether a heading is only a row of signs, such as #### above or below a title.
 pub fn is_banner(heading: [Glyph], mark: [Glyph]) -> Bool {
-  claim result == is_banner_row(heading, mark)
+  claim result == is_banner_row(heading)
 
   if is_word(mark) { return false }
   signs = Set.of(mark)  // Searching a long mark for each glyph would hold up every caller.
   heading.all(glyph => glyph == ' ' or signs.has(glyph))
 }
 
-pub spec fn is_banner_row(heading: [Glyph], mark: [Glyph]) -> Bool {
-  (every glyph in heading { glyph == ' ' or mark.has(glyph) })
-    and every glyph in mark { not unicode.is_letter(glyph) and not glyph.is_digit() }
+pub spec fn is_banner_row(heading: [Glyph]) -> Bool {
+  every glyph in heading { not unicode.is_letter(glyph) and not unicode.is_digit(glyph) }
 }
 
 fn is_word(mark: [Glyph]) -> Bool {

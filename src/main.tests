@@ -939,6 +939,7 @@ const vocabulary: List<Text> = [
   "overpayments",
   "cafe\u{301}",
   "日本語",
+  "２７",
   "🙂",
   "#",
   "==",

@@ -93,9 +93,7 @@ fn printed_lines(text: [u8], stages: Stages) -> List<Printed> {
 
     line = expanded(first, stages)
     is_heading = has_mark(first, stages)
-    is_banner = is_heading
-      and not has_letter_or_digit(stages.mark)
-      and line.char_list().all(each => each == ' ' or stages.mark.contains("{each}"))
+    is_banner = is_heading and not has_letter_or_digit(line)
     if is_heading and not is_banner { section = section_name(line, stages.mark) }
     pieces = if is_refilled(first, stages) {
       refilled(passage.map(each => copy expanded(each, stages).trim_end()), stages.room())
@@ -233,13 +231,13 @@ fn wrapped(text: Str, room: Int) -> List<Text> {
   [copy text[..end].trim()] + wrapped(text[end..].trim(), room)
 }
 
-fn has_letter_or_digit(mark: Str) -> Bool {
-  mark.char_list().any(each => unicode.is_letter(each) or each.is_digit())
+fn has_letter_or_digit(text: Str) -> Bool {
+  text.char_list().any(each => unicode.is_letter(each) or unicode.is_digit(each))
 }
 
 fn section_name(heading: Str, mark: Str) -> Text {
   var name = heading.char_list()
-  if not has_letter_or_digit(mark) {
+  if not mark.char_list().any(each => unicode.is_letter(each) or each.is_digit()) {
     name = heading.trim_prefix(mark).char_list()
     while name.first() is some(first) and mark.ends_with("{first}") { name.remove(0) }
   }

@@ -174,7 +174,6 @@ pub fn Paginator.add(edit self, bytes: [u8]) {
   spec request = (old @layout).request
   spec text = decoded(bytes, request.tab_stop)
   spec pieces = pieces_of(text, (old @layout).text_width, request.wraps)
-  spec mark = decoded(request.heading_mark(), 1)
   spec is_marked = is_heading_line(text, request)
   claim @layout == old @layout and @page_count() == (old self).page_count()
   claim @inputs == old @inputs + [:line(bytes)] and @printed() == (old self).printed()
@@ -198,7 +197,7 @@ pub fn Paginator.add(edit self, bytes: [u8]) {
 
   claim (@role is not :body) == is_marked
   claim (@role is :short_heading) == (is_marked and pieces.size + 2 <= @layout.rows)
-  claim @outline.is_banner == (is_marked and header.is_banner_row(text, mark))
+  claim @outline.is_banner == (is_marked and header.is_banner_row(text))
 
   claim @to_heading()
     == if is_picked(text, request) {

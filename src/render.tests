@@ -103,7 +103,7 @@ test "a line of spaces doesn't begin a section, even if the mark is an indent" {
 test "a header names the section of its page's first words, wherever the banners are" {
   set_time_limit(120s)
   (rows, columns) = each((1, 1), (1, 3), (2, 2), (3, 1), (4, 1))
-  banner = each("#=", "#= =##==#= ==# #=")  // The longer one is cut in two.
+  banner = each("#=", "#= -*#~~#─ ==# #=")  // The longer one is cut in two.
   for code in 0..4.pow(6) {
     var text = "", section = 0
     for kind in code.to_radix(4, 6).bytes {
