@@ -48,7 +48,7 @@ Lines are UTF-8, end in LF or CR LF, and have at most 65,536 bytes besides their
 | `number` | Numbers the lines that aren't blank, from 1 on each page | |
 | `header`, `header=TITLE` | Tops each page with the title, its section and its number, and then a blank line | |
 
-Each heading starts a section, unless it's a *banner row* such as `####`. That's a heading with nothing but spaces and characters of the mark, where the mark has no letter or digit. It's printed, numbered and moved as any heading is. A header names the section of the page's first line that's neither blank nor a banner row, going down each column in turn. It passes over headings that moved past a form feed or along with a picked heading, unless that leaves no such line. If the page has only banner rows, it names the section that's already in force.
+Each heading starts a section, unless it's a *banner row* such as `####` or `#-----#`. That's a heading that's printed with no letter or digit of any script. It's printed, numbered and moved as any heading is. A header names the section of the page's first line that's neither blank nor a banner row, going down each column in turn. It passes over headings that moved past a form feed or along with a picked heading, unless that leaves no such line. If the page has only banner rows, it names the section that's already in force.
 
 **`text MARK`** begins a text, which ends at a line that's exactly MARK. That needs no line ending if you then close your sending side, but any other line without one was cut short, and isn't printed. A plain **`text`** ends when you close your sending side, and its last line is printed with or without an ending. A text uses the latest layout, which has to have been agreed.
 

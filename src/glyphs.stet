@@ -43,6 +43,11 @@ pub fn spaces(count: Size) -> List<Glyph> {
   List.filled(count, ' ')
 }
 
+// In any script.
+pub fn has_letter_or_digit(text: [Glyph]) -> Bool {
+  text.any(glyph => unicode.is_letter(glyph) or unicode.is_digit(glyph))
+}
+
 // The size of the longest start of `text` that is no wider than `room`.
 pub fn fitting_size(text: [Glyph], room: Size) -> Size {
   claim result <= text.size and width(text[..result]) <= room

@@ -22,13 +22,11 @@ pub fn section_name(heading: [Glyph], mark: [Glyph], room: PageSize) -> List<Gly
   shortened(words.join([' ']), room)
 }
 
-// Whether a heading is only a row of signs, such as #### above or below a title.
-pub fn is_banner(heading: [Glyph], mark: [Glyph]) -> Bool {
+// Whether a heading is only a row of signs, such as #### or #-----# above or below a title.
+pub fn is_banner(heading: [Glyph]) -> Bool {
   claim result == is_banner_row(heading)
 
-  if is_word(mark) { return false }
-  signs = Set.of(mark)  // Searching a long mark for each glyph would hold up every caller.
-  heading.all(glyph => glyph == ' ' or signs.has(glyph))
+  not glyphs.has_letter_or_digit(heading)
 }
 
 pub spec fn is_banner_row(heading: [Glyph]) -> Bool {

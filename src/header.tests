@@ -22,12 +22,10 @@ test "a section is named without its mark, unless that's a word" {
   expect name("Part 2", "Part ") == "Part 2"
 }
 
-test "a banner row has only spaces and the mark's signs" {
-  expect is_banner(decode(each("#", "####", "#  # ", "#\t#")), decode("#"))
-  expect is_banner(decode("=-=-=- --"), decode("=-"))
-  expect not is_banner(decode(each("# Sales", "## -- ##")), decode("#"))
-  mark = each("Part", "1.", "日")
-  expect not is_banner(decode(mark), decode(mark))
+test "a banner row has no letter or digit, in any script, as it's printed" {
+  expect is_banner(decode(each("#", "####", "#  # ", "#\t#", "=-=-=- --", "## -- ##", "# ───")))
+  expect not is_banner(decode(each("# Sales", "Part", "1.", "日", "# ２０２７", "# \u{1b}")))
+  expect not is_banner(decode(['#', 0xe9]))
 }
 
 test "a section's name may begin with a character of the mark" {

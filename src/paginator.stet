@@ -230,7 +230,7 @@ pub fn Paginator.add(edit self, bytes: [u8]) {
   if is_page_start { @sheet.to_heading = count_text(@flow.held) + 1 }
   if has_mark {
     @role = if @pieces.count() + 2 <= @layout.rows { :short_heading } else { :tall_heading }
-    @outline.is_banner = header.is_banner(line, @heading_mark)
+    @outline.is_banner = header.is_banner(line)
     if not @outline.is_banner {
       @outline.section = Frozen.of(header.section_name(line, @heading_mark, @layout.request.width))
     }

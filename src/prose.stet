@@ -1,5 +1,4 @@
 // Tells the lines that `refill` may join from blank lines and table rows, and finds list items.
-import unicode
 import ./cutting { trim_end, trim_start }
 import ./glyphs { Glyph, measure }
 import ./wrapping { leading_spaces, without_trailing_spaces }
@@ -74,5 +73,5 @@ fn is_tabular(text: [Glyph]) -> Bool {
     if spaces == 3 or glyph == '|' { return true }
   }
 
-  not text.any(glyph => unicode.is_letter(glyph) or unicode.is_digit(glyph))
+  not glyphs.has_letter_or_digit(text)
 }

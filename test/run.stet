@@ -54,7 +54,7 @@ fn check_largest(port: net.Port) {
   tabs = exchange(port, "layout 500x500 tabs=16\ntext\n", "#{"\t".repeat(65_534)}x\n", 3)
   check(tabs.count("#") == 3 and tabs.count("x") == 3 and tabs.contains("\ndone "), "the most tabs")
 
-  // Each glyph of these banner rows is only found at the end of the mark.
+  // Each glyph of these banner rows has to be looked at, and their mark is long too.
   mark = "-".repeat(30_000) + "="
   banner = mark + "=".repeat(35_535) + "\n"
   started = Clock.monotonic()
