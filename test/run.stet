@@ -18,6 +18,7 @@ fn main() {
   check_endless(port)
   check_refill(port)
   check_newpage(port)
+  check_form_feeds(port)
   check_many_callers(port)
   if exec.stop(server, :term, 10s) is not :exited(0) { panic("the server didn't stop cleanly") }
 }
@@ -111,6 +112,25 @@ fn check_newpage(port: net.Port) {
   check(
     tabs.count("\n#\nx\na\n") == 3 and tabs.ends_with("done pages=3\n"),
     "the widest picked headings",
+  )
+}
+
+fn check_form_feeds(port: net.Port) {
+  feed = exchange(port, "layout 20x1\ntext\n", "Total 12.00\r\u{c}".repeat(1000), 500)
+  check(feed.ends_with("page 500000\nTotal 12.00\ndone pages=500000\n"), "a long feed with no LF")
+
+  longest = exchange(port, "layout 500x500\ntext\n", "x".repeat(65_536) + "\r\u{c}", 100)
+  check(
+    longest.count("x") == 6_553_600 and longest.ends_with("done pages=100\n"),
+    "the longest lines between form feeds",
+  )
+
+  // A whole column of headings moves past each form feed.
+  moved =
+    exchange(port, "layout 20x500 header\ntext\n", "# Ann\u{c}".repeat(496) + "# Bob\nb\u{c}", 100)
+  check(
+    moved.count("\nBob ") == 100 and moved.ends_with("done pages=100\n"),
+    "the most headings that a header passes over",
   )
 }
 
