@@ -158,9 +158,10 @@ fn send_done(
 
 // Returns none at the end mark, or if there isn't one, when the caller has stopped sending.
 fn read_text_line(edit connection: listener.Connection, end_mark: Text?) -> TextLine? {
+  spec before = (old connection).consumed
+
   // It takes nothing from the connection but that line, or the mark.
   claim if succeeds {
-    before = (old connection).consumed
     taken = connection.consumed[before.size..]
     before.is_prefix_of(connection.consumed) and match (result, end_mark) {
       (some(line), _) => input.is_sent_as(line, taken)
@@ -170,15 +171,12 @@ fn read_text_line(edit connection: listener.Connection, end_mark: Text?) -> Text
     }
   }
 
-  // A line is known to be whole by its ending, or else by the close that ends a text with no mark.
-  claim if succeeds and result is some(line) and line.ending is none {
-    end_mark is none and listener.Connection.fill_buffer failed :closed
+  // It stops short of a line ending only at a close. If there's a mark, such a line isn't printed.
+  claim if succeeds and input.has_no_ending(connection.consumed[before.size..]) {
+    listener.Connection.fill_buffer failed :closed and (result is none or end_mark is none)
   }
 
   claim if succeeds and result is some(line) { line.bytes.size <= max_line_size }
-  claim if succeeds and result is none and end_mark is none {
-    listener.Connection.fill_buffer failed :closed
-  }
 
   line = line_of(read_to_ending(edit connection))
   if line.bytes.size > max_line_size { fail listener.EndReason.too_long }
