@@ -22,7 +22,7 @@
 16. How my bytes are split up on their way makes no difference to my pages.
 
 ## Other rules that a user would notice
-- A heading is a line that begins with the mark, which is printed too. A blank line is never a heading. With no `headings`, a TEXT such as `newpage=#1` is agreed, but picks nothing.
+- A heading's mark is printed too. A blank line is never a heading. Without `headings`, `newpage=#1` is agreed but picks nothing, since such lines are body text.
 - Blank lines and spaces aren't body text. Blank lines are dropped at the top of a column, just above a form feed, at the foot of a page that `newpage` ends and at the end of the text, and spaces at the end of a line and where it's wrapped. All others are kept.
 - A paragraph is a run of lines between blank lines or headings. It may hold several of `refill`'s passages, and the rules for breaks go by its printed lines. Without `refill`, lines are never joined.
 - `refill` judges a line as it would be printed, so `<E9>` is four positions wide and has a letter. A label counts toward its line's width, and indents are compared before they're cut. A tab at the end of a line doesn't make a table row.
@@ -33,7 +33,7 @@
 - A full page is sent once two more lines have come, or a form feed, a heading that `newpage` picks or the end of the text. If only blank lines follow a heading at the foot of a column, its page waits until more text comes or the text ends.
 - With `refill`, a passage's last printed line hasn't come until no more can join it. If a passage isn't a list item, all of its first line waits in that way, since the second would set its indent.
 - A heading with no body text below it moves past a form feed or with a picked heading, since it mustn't end a column. The text can't show whether it's an empty account, a title, or a last line such as `Account balance 12.00`, so it may be on the next customer's page.
-- If the headings just above a form feed overflow a column, the columns that they've already filled may stay behind. A header doesn't pass over those. Form feeds never make an empty page, and an empty text has no pages.
+- If the headings just above a form feed overflow a column, the columns that they've already filled may stay behind, and a header doesn't pass over those. Form feeds never make an empty page, and an empty text has no pages.
 - Headings just above one that `newpage` picks move to its page as they would past a form feed, but keep the blank lines below them. They stay behind if the last of them is too tall to fit with two more lines, since rule 3 then allows it.
 - A picked heading always starts in a page's first column. If the headings that moved with it take a column to themselves, that column gets its own page, which is sent when a full one would be.
 - `newpage` picks a banner row as it does any heading.

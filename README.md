@@ -50,9 +50,9 @@ Lines are UTF-8, end in LF or CR LF, and have at most 65,536 bytes besides their
 
 Each heading starts a section, unless it's a *banner row* such as `####` or `#-----#`. That's a heading that's printed with no letter or digit of any script. It's printed, numbered and moved as any heading is. A header names the section of the page's first line that's neither blank nor a banner row, going down each column in turn. It passes over headings that moved past a form feed or along with a picked heading, unless that leaves no such line. If the page has only banner rows, it names the section that's already in force.
 
-**`text MARK`** begins a text, which ends at a line that's exactly MARK. That needs no line ending if you then close your sending side, but any other line without one was cut short, and isn't printed. A plain **`text`** ends when you close your sending side, and its last line is printed with or without an ending. A text uses the latest layout, which has to have been agreed.
+**`text MARK`** begins a text, which ends at a line that's exactly MARK. The mark needs no line ending if you then close your sending side, but any other line without one was cut short, and isn't printed. A plain **`text`** ends when you close your sending side, and its last line is printed with or without an ending. A text uses the latest layout, which has to have been agreed.
 
-In a text, a form feed ends a line too, with or without one CR just before it. It also ends the page, which is sent at once. An LF or CR LF straight after it makes no blank line. The end mark may come just after a form feed, but a mark with a form feed after it is text. Headings just above a form feed move past it, so a title page or an empty last section needs a line of body text to stay where it is.
+In a text, a form feed ends a line too, with or without one CR just before it. It also ends the page, which is sent at once, and the limit on a line starts afresh. An LF or CR LF straight after it makes no blank line. The end mark may come just after a form feed, but a mark with a form feed after it is text. Headings just above a form feed move past it, so a title page or an empty last section needs a line of body text to stay where it is.
 
 Each page comes back as the line `page N`, and then exactly HEIGHT lines. After the last comes `done pages=N`, and you can send another command. **Read while you send:** the server stops reading until you take its pages. You can take them at a printer's pace, since it gives up only after an hour with no sign of reading. It notices reading in steps of up to about 360 KB.
 
@@ -76,19 +76,20 @@ The text can't always show what's a table, a list or an address. Wide tables wit
 Headings just above a picked one move to its page, so that they aren't stranded, unless the last of them is too tall to fit with two more lines. So `# North` and a `## Late` just below it start one page, whose header names `Late` if that's picked too. **Give an empty account or an empty last section a line of body text,** or its heading will be on the next customer's page. So will a statement's last line if it begins with the mark. That page's header still names its own customer.
 
 ## What's proved
-The proofs start from your lines, once they've been read and decoded, and stop when a page is handed to the connection. So it's only tested that the server finds the end of each line and of the text, reads your characters correctly, and gets the pages to you.
+The proofs start from the bytes of a text, and stop when a page is handed to the connection. They leave out decoding, so it's only tested that the server reads your characters correctly, and gets the pages to you.
 
 *Body text* here leaves out headings, and a heading is *short* if it would fit in a fresh column with two more lines.
 
 - **Size.** A page is sent as its `page N` line and exactly the agreed number of lines, and none of those is wider than agreed.
+- **Line endings.** A line of a text runs to its first LF or form feed, however its bytes arrive. A text ends at its mark only if that's a whole line with no form feed after it, and such a line is never printed. If you give a mark, a line that has no ending isn't printed. It's only tested that the server doesn't wait for more once a line has ended.
 - **Nothing is lost.** Your characters go onto the pages once and in order, apart from spaces, line endings, form feeds, and a byte order mark that begins a line or follows a form feed. Each page is sent once. `done` comes only once all that was read has been sent, and never if an error cut the text short. It's only tested that the last pages are sent before such an error.
 - **Spaces.** A line or a passage loses spaces only at its end and where it's cut. Its indent is the exception: when it's wrapped, that's cut to under half of the width.
 - **Refilling.** Joined lines have one space between them. A passage is printed just as if it had all come at once, and no cut comes before a word that would have fitted. A narrow line, a heading, a form feed or the end of the text ends it. Headings, and lines that aren't taken for prose, are cut as they are without `refill`. Which other lines are joined, and where a list item's text starts, are only tested.
-- **Blank lines** are dropped only at the top of a column, just above a form feed, at the foot of a page that `newpage` ends and at the end of the text.
+- **Blank lines** are dropped only at the top of a column, just above a form feed, at the foot of a page that `newpage` ends and at the end of the text. A form feed makes none of its own.
 - **Position.** Each line is drawn whole, in its own row and column, with the agreed gap between columns. Nothing but line numbers is added to those rows.
 - **Numbers.** Pages are numbered 1, 2, 3 and so on, and `done` gives their count. A header ends with its page's number, if that fits on the line. A line's number is its place among the page's lines that aren't blank, down each column in turn.
 - **Headings.** A column ends on a heading only if it has no body text, and none would have fitted below its headings and blank lines. A short heading is in a column's last row only if short headings fill every row. There are two exceptions: the text may end on any heading, and a page that `newpage` ends may end on one that isn't short.
-- **Banner rows** are told from other headings as the protocol says. Neither they nor body text start or end a section. Which section a header names is only tested.
+- **Banner rows** are told from other headings as the protocol says. Neither they nor body text start or end a section. Which section a header names is only tested, and that includes passing over the headings that moved.
 - **Lone lines.** A paragraph's first or last line is stranded only at a form feed, or if every other break in that column would strand a line or a heading. A column doesn't end early if a later break would strand nothing, unless a form feed or `newpage` ends it. Nothing moves to the next column just because of blank lines after it.
 - **Page breaks.** All the body text above a form feed is sent before anything below it is placed. Only a form feed, `newpage` or the end of the text leaves a page with columns to spare, and no page is empty.
 - **Statements.** `newpage` picks every heading that begins with its TEXT, and no page has body text from both sides of one. **Headings from above it may still be on its page,** and so may a statement's last lines if they happen to begin with the mark, as `Account balance 12.00` does with `headings="Account "`. It's only tested that a picked heading is in the first column, and that `newpage` starts a page at no other line.
@@ -99,7 +100,9 @@ The proofs start from your lines, once they've been read and decoded, and stop w
 ## What's only tested
 Generated texts go through the server, and every byte of the reply is compared with a plain model that sees the whole text (src/model.tests). They have wide characters, accents, stray bytes, tabs, blank lines and form feeds, under all of the stages, and some are mostly prose and list items for `refill`. The model's breaks are also compared on every text of eight headings, body lines, blank lines and form feeds, in six layouts, and on every text of seven that may also have headings that `newpage` picks.
 
-- Reading commands, giving each text the latest layout, finding line endings and the end mark, decoding bytes and expanding tabs.
+- Reading commands, giving each text the latest layout, decoding bytes and expanding tabs.
+- That a form feed's page comes at once, and that the whole reply is the same when a text is sent a few bytes at a time.
+- That a statement's body text is never under an earlier statement's header. That's tried on every run of five headings, body lines, banner rows, blank lines and form feeds.
 - How wide each character is, which comes from Unicode's tables.
 - Which break is chosen when each would strand something, and which headings move past a form feed or with a picked heading.
 - How soon a column is finished, which is usually two lines past its last row.
