@@ -1,8 +1,5 @@
 # Notes
 
-## Open questions
-- Should any script's digits keep a heading's mark in its section's name? Only 0 to 9 do, so with `headings=２０２７`, the heading `２０２７年 売上` is named `年 売上`. A bare `２０２７` isn't a banner row, so there it starts a section with no name.
-
 ## Rules that must always hold
 1. Every page has exactly the number of lines that I agreed to.
 2. No line is wider than I agreed to.
@@ -41,6 +38,6 @@
 - Width is counted in print positions: two for a wide character, and none for a combining mark. An emoji that's made of several characters counts as their sum, so it may come out narrower, and a cut may fall inside it.
 - What can't be printed is spelled out, as `<E9>` for a byte that isn't UTF-8, or `<U+001B>` for a control character, a mark of text direction or any combining mark after the eighth in a row. A byte order mark that begins a line or follows a form feed is dropped.
 - A column's text is at least two positions wide. A word that's wider than the room after its indent is cut. A wrapped line's indent is cut to under half of the width, and so are both of a passage's, even if it then fits on one line. Without `wrap`, spaces that fill a column's whole width make a blank line.
-- A header keeps 14 positions for the page number, and a title that doesn't fit beside those is a conflict. The section's name is shortened with `...`, and so is the title after page 9,999,999. The name leaves out the heading's mark and any repeats of its last character, unless the mark has a letter, or a digit from 0 to 9.
+- A header keeps 14 positions for the page number, and a title that doesn't fit beside those is a conflict. The section's name is shortened with `...`, and so is the title after page 9,999,999. The name leaves out the heading's mark and any repeats of its last character, unless the mark has a letter, or a digit from 0 to 9. No other digit keeps it, so with `headings=２０２７`, the heading `２０２７年 売上` is named `年 売上`, and a bare `２０２７` starts a section with no name.
 - A caller that shows no sign of reading for an hour is reset. That holds for the last pages too, even after it has closed its sending side or been sent an error. Until then it keeps its place in the server. There's no such wait after a shutdown, a panic or `error the server is full`.
 - A caller may be silent for a minute between commands, and for an hour inside a text. The minute starts once the caller's system has received all of the replies. The server can't see what's unread there, so a slow caller may find the timeout's error after `done`. On a timeout or a shutdown, a line that has only partly arrived isn't printed, even in a plain `text`.
