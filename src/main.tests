@@ -821,6 +821,84 @@ test "a ruled line doesn't take the section's name" with scenarios {
   })
 }
 
+test "only a letter, or a digit from 0 to 9, keeps a mark in its section's name" with scenarios {
+  with_server(() => {
+    expect reply_for("30x4 header headings=2027", ["2027年 売上", "a"])
+      == reply_with(4, [["2027年 売上             Page 1", "", "2027年 売上", "a"]])
+    expect reply_for("30x4 header headings=２０２７", ["２０２７年 売上", "a"])
+      == reply_with(4, [["年 売上                 Page 1", "", "２０２７年 売上", "a"]])
+    expect reply_for("30x4 header headings=２０２７", ["２０２７", "a"])
+      == reply_with(4, [["                        Page 1", "", "２０２７", "a"]])
+  })
+}
+
+test "a statement whose heading has only signs keeps the earlier header" with scenarios {
+  with_server(() => {
+    expect reply_for("30x6 header newpage", ["# Ann", "a", "# ★", "b"]) == reply_with(6, [
+      ["Ann                     Page 1", "", "# Ann", "a"],
+      ["Ann                     Page 2", "", "# ★", "b"],
+    ])
+  })
+}
+
+test "a banner row that closes a statement moves to the next page" with scenarios {
+  with_server(() => {
+    text = ["####", "# Ann", "####", "a", "####", "####", "# Bob", "####", "b", "####"]
+    expect reply_for("30x8 header newpage", text) == reply_with(8, [
+      ["Ann                     Page 1", "", "####", "# Ann", "####", "a"],
+      ["Bob                     Page 2", "", "####", "####", "# Bob", "####", "b"],
+      ["Bob                     Page 3", "", "####"],
+    ])
+  })
+}
+
+test "a stray CR or Ctrl-Z before a heading hides it" with scenarios {
+  with_server(() => {
+    (stray, shown) = each(("\r", "<U+000D>"), ("\u{1a}", "<U+001A>"))
+    expect reply_for("30x6 header newpage", ["# Ann", "Paper 12.00", "{stray}# Bob", "Ink 9.50"])
+      == reply_with(6, [
+        ["Ann                     Page 1", "", "# Ann", "Paper 12.00", "{shown}# Bob", "Ink 9.50"],
+      ])
+  })
+}
+
+test "a long row with only two spaces between its columns is joined to the next" with scenarios {
+  with_server(() => {
+    (item, total) = ("2027-01-04 Ink, blue, two bottles at 4.75", "Total 101.50")
+    expect reply_for("60x3 wrap refill", ["{item}  9.50", total])
+      == reply_with(3, [["{item}  9.50 {total}"]])
+    expect reply_for("60x3 wrap refill", ["{item}   9.50", total])
+      == reply_with(3, [["{item}   9.50", total]])
+  })
+}
+
+test "an end mark may have spaces inside it, but those around it are left out" with scenarios {
+  with_server(() => {
+    _ = send("a", "layout 20x3\n")
+    expect send("a", "text  THE END \nEND\nTHE END \nTHE END\n")
+      == reply_with(3, [["END", "THE END"]])
+  })
+}
+
+test "a CR just before a close isn't a line ending" with scenarios {
+  with_server(() => {
+    expect send_and_close("layout 20x3\ntext\na\r")
+      == "ok width=20 rows=3\n" + reply_with(3, [["a<U+000D>"]])
+    expect send_and_close("layout 20x3\ntext END\na\nEND\r")
+      == "ok width=20 rows=3\npage 1\na\n\n\nerror the text stopped before its end mark\n"
+  })
+}
+
+test "a command needs a line ending, and has the same limit as any line" with scenarios {
+  with_server(() => {
+    command = "layout 20x3"
+    expect send_and_close(command) == ""
+    expect send_and_close("{command.pad_end(65_536)}\n") == "ok width=20 rows=3\n"
+    expect send_and_close("{command.pad_end(65_537)}\n")
+      == "error a line is longer than 65536 bytes\n"
+  })
+}
+
 type Few = Int where 0 <= it <= 9
 type Block = heading(words: Few) | paragraph(words: Few) | indented(words: Few) | blank | form_feed
 
