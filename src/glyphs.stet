@@ -62,6 +62,18 @@ pub fn fitting_size(text: [Glyph], room: Size) -> Size {
   text.size
 }
 
+// Cuts text that's wider than `room`, and ends it with dots. If only those would fit, it's left
+// out.
+pub fn shortened(text: [Glyph], room: Size) -> List<Glyph> {
+  claim width(result) <= room
+  claim if width(text) <= room { result == text }
+
+  if fitting_size(text, room) == text.size { return copy text }
+  dots: List<Glyph> = ['.', '.', '.']
+  if room <= dots.size { return [] }
+  text[..fitting_size(text, room - dots.size)] + dots
+}
+
 // Reads UTF-8, and replaces each tab with spaces up to the next multiple of `tab_stop`.
 pub fn decode(bytes: [u8], tab_stop: TabStop = 1) -> List<Glyph> {
   var text = List<Glyph>(), is_first = true, last_stop = 0

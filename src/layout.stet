@@ -31,8 +31,6 @@ pub data Request {
   new_page: Text? = none,    // A heading that begins with this starts a page.
 }
 
-pub fn Request.heading_mark(self) -> Str { @given_mark else "#" }
-
 // Why a request was refused, in words for the caller.
 pub data Conflict { reason: Text }
 

@@ -92,7 +92,7 @@ fn printed_lines(text: [u8], stages: Stages) -> List<Printed> {
     }
 
     line = expanded(first, stages)
-    is_heading = has_mark(first, stages)
+    is_heading = is_heading_line(first, stages)
     is_banner = is_heading and not has_letter_or_digit(line)
     if is_heading and not is_banner { section = section_name(line, stages.mark) }
     pieces = if is_refilled(first, stages) {
@@ -144,7 +144,7 @@ fn joins(line: Str, passage: [Text], stages: Stages) -> Bool {
       or indent_of(expanded(line, stages)) == indent_of(expanded(passage[1], stages)))
 }
 
-fn has_mark(line: Str, stages: Stages) -> Bool {
+fn is_heading_line(line: Str, stages: Stages) -> Bool {
   not stages.mark.is_empty()
     and expanded(line, stages).starts_with(stages.mark)
     and not line.is_blank()
@@ -155,7 +155,7 @@ fn is_refilled(line: Str, stages: Stages) -> Bool {
   text = item_text(line) else line.trim()
   is_table_row =
     ["\t", "|", "   "].any(sign => text.contains(sign)) or not has_letter_or_digit(text)
-  stages.refill is not none and not has_mark(line, stages) and not is_table_row
+  stages.refill is not none and not is_heading_line(line, stages) and not is_table_row
 }
 
 // What follows a list item's label.

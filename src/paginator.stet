@@ -3,9 +3,9 @@ import ./cutting { pieces_of }
 import ./filling { are_next_columns, from_top, is_next_column, is_nothing_due, left_after, to_foot }
 import ./flow { Column, Ending, Flow }
 import ./glyphs { Glyph, decoded, ink }
-import ./header
+import ./headings { Marks, is_banner_row, is_heading_line, is_picked }
 import ./input { Input, ink_of_inputs }
-import ./layout { Layout, Request }
+import ./layout { Layout }
 import ./lines {
   Line, Outline, Role, all_fit, count_text, ink_of_lines, line_of, lines_of, text_count,
 }
@@ -40,8 +40,7 @@ spec fn ink_of_page(page: Page?) -> [Glyph] { ink_of_columns(page?.columns else 
 // After each call of `add` or `end`, call `next_page` until it returns none.
 pub type Paginator {
   pub readonly layout: Layout,
-  heading_mark: List<Glyph>,
-  page_mark: List<Glyph>,  // what the headings that `newpage` picks begin with
+  marks: Marks,
   pub readonly passage: Passage,
   ended: Pieces,  // what's left of a passage that has just ended, which goes before `pieces`
   ended_outline: Outline = Outline {},
@@ -53,8 +52,7 @@ pub type Paginator {
   pub readonly ending: Ending? = none,
   pub readonly inputs: ProofOnly<List<Input>> = proof_only([]),  // all that it has been given
 }
-  claim @heading_mark == decoded(@layout.request.heading_mark(), 1)
-  claim @page_mark == decoded(@layout.request.new_page else "", 1)
+  claim @marks.request == @layout.request
   claim @pieces.room == @ended.room == @passage.room == @layout.text_width
   claim @flow.room == @layout.text_width and @flow.rows == @layout.rows
   claim if @ending is not none { @pieces.is_done }
@@ -133,8 +131,7 @@ pub fn Paginator.new(layout: Layout) -> Paginator {
 
   Paginator {
     layout,
-    heading_mark: glyphs.decode(layout.request.heading_mark()),
-    page_mark: glyphs.decode(layout.request.new_page else ""),
+    marks: Marks(layout.request),
     passage: Passage(layout.text_width),
     ended: wrapping.empty(layout.text_width),
     pieces: wrapping.empty(layout.text_width),
@@ -147,19 +144,8 @@ pub fn Paginator.starts_page(self, bytes: [u8]) -> Bool {
   claim result == is_picked(decoded(bytes, @layout.request.tab_stop), @layout.request)
 
   // Without the stage, this saves decoding each line twice.
-  @layout.request.new_page is not none and @picks(glyphs.decode(bytes, @layout.request.tab_stop))
-}
-
-fn Paginator.picks(self, line: [Glyph]) -> Bool {
-  claim result == is_picked(line, @layout.request)
-
-  @layout.request.new_page is not none and @is_heading(line) and line.starts_with(@page_mark)
-}
-
-pub spec fn is_picked(line: [Glyph], request: Request) -> Bool {
-  request.new_page is some(start)
-    and is_heading_line(line, request)
-    and decoded(start, 1).is_prefix_of(line)
+  @layout.request.new_page is not none
+    and @marks.judge(glyphs.decode(bytes, @layout.request.tab_stop))?.is_picked == true
 }
 
 // Adds a line of the caller's text.
@@ -174,7 +160,7 @@ pub fn Paginator.add(edit self, bytes: [u8]) {
   spec request = (old @layout).request
   spec text = decoded(bytes, request.tab_stop)
   spec pieces = pieces_of(text, (old @layout).text_width, request.wraps)
-  spec is_marked = is_heading_line(text, request)
+  spec is_heading = is_heading_line(text, request)
   claim @layout == old @layout and @page_count() == (old self).page_count()
   claim @inputs == old @inputs + [:line(bytes)] and @printed() == (old self).printed()
   claim @pending() == (old self).pending() + ink(text)
@@ -186,7 +172,7 @@ pub fn Paginator.add(edit self, bytes: [u8]) {
   // Only prose is refilled. Any other line ends the passage above, and is cut as it is without
   // refill.
   claim if request.refill is some(min_width)
-      and not is_marked
+      and not is_heading
       and prose.of(bytes, text) is some(words) {
     refills(old @passage, @passage, words, min_width, @ended.remaining(), @pieces.remaining())
   } else {
@@ -195,9 +181,9 @@ pub fn Paginator.add(edit self, bytes: [u8]) {
       and @pieces.remaining() == pieces
   }
 
-  claim (@role is not :body) == is_marked
-  claim (@role is :short_heading) == (is_marked and pieces.size + 2 <= @layout.rows)
-  claim @outline.is_banner == (is_marked and header.is_banner_row(text))
+  claim (@role is not :body) == is_heading
+  claim (@role is :short_heading) == (is_heading and pieces.size + 2 <= @layout.rows)
+  claim @outline.is_banner == (is_heading and is_banner_row(text))
 
   claim @to_heading()
     == if is_picked(text, request) {
@@ -207,14 +193,13 @@ pub fn Paginator.add(edit self, bytes: [u8]) {
     }
 
   // Neither body text nor a banner row changes the section.
-  claim if not is_marked or @outline.is_banner { @outline.section == old @outline.section }
+  claim if not is_heading or @outline.is_banner { @outline.section == old @outline.section }
 
   line = glyphs.decode(bytes, @layout.request.tab_stop)
-  is_page_start = @picks(line)
+  heading = @marks.judge(line)
   room = @layout.text_width
-  has_mark = @is_heading(line)
   if @layout.request.refill is some(min_width)
-      and not has_mark
+      and heading is none
       and prose.of(bytes, line) is some(words) {
     if not @passage.takes(words) { @end_passage() }
     @pieces = @passage.add(words, min_width)
@@ -227,13 +212,11 @@ pub fn Paginator.add(edit self, bytes: [u8]) {
     }
   }
 
-  if is_page_start { @sheet.to_heading = count_text(@flow.held) + 1 }
-  if has_mark {
+  if heading is some(found) {
+    if found.is_picked { @sheet.to_heading = count_text(@flow.held) + 1 }
     @role = if @pieces.count() + 2 <= @layout.rows { :short_heading } else { :tall_heading }
-    @outline.is_banner = header.is_banner(line)
-    if not @outline.is_banner {
-      @outline.section = Frozen.of(header.section_name(line, @heading_mark, @layout.request.width))
-    }
+    @outline.is_banner = found.section is none
+    if found.section is some(name) { @outline.section = Frozen.of(name) }
   } else {
     @role = :body
     @outline.is_banner = false
@@ -266,26 +249,6 @@ fn Paginator.end_passage(edit self) {
   proof filling.from_top_joins(@flow.waiting(), added)
   @sheet.lines = proof_only(@sheet.lines + added)
   prove @uncut() == added
-}
-
-// A blank line is never a heading, even if the mark is an indent. Nor is a numbered item such as
-// "#1041 Toner", unless the caller chose the mark.
-fn Paginator.is_heading(self, line: [Glyph]) -> Bool {
-  claim result == is_heading_line(line, @layout.request)
-
-  if @layout.request.given_mark is none and line is ['#', '0'..='9', ..] { return false }
-  not @heading_mark.is_empty()
-    and line.starts_with(@heading_mark)
-    and line.any(glyph => glyph != ' ')
-}
-
-pub spec fn is_heading_line(line: [Glyph], request: Request) -> Bool {
-  mark = decoded(request.heading_mark(), 1)
-  is_item = line.size >= 2 and line[0] == '#' and line[1].is_digit()
-  mark.size > 0
-    and mark.is_prefix_of(line)
-    and ink(line).size > 0
-    and (request.given_mark is not none or not is_item)
 }
 
 // Ends the page, the statement or the text, so that what's held becomes pages.

@@ -34,7 +34,7 @@ fn shown(pages: [List<Text>]) -> Text {
 }
 
 fn layout_of(rows: Int, columns: Int, new_page: Text? = none) -> Layout {
-  layout.agree(Request { width: 20, height: rows, columns, given_mark: "H", new_page })
+  layout.agree(layout.Request { width: 20, height: rows, columns, given_mark: "H", new_page })
 }
 
 test "headings above a form feed move, apart from columns that they've filled" {

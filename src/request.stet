@@ -1,4 +1,5 @@
 // Reads the arguments of the `layout` command: a page size, and then stages in any order.
+import ./headings
 import ./layout { Conflict, PageSize, Request, max_page_size, max_tab_stop }
 
 type Stage = tabs | wrap | number | columns | gap | header | headings | refill | newpage
@@ -26,11 +27,9 @@ pub fn parse(arguments: Str) -> Request fails Conflict {
   if seen.has(:gap) and not seen.has(:columns) { fail Conflict { reason: "gap needs columns" } }
   if seen.has(:refill) and not seen.has(:wrap) { fail Conflict { reason: "refill needs wrap" } }
   if request.new_page is some(start) {
-    if request.heading_mark().is_empty() {
-      fail Conflict { reason: "newpage needs a heading mark" }
-    }
-
-    if not start.is_empty() and not start.starts_with(request.heading_mark()) {
+    mark = headings.mark_of(request)
+    if mark.is_empty() { fail Conflict { reason: "newpage needs a heading mark" } }
+    if not start.is_empty() and not start.starts_with(mark) {
       fail Conflict { reason: "newpage must begin with the heading mark" }
     }
   }

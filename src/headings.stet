@@ -1,0 +1,103 @@
+// What a heading is: which lines are headings, which of those `newpage` picks, and what the section
+// that each starts is called.
+import unicode
+import ./glyphs { Glyph, decoded, ink }
+import ./layout { PageSize, Request }
+
+pub data Heading {
+  is_picked: Bool,        // `newpage` starts a page at it.
+  section: List<Glyph>?,  // the name of the one that it starts. A banner row starts none.
+}
+
+// What a request's headings begin with.
+pub fn mark_of(request: Request) -> Str { request.given_mark else "#" }
+
+// A request's marks, decoded once so that each line of a text can be compared with them.
+pub type Marks {
+  pub readonly request: Request,
+  heading: List<Glyph>,
+  new_page: List<Glyph>,  // what the headings that `newpage` picks begin with
+}
+  claim @heading == decoded(mark_of(@request), 1)
+  claim @new_page == decoded(@request.new_page else "", 1)
+
+pub fn Marks.new(request: Request) -> Marks {
+  claim result.request == request
+
+  Marks {
+    request,
+    heading: glyphs.decode(mark_of(request)),
+    new_page: glyphs.decode(request.new_page else ""),
+  }
+}
+
+// Returns none if `line` is body text or blank.
+pub fn Marks.judge(self, line: [Glyph]) -> Heading? {
+  claim (result is not none) == is_heading_line(line, @request)
+  claim if result is some(heading) {
+    heading.is_picked == is_picked(line, @request)
+      and (heading.section is none) == is_banner_row(line)
+  }
+
+  if not @is_heading(line) { return none }
+  Heading {
+    is_picked: @request.new_page is not none and line.starts_with(@new_page),
+    section: if is_banner(line) { none } else { section_name(line, @heading, @request.width) },
+  }
+}
+
+// A blank line is never a heading, even if the mark is an indent. Nor is a numbered item such as
+// "#1041 Toner", unless the caller chose the mark.
+fn Marks.is_heading(self, line: [Glyph]) -> Bool {
+  claim result == is_heading_line(line, @request)
+
+  if @request.given_mark is none and line is ['#', '0'..='9', ..] { return false }
+  not @heading.is_empty() and line.starts_with(@heading) and line.any(glyph => glyph != ' ')
+}
+
+// Whether a heading is only a row of signs, such as #### or #-----# above or below a title.
+fn is_banner(heading: [Glyph]) -> Bool {
+  claim result == is_banner_row(heading)
+
+  not glyphs.has_letter_or_digit(heading)
+}
+
+// What the header calls the section that `heading` begins. A mark such as # is left out, even if
+// it's drawn out to ###, but one such as "Chapter" is part of the name.
+fn section_name(heading: [Glyph], mark: [Glyph], room: PageSize) -> List<Glyph> {
+  proved require not mark.is_empty() and mark.is_prefix_of(heading)
+
+  var start = 0
+  if not is_word(mark) {
+    start = mark.size
+    while heading.get(start) == mark.last() { start += 1 }
+  }
+
+  words = heading[start..].split_where(glyph => glyph == ' ').filter(word => not word.is_empty())
+  glyphs.shortened(words.join([' ']), room)
+}
+
+fn is_word(mark: [Glyph]) -> Bool {
+  mark.any(glyph => unicode.is_letter(glyph) or glyph.is_digit())
+}
+
+// The rest are the terms in which claims say what a heading is.
+
+pub spec fn is_heading_line(line: [Glyph], request: Request) -> Bool {
+  mark = decoded(mark_of(request), 1)
+  is_item = line.size >= 2 and line[0] == '#' and line[1].is_digit()
+  mark.size > 0
+    and mark.is_prefix_of(line)
+    and ink(line).size > 0
+    and (request.given_mark is not none or not is_item)
+}
+
+pub spec fn is_picked(line: [Glyph], request: Request) -> Bool {
+  request.new_page is some(start)
+    and is_heading_line(line, request)
+    and decoded(start, 1).is_prefix_of(line)
+}
+
+pub spec fn is_banner_row(heading: [Glyph]) -> Bool {
+  every glyph in heading { not unicode.is_letter(glyph) and not unicode.is_digit(glyph) }
+}
