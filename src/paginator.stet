@@ -6,11 +6,10 @@ import ./glyphs { Glyph, decoded, ink }
 import ./headings { Marks, is_banner_row, is_heading_line, is_picked }
 import ./input { Input, ink_of_inputs }
 import ./layout { Layout }
-import ./lines {
-  Line, Outline, Role, all_fit, count_text, ink_of_lines, line_of, lines_of, text_count,
-}
+import ./lines { Line, all_fit, count_text, ink_of_lines, lines_of, text_count }
 import ./prose
 import ./refilling { Passage, ends, refills }
+import ./runs { Run }
 import ./wrapping { Pieces }
 
 pub data Page {
@@ -42,20 +41,18 @@ pub type Paginator {
   pub readonly layout: Layout,
   marks: Marks,
   pub readonly passage: Passage,
-  ended: Pieces,  // what's left of a passage that has just ended, which goes before `pieces`
-  ended_outline: Outline = Outline {},
-  pieces: Pieces,  // what's left of the latest line
-  pub readonly role: Role = :body,
-  pub readonly outline: Outline = Outline {},
+  ended: Run,  // a passage that has just ended, which goes before `latest`
+  // the caller's latest line. Its outline has the section that's in force.
+  pub readonly latest: Run,
   flow: Flow,
   sheet: Sheet = Sheet {},
   pub readonly ending: Ending? = none,
   pub readonly inputs: ProofOnly<List<Input>> = proof_only([]),  // all that it has been given
 }
   claim @marks.request == @layout.request
-  claim @pieces.room == @ended.room == @passage.room == @layout.text_width
+  claim @latest.pieces.room == @ended.pieces.room == @passage.room == @layout.text_width
   claim @flow.room == @layout.text_width and @flow.rows == @layout.rows
-  claim if @ending is not none { @pieces.is_done }
+  claim if @ending is not none { @latest.pieces.is_done }
   claim if @ending is not none or @layout.request.refill is none { not @passage.is_open() }
   // A page is handed over as soon as its last column is finished.
   claim @sheet.columns.size < @layout.request.columns and columns_fit(@sheet.columns, @layout)
@@ -90,8 +87,8 @@ pub spec fn Paginator.printed(self) -> [Glyph] { @sheet.earlier_ink }
 pub spec fn Paginator.pending(self) -> [Glyph] {
   ink_of_columns(@sheet.columns)
     + ink_of_lines(@flow.held)
-    + @ended.pending()
-    + @pieces.pending()
+    + @ended.pieces.pending()
+    + @latest.pieces.pending()
     + @passage.pending()
 }
 
@@ -100,17 +97,12 @@ pub spec fn Paginator.pending(self) -> [Glyph] {
 pub spec fn Paginator.pending_lines(self) -> [Line] { @sheet.lines }
 
 // The lines that are still to come from the caller's latest line, and any passage that it ended.
-spec fn Paginator.uncut(self) -> [Line] {
-  @ended_lines() + lines_of(@pieces.remaining(), @role, @outline)
-}
+spec fn Paginator.uncut(self) -> [Line] { @ended.lines() + @latest.lines() }
 
-spec fn Paginator.ended_lines(self) -> [Line] {
-  lines_of(@ended.remaining(), :body, @ended_outline)
-}
+// Neither run has a line left for the flow.
+fn Paginator.is_all_cut(self) -> Bool { @ended.pieces.is_done and @latest.pieces.is_done }
 
-pub spec fn Paginator.needs_text(self) -> Bool {
-  @ended.is_done and @pieces.is_done and @ending is none
-}
+pub spec fn Paginator.needs_text(self) -> Bool { @is_all_cut() and @ending is none }
 
 // All of the body text so far is on pages that have been handed over, and so is every finished
 // column.
@@ -133,8 +125,8 @@ pub fn Paginator.new(layout: Layout) -> Paginator {
     layout,
     marks: Marks(layout.request),
     passage: Passage(layout.text_width),
-    ended: wrapping.empty(layout.text_width),
-    pieces: wrapping.empty(layout.text_width),
+    ended: Run { pieces: wrapping.empty(layout.text_width) },
+    latest: Run { pieces: wrapping.empty(layout.text_width) },
     flow: Flow(layout.text_width, layout.rows),
   }
 }
@@ -166,24 +158,31 @@ pub fn Paginator.add(edit self, bytes: [u8]) {
   claim @pending() == (old self).pending() + ink(text)
   claim @pending_lines()
     == (old self).pending_lines()
-      + lines_of(@ended.remaining(), :body, old @outline)
-      + lines_of(@pieces.remaining(), @role, @outline)
+      + lines_of(@ended.pieces.remaining(), :body, old @latest.outline)
+      + @latest.lines()
 
   // Only prose is refilled. Any other line ends the passage above, and is cut as it is without
   // refill.
   claim if request.refill is some(min_width)
       and not is_heading
       and prose.of(bytes, text) is some(words) {
-    refills(old @passage, @passage, words, min_width, @ended.remaining(), @pieces.remaining())
+    refills(
+      old @passage,
+      @passage,
+      words,
+      min_width,
+      @ended.pieces.remaining(),
+      @latest.pieces.remaining(),
+    )
   } else {
-    ends(old @passage, @ended.remaining())
+    ends(old @passage, @ended.pieces.remaining())
       and not @passage.is_open()
-      and @pieces.remaining() == pieces
+      and @latest.pieces.remaining() == pieces
   }
 
-  claim (@role is not :body) == is_heading
-  claim (@role is :short_heading) == (is_heading and pieces.size + 2 <= @layout.rows)
-  claim @outline.is_banner == (is_heading and is_banner_row(text))
+  claim (@latest.role is not :body) == is_heading
+  claim (@latest.role is :short_heading) == (is_heading and pieces.size + 2 <= @layout.rows)
+  claim @latest.outline.is_banner == (is_heading and is_banner_row(text))
 
   claim @to_heading()
     == if is_picked(text, request) {
@@ -193,38 +192,26 @@ pub fn Paginator.add(edit self, bytes: [u8]) {
     }
 
   // Neither body text nor a banner row changes the section.
-  claim if not is_heading or @outline.is_banner { @outline.section == old @outline.section }
+  claim if not is_heading or @latest.outline.is_banner {
+    @latest.outline.section == old @latest.outline.section
+  }
 
   line = glyphs.decode(bytes, @layout.request.tab_stop)
-  heading = @marks.judge(line)
-  room = @layout.text_width
-  if @layout.request.refill is some(min_width)
-      and heading is none
-      and prose.of(bytes, line) is some(words) {
+  if take @marks.judge(line) is some(heading) {
+    @end_passage()
+    @latest.start_heading(cut(line, @layout), heading.section, @layout.rows)
+    if heading.is_picked { @sheet.to_heading = count_text(@flow.held) + 1 }
+  } else if @layout.request.refill is some(min_width) and prose.of(bytes, line) is some(words) {
     if not @passage.takes(words) { @end_passage() }
-    @pieces = @passage.add(words, min_width)
+    @latest.start_body(@passage.add(words, min_width))
   } else {
     @end_passage()
-    @pieces = if @layout.request.wraps {
-      wrapping.wrap(line, room)
-    } else {
-      wrapping.fold(line, room)
-    }
+    @latest.start_body(cut(line, @layout))
   }
 
-  if heading is some(found) {
-    if found.is_picked { @sheet.to_heading = count_text(@flow.held) + 1 }
-    @role = if @pieces.count() + 2 <= @layout.rows { :short_heading } else { :tall_heading }
-    @outline.is_banner = found.section is none
-    if found.section is some(name) { @outline.section = Frozen.of(name) }
-  } else {
-    @role = :body
-    @outline.is_banner = false
-  }
-
-  spec added = lines_of(@pieces.remaining(), @role, @outline)
+  spec added = @latest.lines()
   proof filling.columns_stay_next(@sheet.columns, @sheet.lines, @layout.rows, added, none)
-  proof filling.from_top_joins(@flow.waiting() + @ended_lines(), added)
+  proof filling.from_top_joins(@flow.waiting() + @ended.lines(), added)
   @sheet.lines = proof_only(@sheet.lines + added)
   @inputs = proof_only(@inputs + [:line(bytes)])
   prove @pending() == (old self).pending() + ink(text)
@@ -232,19 +219,24 @@ pub fn Paginator.add(edit self, bytes: [u8]) {
     == ink_of_inputs(old @inputs, request.tab_stop) + ink(text)
 }
 
+// Cuts a line that isn't refilled.
+fn cut(line: [Glyph], layout: Layout) -> Pieces {
+  room = layout.text_width
+  if layout.request.wraps { wrapping.wrap(line, room) } else { wrapping.fold(line, room) }
+}
+
 fn Paginator.end_passage(edit self) {
   proved require @needs_text()
-  claim ends(old @passage, @ended.remaining()) and not @passage.is_open()
-  claim @ended_lines() == lines_of(@ended.remaining(), :body, @outline)
-  claim @pending_lines() == (old self).pending_lines() + @ended_lines()
+  claim ends(old @passage, @ended.pieces.remaining()) and not @passage.is_open()
+  claim @ended.lines() == lines_of(@ended.pieces.remaining(), :body, @latest.outline)
+  claim @pending_lines() == (old self).pending_lines() + @ended.lines()
   claim @pending() == (old self).pending() and @printed() == (old self).printed()
   claim @page_count() == (old self).page_count() and @to_heading() == (old self).to_heading()
 
   if not @passage.is_open() { return }
   prove @uncut().is_empty() and @sheet.left() == from_top(@flow.waiting())
-  @ended = @passage.end()
-  @ended_outline = @outline
-  spec added = lines_of(@ended.remaining(), :body, @outline)
+  @ended = Run { pieces: @passage.end(), outline: @latest.outline }
+  spec added = @ended.lines()
   proof filling.columns_stay_next(@sheet.columns, @sheet.lines, @layout.rows, added, none)
   proof filling.from_top_joins(@flow.waiting(), added)
   @sheet.lines = proof_only(@sheet.lines + added)
@@ -257,8 +249,8 @@ pub fn Paginator.end(edit self, ending: Ending) {
   claim @layout == old @layout and @pending() == (old self).pending() and @ending == ending
   claim @page_count() == (old self).page_count() and @to_heading() == (old self).to_heading()
   claim @pending_lines()
-    == (old self).pending_lines() + lines_of(@ended.remaining(), :body, old @outline)
-  claim ends(old @passage, @ended.remaining()) and not @passage.is_open()
+    == (old self).pending_lines() + lines_of(@ended.pieces.remaining(), :body, old @latest.outline)
+  claim ends(old @passage, @ended.pieces.remaining()) and not @passage.is_open()
   claim @inputs == old @inputs + input.of_ending(ending) and @printed() == (old self).printed()
 
   @end_passage()
@@ -269,7 +261,9 @@ pub fn Paginator.end(edit self, ending: Ending) {
 
 // Returns the next finished page, or none if that takes more text.
 pub fn Paginator.next_page(edit self) -> Page? {
-  claim @layout == old @layout and @passage == old @passage and @outline == old @outline
+  claim @layout == old @layout
+    and @passage == old @passage
+    and @latest.outline == old @latest.outline
   claim if result is some(page) { page_fits(page, @layout) } else { @needs_text() }
   claim ink_of_page(result) + @pending() == (old self).pending()
   claim @inputs == old @inputs and @printed() == (old self).printed() + ink_of_page(result)
@@ -333,8 +327,7 @@ fn Paginator.fill_page(edit self) -> Page? {
   claim if result is some(page) {
     page_fits(page, @layout) and is_next_page(result, old self, self)
   } else {
-    @ended.is_done
-      and @pieces.is_done
+    @is_all_cut()
       and @pending_lines() == (old self).pending_lines()
       and @page_count() == (old self).page_count()
       and @to_heading() == count_down((old self).to_heading(), @sheet.columns)
@@ -347,15 +340,14 @@ fn Paginator.fill_page(edit self) -> Page? {
     invariant @printed() == (old self).printed()
     invariant @sheet.lines == old @sheet.lines and @page_count() == (old self).page_count()
     invariant @to_heading() == count_down((old self).to_heading(), @sheet.columns)
-    decreases (@ended.most_left() + @pieces.most_left(), @flow.blanks)
+    decreases (@ended.pieces.most_left() + @latest.pieces.most_left(), @flow.blanks)
 
-    if @ended.is_done and @pieces.is_done { return none }
+    if @is_all_cut() { return none }
     proof filling.starts_with_text(@sheet.columns, @sheet.lines)
-    finished = if @ended.is_done {
-      next_column(edit @flow, edit @pieces, @role, @outline, proof_only([]))
+    finished = if @ended.pieces.is_done {
+      @latest.next_column(edit @flow, proof_only([]))
     } else {
-      spec below = lines_of(@pieces.remaining(), @role, @outline)
-      next_column(edit @flow, edit @ended, :body, @ended_outline, proof_only(below))
+      @ended.next_column(edit @flow, proof_only(@latest.lines()))
     }
 
     column = finished else continue
@@ -363,8 +355,8 @@ fn Paginator.fill_page(edit self) -> Page? {
     prove ink_of_columns(@sheet.columns)
         + ink_of_lines(column)
         + ink_of_lines(@flow.held)
-        + @ended.pending()
-        + @pieces.pending()
+        + @ended.pieces.pending()
+        + @latest.pieces.pending()
         + @passage.pending()
       == (old self).pending()
     proof filling.stays_next(column, @sheet.left(), @layout.rows, [], @ending)
@@ -372,46 +364,8 @@ fn Paginator.fill_page(edit self) -> Page? {
   }
 }
 
-// Moves one line into the flow, and returns the column that it completes, if any. `below` are
-// the lines that follow these pieces.
-fn next_column(
-  edit flow: Flow,
-  edit pieces: Pieces,
-  role: Role,
-  outline: Outline,
-  below: ProofOnly<List<Line>>,
-) -> Column? {
-  proved require not pieces.is_done and pieces.room == flow.room
-  spec lines =
-    from_top((old flow).waiting() + lines_of((old pieces).remaining(), role, outline) + below)
-  claim flow.room == old flow.room and flow.rows == old flow.rows and pieces.room == old pieces.room
-  claim if result is some(column) {
-    is_next_column(column, lines, flow.rows, none) and all_fit(column, flow.room)
-  }
-
-  claim from_top(flow.waiting() + lines_of(pieces.remaining(), role, outline) + below)
-    == from_top(lines[(result else []).size..])
-  claim ink_of_lines(result else []) + ink_of_lines(flow.held) + pieces.pending()
-    == ink_of_lines(old flow.held) + (old pieces).pending()
-  claim pieces.most_left() < (old pieces).most_left()
-    or (pieces == old pieces and flow.blanks < old flow.blanks)
-
-  spec uncut = lines_of(pieces.remaining(), role, outline) + below
-  if flow.blanks > 0 and pieces.has_text() { return flow.release_blank(proof_only(uncut)) }
-
-  spec waiting = flow.waiting()
-  line = line_of(try pieces.next(), role, outline)
-  spec later = lines_of(pieces.remaining(), role, outline) + below
-  spec seen = waiting + [line]
-  prove waiting + uncut == seen + later
-  column = flow.add(line)
-  proof filling.after_column(seen, later, (column else []).size)
-  proof if column is some(finished) { filling.stays_next(finished, seen, flow.rows, later, none) }
-  column
-}
-
 fn Paginator.drain_page(edit self, ending: Ending) -> Page? {
-  proved require @ending == ending and @ended.is_done and @pieces.is_done
+  proved require @ending == ending and @is_all_cut()
   claim @layout == old @layout
   claim if result is some(page) {
     page_fits(page, @layout) and @ending == ending
