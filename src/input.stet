@@ -11,11 +11,6 @@ pub data TextLine { bytes: List<u8>, ending: u8? }
 
 pub spec type Input = line(List<u8>) | end(Ending)
 
-// The end of a statement isn't a part of the text, since it's only the layout that puts it there.
-pub spec fn of_ending(ending: Ending) -> [Input] {
-  if ending is :statement { [] } else { [:end(ending)] }
-}
-
 // `sent` is just this line and its ending. One CR just before an LF or a form feed is part of that.
 pub spec fn is_sent_as(line: TextLine, sent: [u8]) -> Bool {
   has_no_ending(line.bytes) and match line.ending {

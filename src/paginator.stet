@@ -46,13 +46,16 @@ pub type Paginator {
   pub readonly latest: Run,
   flow: Flow,
   sheet: Sheet = Sheet {},
+  // This comes after `ended`. At the end of a statement, `latest` is the heading that begins the
+  // next, and waits until the pages above it have been handed over.
   pub readonly ending: Ending? = none,
   pub readonly inputs: ProofOnly<List<Input>> = proof_only([]),  // all that it has been given
 }
   claim @marks.request == @layout.request
   claim @latest.pieces.room == @ended.pieces.room == @passage.room == @layout.text_width
   claim @flow.room == @layout.text_width and @flow.rows == @layout.rows
-  claim if @ending is not none { @latest.pieces.is_done }
+  claim if @ending is some(:page | :text) { @latest.pieces.is_done }
+  claim if @ending == :statement { @layout.request.new_page is not none }
   claim if @ending is not none or @layout.request.refill is none { not @passage.is_open() }
   // A page is handed over as soon as its last column is finished.
   claim @sheet.columns.size < @layout.request.columns and columns_fit(@sheet.columns, @layout)
@@ -93,14 +96,21 @@ pub spec fn Paginator.pending(self) -> [Glyph] {
 }
 
 // That text as whole lines, which have their spaces and include the blank ones. What an open
-// passage holds isn't yet among them.
+// passage holds isn't yet among them, and nor is a heading that waits for a statement to end.
 pub spec fn Paginator.pending_lines(self) -> [Line] { @sheet.lines }
 
 // The lines that are still to come from the caller's latest line, and any passage that it ended.
-spec fn Paginator.uncut(self) -> [Line] { @ended.lines() + @latest.lines() }
+spec fn Paginator.uncut(self) -> [Line] { @ended.lines() + @let_in() }
 
-// Neither run has a line left for the flow.
-fn Paginator.is_all_cut(self) -> Bool { @ended.pieces.is_done and @latest.pieces.is_done }
+// The lines of `latest`, unless they have to wait.
+pub spec fn Paginator.let_in(self) -> [Line] {
+  if @ending is none { @latest.lines() } else { [] }
+}
+
+// No line is left for the flow, above any ending.
+fn Paginator.is_all_cut(self) -> Bool {
+  @ended.pieces.is_done and (@latest.pieces.is_done or @ending is not none)
+}
 
 pub spec fn Paginator.needs_text(self) -> Bool { @is_all_cut() and @ending is none }
 
@@ -131,23 +141,10 @@ pub fn Paginator.new(layout: Layout) -> Paginator {
   }
 }
 
-// Whether `newpage` picks a line. If so, end the statement above before adding it.
-pub fn Paginator.starts_page(self, bytes: [u8]) -> Bool {
-  claim result == is_picked(decoded(bytes, @layout.request.tab_stop), @layout.request)
-
-  // Without the stage, this saves decoding each line twice.
-  @layout.request.new_page is not none
-    and @marks.judge(glyphs.decode(bytes, @layout.request.tab_stop))?.is_picked == true
-}
-
-// Adds a line of the caller's text.
+// Adds a line of the caller's text. If it's a heading that `newpage` picks, this ends the statement
+// above it.
 pub fn Paginator.add(edit self, bytes: [u8]) {
   proved require @needs_text()
-
-  // So no page has body text from both above and below a heading that `newpage` picks.
-  proved require if is_picked(decoded(bytes, @layout.request.tab_stop), @layout.request) {
-    @is_on_fresh_page()
-  }
 
   spec request = (old @layout).request
   spec text = decoded(bytes, request.tab_stop)
@@ -159,7 +156,7 @@ pub fn Paginator.add(edit self, bytes: [u8]) {
   claim @pending_lines()
     == (old self).pending_lines()
       + lines_of(@ended.pieces.remaining(), :body, old @latest.outline)
-      + @latest.lines()
+      + @let_in()
 
   // Only prose is refilled. Any other line ends the passage above, and is cut as it is without
   // refill.
@@ -184,12 +181,9 @@ pub fn Paginator.add(edit self, bytes: [u8]) {
   claim (@latest.role is :short_heading) == (is_heading and pieces.size + 2 <= @layout.rows)
   claim @latest.outline.is_banner == (is_heading and is_banner_row(text))
 
-  claim @to_heading()
-    == if is_picked(text, request) {
-      text_count(old @flow.held) + 1
-    } else {
-      (old self).to_heading()
-    }
+  // A statement ends at each heading that `newpage` picks, and at no other line.
+  claim @ending == if is_picked(text, request) { :statement } else { none }
+  claim @to_heading() == (old self).to_heading()
 
   // Neither body text nor a banner row changes the section.
   claim if not is_heading or @latest.outline.is_banner {
@@ -200,7 +194,7 @@ pub fn Paginator.add(edit self, bytes: [u8]) {
   if take @marks.judge(line) is some(heading) {
     @end_passage()
     @latest.start_heading(cut(line, @layout), heading.section, @layout.rows)
-    if heading.is_picked { @sheet.to_heading = count_text(@flow.held) + 1 }
+    if heading.is_picked { @ending = :statement }
   } else if @layout.request.refill is some(min_width) and prose.of(bytes, line) is some(words) {
     if not @passage.takes(words) { @end_passage() }
     @latest.start_body(@passage.add(words, min_width))
@@ -209,8 +203,8 @@ pub fn Paginator.add(edit self, bytes: [u8]) {
     @latest.start_body(cut(line, @layout))
   }
 
-  spec added = @latest.lines()
-  proof filling.columns_stay_next(@sheet.columns, @sheet.lines, @layout.rows, added, none)
+  spec added = @let_in()
+  proof filling.columns_stay_next(@sheet.columns, @sheet.lines, @layout.rows, added, @ending)
   proof filling.from_top_joins(@flow.waiting() + @ended.lines(), added)
   @sheet.lines = proof_only(@sheet.lines + added)
   @inputs = proof_only(@inputs + [:line(bytes)])
@@ -243,20 +237,20 @@ fn Paginator.end_passage(edit self) {
   prove @uncut() == added
 }
 
-// Ends the page, the statement or the text, so that what's held becomes pages.
+// Ends the page or the text, so that what's held becomes pages.
 pub fn Paginator.end(edit self, ending: Ending) {
-  proved require @needs_text()
+  proved require @needs_text() and ending is not :statement
   claim @layout == old @layout and @pending() == (old self).pending() and @ending == ending
   claim @page_count() == (old self).page_count() and @to_heading() == (old self).to_heading()
   claim @pending_lines()
     == (old self).pending_lines() + lines_of(@ended.pieces.remaining(), :body, old @latest.outline)
   claim ends(old @passage, @ended.pieces.remaining()) and not @passage.is_open()
-  claim @inputs == old @inputs + input.of_ending(ending) and @printed() == (old self).printed()
+  claim @inputs == old @inputs + [:end(ending)] and @printed() == (old self).printed()
 
   @end_passage()
   proof filling.columns_stay_next(@sheet.columns, @sheet.lines, @layout.rows, [], ending)
   @ending = ending
-  @inputs = proof_only(@inputs + input.of_ending(ending))
+  @inputs = proof_only(@inputs + [:end(ending)])
 }
 
 // Returns the next finished page, or none if that takes more text.
@@ -267,10 +261,21 @@ pub fn Paginator.next_page(edit self) -> Page? {
   claim if result is some(page) { page_fits(page, @layout) } else { @needs_text() }
   claim ink_of_page(result) + @pending() == (old self).pending()
   claim @inputs == old @inputs and @printed() == (old self).printed() + ink_of_page(result)
-  claim is_next_page(result, old self, self)
-  claim if result is not none { @ending == old @ending }
+
+  // It only goes past an ending once all that was due by then has been handed over.
+  claim if @ending == old @ending {
+    is_next_page(result, (old self).progress(), self)
+  } else {
+    @ending is none
+      and is_nothing_due(from_top((old self).pending_lines()), old @ending)
+      and is_next_page(result, (old self).past_ending(), self)
+  }
+
+  claim if result is not none and old @ending != :statement { @ending == old @ending }
   claim if result is none and old @ending == :text { @pending().is_empty() }
-  claim if result is none and old @ending == :statement { @is_on_fresh_page() }
+
+  // So no page has body text from both above and below a heading that `newpage` picks.
+  claim if old @ending == :statement and @ending is none { (old self).is_on_fresh_page() }
 
   // The blank lines that pad a page never get past its form feed.
   claim if result is none and old @ending == :page and @pending_lines().last() is some(last) {
@@ -280,38 +285,58 @@ pub fn Paginator.next_page(edit self) -> Page? {
   claim terminates
 
   if @fill_page() is some(page) { return page }
-  @drain_page(try @ending)
+  ending = try @ending
+  if @drain_page(ending) is some(page) { return page }
+  @pass_ending(ending)
+  if ending is :statement { @fill_page() } else { none }
+}
+
+// What the next page has to be made from.
+pub spec data Progress { page_count: Int, lines: [Line], to_heading: Int, ending: Ending? }
+
+pub spec fn Paginator.progress(self) -> Progress {
+  Progress {
+    page_count: @page_count(),
+    lines: @pending_lines(),
+    to_heading: @to_heading(),
+    ending: @ending,
+  }
+}
+
+// The same, on the far side of the ending. Headings that weren't due move past it, and keep the
+// blank lines below them only if a picked heading follows.
+pub spec fn Paginator.past_ending(self) -> Progress {
+  left = from_top(@pending_lines())
+  is_statement = @ending == :statement
+  Progress {
+    page_count: @page_count(),
+    lines: if is_statement { left + @latest.lines() } else { to_foot(left) },
+    to_heading: if is_statement { text_count(left) + 1 } else { @to_heading() },
+    ending: none,
+  }
 }
 
 // A page has the next number and the next lines, and each of its columns ends in the right place.
 // It only has columns to spare at an ending, and all that's due by then is handed over. But if its
 // first column stops short of a picked heading, it has no other.
-pub spec fn is_next_page(next: Page?, before: Paginator, after: Paginator) -> Bool {
-  lines = before.pending_lines()
+pub spec fn is_next_page(next: Page?, before: Progress, after: Paginator) -> Bool {
   if next is some(page) {
-    page.number == before.page_count() + 1
+    page.number == before.page_count + 1
       and after.page_count() == page.number
       and not page.columns.is_empty()
-      and are_next_columns(page.columns, lines, before.layout.rows, before.ending)
-      and after.pending_lines() == left_after(page.columns, lines)
-      and after.to_heading() == count_down(before.to_heading(), page.columns)
+      and are_next_columns(page.columns, before.lines, after.layout.rows, before.ending)
+      and after.pending_lines() == left_after(page.columns, before.lines)
+      and after.to_heading() == count_down(before.to_heading, page.columns)
       and if after.to_heading() > 0 {
         page.columns.size == 1
       } else {
-        page.columns.size == before.layout.request.columns
+        page.columns.size == after.layout.request.columns
           or is_nothing_due(after.pending_lines(), before.ending)
       }
   } else {
-    kept = match before.ending {
-      none => lines
-      some(:statement) => from_top(lines)
-      some(:page | :text) => to_foot(from_top(lines))
-    }
-
-    after.page_count() == before.page_count()
-      and after.pending_lines() == kept
-      and after.to_heading() == count_down(before.to_heading(), after.sheet.columns)
-      and (before.ending is none or is_nothing_due(from_top(lines), before.ending))
+    after.page_count() == before.page_count
+      and after.pending_lines() == before.lines
+      and after.to_heading() == count_down(before.to_heading, after.sheet.columns)
   }
 }
 
@@ -325,7 +350,7 @@ fn Paginator.fill_page(edit self) -> Page? {
   claim ink_of_page(result) + @pending() == (old self).pending()
   claim @inputs == old @inputs and @printed() == (old self).printed() + ink_of_page(result)
   claim if result is some(page) {
-    page_fits(page, @layout) and is_next_page(result, old self, self)
+    page_fits(page, @layout) and is_next_page(result, (old self).progress(), self)
   } else {
     @is_all_cut()
       and @pending_lines() == (old self).pending_lines()
@@ -347,7 +372,7 @@ fn Paginator.fill_page(edit self) -> Page? {
     finished = if @ended.pieces.is_done {
       @latest.next_column(edit @flow, proof_only([]))
     } else {
-      @ended.next_column(edit @flow, proof_only(@latest.lines()))
+      @ended.next_column(edit @flow, proof_only(@let_in()))
     }
 
     column = finished else continue
@@ -366,22 +391,19 @@ fn Paginator.fill_page(edit self) -> Page? {
 
 fn Paginator.drain_page(edit self, ending: Ending) -> Page? {
   proved require @ending == ending and @is_all_cut()
-  claim @layout == old @layout
+  claim @layout == old @layout and @ending == ending
   claim if result is some(page) {
-    page_fits(page, @layout) and @ending == ending
+    page_fits(page, @layout) and (old @sheet.columns).is_prefix_of(page.columns)
   } else {
-    @needs_text()
-  }
-
-  claim if result is some(page) { (old @sheet.columns).is_prefix_of(page.columns) }
-  claim if result is none {
-    (old @sheet.columns).is_empty() and @sheet.columns.is_empty()
+    (old @sheet.columns).is_empty()
+      and @sheet.columns.is_empty()
+      and is_nothing_due(from_top(@pending_lines()), ending)
   }
 
   claim if result is none and ending is :text { @pending().is_empty() }
   claim ink_of_page(result) + @pending() == (old self).pending()
   claim @inputs == old @inputs and @printed() == (old self).printed() + ink_of_page(result)
-  claim is_next_page(result, old self, self)
+  claim is_next_page(result, (old self).progress(), self)
 
   loop {
     invariant @layout == old @layout and @ending == ending and @pending() == (old self).pending()
@@ -395,12 +417,25 @@ fn Paginator.drain_page(edit self, ending: Ending) -> Page? {
     if @sheet.place(column, @layout, proof_only(ending)) is some(page) { return page }
   }
 
-  if not @sheet.columns.is_empty() { return @sheet.turn() }
-  if ending is not :statement { @flow.drop_padding() }
+  if @sheet.columns.is_empty() { none } else { @sheet.turn() }
+}
+
+// Begins the page after an ending, with the headings that move past it.
+fn Paginator.pass_ending(edit self, ending: Ending) {
+  proved require @ending == ending and @is_all_cut() and @sheet.columns.is_empty()
+  claim @progress() == (old self).past_ending() and @sheet.columns.is_empty()
+  claim @pending() == (old self).pending() and @printed() == (old self).printed()
+
+  prove @uncut().is_empty() and from_top(@sheet.lines) == @flow.waiting()
+  if ending is :statement {
+    @sheet.to_heading = count_text(@flow.held) + 1
+  } else {
+    @flow.drop_padding()
+  }
+
   @sheet.moved = count_text(@flow.held)
-  @sheet.lines = proof_only(@flow.waiting())
   @ending = none
-  none
+  @sheet.lines = proof_only(@flow.waiting() + @latest.lines())
 }
 
 // Adds a column, and returns the page if it's now full, or if a picked heading is still to come,

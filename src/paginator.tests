@@ -6,7 +6,7 @@ fn pages_of(sketch: Str, agreed: Layout) -> List<List<Text>> {
   for at, mark in sketch.bytes {
     match mark {
       'f' => paginator.end(:page)
-      'p' => paginator.end(:statement)
+      'p' => continue
       '.' => paginator.add("")
       'H' if sketch.get(at - 1) == 'p' => paginator.add("Hp")
       else => paginator.add([mark])

@@ -6,11 +6,6 @@ import ./request
 fn pages(arguments: Str, text: Str) -> List<Text> {
   var paginator = Paginator(layout.agree(request.parse(arguments))), finished = List<Text>()
   for line in text.lines() {
-    if paginator.starts_page(line) {
-      paginator.end(:statement)
-      collect(edit paginator, edit finished)
-    }
-
     if line == "\u{c}" { paginator.end(:page) } else { paginator.add(line) }
     collect(edit paginator, edit finished)
   }

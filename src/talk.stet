@@ -249,19 +249,9 @@ inline fn print_line(
       and paginator.inputs == (old paginator).inputs + input.inputs_of_line(line, follows_form_feed)
   }
 
-  // A statement only ends at a heading that `newpage` picks.
-  claim before Paginator.end(_, ending) {
-    ending is :page or last Paginator.starts_page returned true
-  }
-
   ends_page = line.ending == form_feed
   text = line.bytes.strip_prefix(byte_order_mark) else line.bytes
   if not text.is_empty() or not (follows_form_feed or ends_page) {
-    if paginator.starts_page(text) {
-      paginator.end(:statement)
-      send_pages(edit connection, edit paginator)
-    }
-
     paginator.add(text)
     send_pages(edit connection, edit paginator)
   }
@@ -278,7 +268,6 @@ fn send_pages(edit connection: listener.Connection, edit paginator: Paginator) {
 
   // Nothing is still held once the end of a text has been sent.
   claim if succeeds and (old paginator).ending == :text { paginator.pending().is_empty() }
-  claim if succeeds and (old paginator).ending == :statement { paginator.is_on_fresh_page() }
 
   // Each page is sent once, before the next is made, and nothing else is sent.
   claim before listener.Connection.send(_, bytes) {
