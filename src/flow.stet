@@ -3,7 +3,7 @@ import ./breaks { keeps_headings, keeps_paragraphs, lookahead }
 import ./filling { from_top, has_text, is_next_column, is_nothing_due, to_foot }
 import ./glyphs { ink, width }
 import ./layout { PageSize }
-import ./lines { Line, all_fit, blank_line, ink_of_lines }
+import ./lines { Line, all_fit, as_moved, blank_line, ink_of_lines }
 
 pub type Column = List<Line>
 
@@ -122,6 +122,16 @@ pub fn Flow.drop_padding(edit self) {
 
   @held.truncate(due_count(@held, :text))
   @blanks = 0
+}
+
+// Notes that the lines which are still held after an ending have moved past it.
+pub fn Flow.mark_moved(edit self) {
+  claim @waiting() == as_moved((old self).waiting())
+  claim ink_of_lines(@held) == ink_of_lines(old @held)
+
+  for edit line in @held {
+    if line.kind() is not :blank { line.has_moved = true }
+  }
 }
 
 // How many lines go before `ending`. Headings just above a page break wait for the next page. But a

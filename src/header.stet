@@ -1,10 +1,36 @@
 // The running header: the title and the current section at the left, and the page number at the
 // right.
+import ./flow { Column }
 import ./glyphs { Glyph, decode, digits, measure, numeral, shortened, spaces, width }
 import ./layout { PageSize }
+import ./lines { Line }
 
 // The least room between the text at the left and the page number.
 const label_gap = 2
+
+// The name of the section that's shown above a page's columns.
+pub fn section_of(columns: [Column]) -> [Glyph] {
+  naming_line(columns)?.outline.section?.value else []
+}
+
+// Headings that moved may be another statement's, so they only count if there's nothing else. If a
+// page has nothing but banner rows, they're all in the section that was already in force.
+fn naming_line(columns: [Column]) -> read Line? {
+  first_line_where(columns, line => can_name_page(line) and not line.has_moved)
+    else first_line_where(columns, can_name_page)
+    else columns.first()?.first()
+}
+
+fn can_name_page(line: Line) -> Bool { line.kind() is not :blank and not line.outline.is_banner }
+
+// Looks down each column in turn.
+fn first_line_where(columns: [Column], is_wanted: fn(Line) -> Bool) -> read Line? {
+  for column in columns {
+    if column.first_where(is_wanted) is some(line) { return line }
+  }
+
+  none
+}
 
 pub fn draw(title: Str, section: [Glyph], page_number: Size, room: PageSize) -> List<Glyph> {
   claim width(result) <= room and shows_number(result, page_number, room)

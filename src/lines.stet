@@ -12,7 +12,12 @@ pub data Outline {
   is_banner: Bool = false,               // A banner row is a heading that doesn't start one.
 }
 
-pub data Line { text: List<Glyph>, role: Role = :body, outline: Outline = Outline {} }
+pub data Line {
+  text: List<Glyph>,
+  role: Role = :body,
+  has_moved: Bool = false,  // It's a heading that moved past a form feed or with a picked heading.
+  outline: Outline = Outline {},
+}
 
 pub fn blank_line() -> Line { Line { text: [] } }
 
@@ -46,4 +51,9 @@ pub spec fn lines_of(pieces: [List<Glyph>], role: Role, outline: Outline) -> [Li
   claim result.size == pieces.size and every at, piece in pieces { result[at].text == piece }
 
   pieces.map(text => if text.is_empty() { blank_line() } else { Line { text, role, outline } })
+}
+
+// The same lines, once they've moved to a later page.
+pub spec fn as_moved(lines: [Line]) -> [Line] {
+  lines.map(line => if line.text.is_empty() { line } else { Line { ..line, has_moved: true } })
 }

@@ -6,18 +6,13 @@ import ./glyphs { Glyph, decoded, ink }
 import ./headings { Marks, is_banner_row, is_heading_line, is_picked }
 import ./input { Input, ink_of_inputs }
 import ./layout { Layout }
-import ./lines { Line, all_fit, count_text, ink_of_lines, lines_of, text_count }
+import ./lines { Line, all_fit, as_moved, count_text, ink_of_lines, lines_of, text_count }
 import ./prose
 import ./refilling { Passage, ends, refills }
 import ./runs { Run }
 import ./wrapping { Pieces }
 
-pub data Page {
-  number: Size,
-  columns: List<Column>,
-  // how many of its first lines of text came from above a form feed or a picked heading
-  moved: Size,
-}
+pub data Page { number: Size, columns: List<Column> }
 
 pub spec fn page_fits(page: Page, layout: Layout) -> Bool {
   page.columns.size <= layout.request.columns and columns_fit(page.columns, layout)
@@ -76,9 +71,6 @@ type Sheet {
   // How many lines of text are still to be placed, up to and including the first of the latest
   // heading that `newpage` picked. Those above it are headings that moved with it.
   to_heading: Size = 0,
-  // How many lines of text, from its top on, are headings that moved past a form feed or along with
-  // a picked heading. They may run on to later pages.
-  moved: Size = 0,
 }
 
 spec fn Sheet.left(self) -> [Line] { left_after(@columns, @lines) }
@@ -310,7 +302,7 @@ pub spec fn Paginator.past_ending(self) -> Progress {
   is_statement = @ending == :statement
   Progress {
     page_count: @page_count(),
-    lines: if is_statement { left + @latest.lines() } else { to_foot(left) },
+    lines: if is_statement { as_moved(left) + @latest.lines() } else { as_moved(to_foot(left)) },
     to_heading: if is_statement { text_count(left) + 1 } else { @to_heading() },
     ending: none,
   }
@@ -433,7 +425,7 @@ fn Paginator.pass_ending(edit self, ending: Ending) {
     @flow.drop_padding()
   }
 
-  @sheet.moved = count_text(@flow.held)
+  @flow.mark_moved()
   @ending = none
   @sheet.lines = proof_only(@flow.waiting() + @latest.lines())
 }
@@ -485,7 +477,5 @@ fn Sheet.turn(edit self) -> Page {
   @earlier_pages += 1
   @earlier_ink = proof_only(@earlier_ink + ink_of_columns(@columns))
   @lines = proof_only(@left())
-  moved = if @moved > 0 { min(@columns.sum(column => count_text(column)), @moved) } else { 0 }
-  @moved -= moved
-  Page { number: @earlier_pages, columns: replace(edit @columns, []), moved }
+  Page { number: @earlier_pages, columns: replace(edit @columns, []) }
 }

@@ -93,31 +93,8 @@ pub fn page(source: Page, layout: Layout) -> List<List<Glyph>> {
 
 fn draw_header(source: Page, layout: Layout) -> List<List<Glyph>> {
   title = layout.request.header else return []
-  section = naming_line(source)?.outline.section?.value else []
+  section = header.section_of(source.columns)
   [header.draw(title, section, source.number, layout.request.width), []]
-}
-
-// The line whose section the header names. Headings that moved may be another statement's, so they
-// only count if there's nothing else. If a page has nothing but banner rows, they're all in the
-// section that was already in force.
-fn naming_line(source: Page) -> read Line? {
-  first_named(source.columns, passing: source.moved)
-    else first_named(source.columns, passing: 0)
-    else source.columns.first()?.first()
-}
-
-// The first line that's neither blank nor a banner row, after `passing` lines of text.
-fn first_named(columns: [Column], passing: Size) -> read Line? {
-  var count = 0
-  for column in columns {
-    for line in column {
-      if line.kind() is :blank { continue }
-      count += 1
-      if count > passing and not line.outline.is_banner { return line }
-    }
-  }
-
-  none
 }
 
 // Sets one row of each column side by side.
