@@ -30,14 +30,16 @@ pub fn Line.kind(self) -> Kind {
   if @text.is_empty() { :blank } else if @role is :body { :body } else { :heading }
 }
 
-// How many of the lines aren't blank.
-pub fn count_text(lines: [Line]) -> Size {
-  claim result == text_count(lines)
+pub fn count_nonblank(lines: [Line]) -> Size {
+  claim result == spec_nonblank_count(lines)
 
   lines.count(line => line.kind() is not :blank)
 }
 
-pub spec fn text_count(lines: [Line]) -> Int { lines.count(line => not line.text.is_empty()) }
+// What `count_nonblank` has to return, for claims.
+pub spec fn spec_nonblank_count(lines: [Line]) -> Int {
+  lines.count(line => not line.text.is_empty())
+}
 
 pub spec fn ink_of_lines(lines: [Line]) -> [Glyph] { lines.flat_map(line => ink(line.text)) }
 

@@ -2,7 +2,7 @@
 import ./flow { Column }
 import ./glyphs { Glyph, blank_run, digits, numeral, spaces, width }
 import ./layout { Layout, number_gap }
-import ./lines { Line, all_fit }
+import ./lines { Line, all_fit, count_nonblank, spec_nonblank_count }
 import ./paginator { Page, page_fits }
 import ./placement { shows }
 
@@ -12,11 +12,10 @@ pub spec fn cell(page: Page, at: Int, row: Int, layout: Layout) -> [Glyph] {
   column = page.columns.get(at) else return []
   line = column.get(row) else return []
   if not layout.request.numbers_lines { return line.text }
-  earlier = page.columns[..at].sum(each => printed_count(each)) + printed_count(column[..row])
+  earlier =
+    page.columns[..at].sum(each => spec_nonblank_count(each)) + spec_nonblank_count(column[..row])
   with_number(line, earlier + 1, layout.margin)
 }
-
-spec fn printed_count(lines: [Line]) -> Int { lines.count(line => line.kind() is not :blank) }
 
 spec fn with_number(line: Line, number: Int, margin: Int) -> [Glyph] {
   require number >= 0
@@ -41,10 +40,10 @@ pub fn columns_of(page: Page, layout: Layout) -> List<Column> {
   var numbered = List<Column>(), count = 0
   for at, column in page.columns {
     invariant numbered.size == at and 0 <= count <= at * layout.rows
-    invariant count == page.columns[..at].sum(each => printed_count(each))
+    invariant count == page.columns[..at].sum(each => spec_nonblank_count(each))
 
     numbered.push(number_column(column, count, layout))
-    count += column.count(line => line.kind() is not :blank)
+    count += count_nonblank(column)
   }
 
   numbered
@@ -62,15 +61,16 @@ fn number_column(column: [Line], earlier: Size, layout: Layout) -> Column {
   claim all_fit(result, layout.column_width()) and keeps_text(result, column, layout.margin)
 
   claim every row, line in column {
-    result[row].text == with_number(line, earlier + printed_count(column[..row]) + 1, layout.margin)
+    result[row].text
+      == with_number(line, earlier + spec_nonblank_count(column[..row]) + 1, layout.margin)
   }
 
   var numbered = Column(), number = earlier
   for at, line in column {
-    invariant numbered.size == at and number == earlier + printed_count(column[..at])
+    invariant numbered.size == at and number == earlier + spec_nonblank_count(column[..at])
     invariant every row in 0..at {
       numbered[row].text
-        == with_number(column[row], earlier + printed_count(column[..row]) + 1, layout.margin)
+        == with_number(column[row], earlier + spec_nonblank_count(column[..row]) + 1, layout.margin)
     }
 
     if line.kind() is :blank {

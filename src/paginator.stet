@@ -6,7 +6,9 @@ import ./glyphs { Glyph, decoded, ink }
 import ./headings { Marks, is_banner_row, is_heading_line, is_picked }
 import ./input { Input, ink_of_inputs }
 import ./layout { Layout }
-import ./lines { Line, all_fit, as_moved, count_text, ink_of_lines, lines_of, text_count }
+import ./lines {
+  Line, all_fit, as_moved, count_nonblank, ink_of_lines, lines_of, spec_nonblank_count,
+}
 import ./prose
 import ./refilling { Passage, ends, refills }
 import ./runs { Run }
@@ -303,7 +305,7 @@ pub spec fn Paginator.past_ending(self) -> Progress {
   Progress {
     page_count: @page_count(),
     lines: if is_statement { as_moved(left) + @latest.lines() } else { as_moved(to_foot(left)) },
-    to_heading: if is_statement { text_count(left) + 1 } else { @to_heading() },
+    to_heading: if is_statement { spec_nonblank_count(left) + 1 } else { @to_heading() },
     ending: none,
   }
 }
@@ -334,7 +336,7 @@ pub spec fn is_next_page(next: Page?, before: Progress, after: Paginator) -> Boo
 
 // How many lines are left to a picked heading after the first of a page's columns.
 pub spec fn count_down(to_heading: Int, columns: [Column]) -> Int {
-  max(to_heading - text_count(columns.first() else []), 0)
+  max(to_heading - spec_nonblank_count(columns.first() else []), 0)
 }
 
 fn Paginator.fill_page(edit self) -> Page? {
@@ -420,7 +422,7 @@ fn Paginator.pass_ending(edit self, ending: Ending) {
 
   prove @uncut().is_empty() and from_top(@sheet.lines) == @flow.waiting()
   if ending is :statement {
-    @sheet.to_heading = count_text(@flow.held) + 1
+    @sheet.to_heading = count_nonblank(@flow.held) + 1
   } else {
     @flow.drop_padding()
   }
@@ -463,7 +465,7 @@ fn Sheet.place(
   claim ink_of_page(result) + ink_of_columns(@columns)
     == ink_of_columns(old @columns) + ink_of_lines(old column)
 
-  if @to_heading > 0 { @to_heading -= min(count_text(column), @to_heading) }
+  if @to_heading > 0 { @to_heading -= min(count_nonblank(column), @to_heading) }
   @columns.push(column)
   if @columns.size < layout.request.columns and @to_heading == 0 { return none }
   @turn()
