@@ -3,8 +3,8 @@ import ./flow { Column }
 import ./glyphs { Glyph, blank_run, digits, numeral, spaces, width }
 import ./layout { Layout, number_gap }
 import ./lines { Line, all_fit, count_nonblank, spec_nonblank_count }
-import ./paginator { Page, page_fits }
 import ./placement { shows }
+import ./sheet { Page, page_fits }
 
 // All that's printed in one row of one of a page's columns. A line's number is one more than the
 // count of the lines that come before it on the page and aren't blank.

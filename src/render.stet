@@ -5,8 +5,8 @@ import ./header
 import ./layout { Layout }
 import ./lines { Line, all_fit }
 import ./numbering { cell }
-import ./paginator { Page, page_fits }
 import ./placement { shows }
+import ./sheet { Page, page_fits }
 
 // All that's sent for a page.
 pub fn reply(source: Page, layout: Layout) -> Text {
