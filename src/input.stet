@@ -1,23 +1,19 @@
-// What a caller's text is made of, and the terms in which claims say how each of its lines is read.
+// The terms in which claims say how a caller's text is read, and what the paginator is given.
 import ./flow { Ending }
 import ./glyphs { Glyph, decoded, ink }
 import ./layout { TabStop }
-
-pub const form_feed: u8 = 0x0c
-pub const byte_order_mark = "\u{feff}"
-
-// One of the caller's lines. It ends with an LF or a form feed, or else where the caller closed.
-pub data TextLine { bytes: List<u8>, ending: u8? }
+import ./reading { Terminator, TextLine, byte_order_mark, form_feed }
 
 pub spec type Input = line(List<u8>) | end(Ending)
 
-// `sent` is just this line and its ending. One CR just before an LF or a form feed is part of that.
-pub spec fn is_sent_as(line: TextLine, sent: [u8]) -> Bool {
-  has_no_ending(line.bytes) and match line.ending {
-    none => sent == line.bytes
-    some(ending) => (ending == '\n' or ending == form_feed)
-      and (sent == line.bytes + ['\r', ending]
-        or (sent == line.bytes + [ending] and line.bytes.last() != '\r'))
+// `sent` is just this line and its terminator. One CR just before an LF or a form feed is part of
+// that.
+pub spec fn is_sent_as(line: [u8], terminator: Terminator, sent: [u8]) -> Bool {
+  last: u8 = if terminator is :form_feed { form_feed } else { '\n' }
+  has_no_ending(line) and match terminator {
+    :close => sent == line
+    :line_feed | :form_feed =>
+      sent == line + ['\r', last] or (sent == line + [last] and line.last() != '\r')
   }
 }
 
@@ -32,19 +28,19 @@ pub spec fn inputs_of(lines: [TextLine]) -> [Input] {
 }
 
 pub spec fn ends_with_form_feed(lines: [TextLine]) -> Bool {
-  lines.last() is some(last) and last.ending == form_feed
+  lines.last() is some(last) and last.terminator is :form_feed
 }
 
 // A form feed ends the page. It makes no blank line, on either side of it.
 pub spec fn inputs_of_line(line: TextLine, follows_form_feed: Bool) -> [Input] {
-  bytes = without_mark(line.bytes)
-  page_break: [Input] = if line.ending == form_feed { [:end(:page)] } else { [] }
-  is_beside_form_feed = follows_form_feed or line.ending == form_feed
+  bytes = without_byte_order_mark(line.bytes)
+  page_break: [Input] = if line.terminator is :form_feed { [:end(:page)] } else { [] }
+  is_beside_form_feed = follows_form_feed or line.terminator is :form_feed
   text: [Input] = if bytes.is_empty() and is_beside_form_feed { [] } else { [:line(bytes)] }
   text + page_break
 }
 
-pub spec fn without_mark(line: [u8]) -> [u8] {
+pub spec fn without_byte_order_mark(line: [u8]) -> [u8] {
   if byte_order_mark.bytes.is_prefix_of(line) { line[byte_order_mark.size..] } else { line }
 }
 
@@ -60,5 +56,6 @@ spec fn bytes_of(inputs: [Input]) -> [u8] {
 // that ends it.
 pub proof fn loses_nothing(line: TextLine, follows_form_feed: Bool) {
   claim bytes_of(inputs_of_line(line, follows_form_feed))
-    == without_mark(line.bytes) + if line.ending == form_feed { [form_feed] } else { [] }
+    == without_byte_order_mark(line.bytes)
+      + if line.terminator is :form_feed { [form_feed] } else { [] }
 }

@@ -3,14 +3,12 @@ import net
 import tasks
 import server/listener
 import ./delivery
-import ./input { TextLine, byte_order_mark, form_feed, ink_of_inputs, inputs_of }
+import ./input { ink_of_inputs, inputs_of }
 import ./layout { Layout }
 import ./paginator { Paginator }
+import ./reading { Reader, TextLine, max_line_size }
 import ./render
 import ./request
-
-const max_line_size = 64 << 10
-const line_endings = ascii_set("\n\u{c}")
 
 // A feed may be quiet for a long while, and it loses its page numbers if it has to reconnect.
 const text_timeout = 1h
@@ -85,17 +83,19 @@ fn negotiate(edit connection: listener.Connection, arguments: Str) -> Layout? {
 // sends the pages for the whole lines that arrived, and then fails.
 fn paginate(edit connection: listener.Connection, agreed: Layout, end_mark: Text?) {
   // Each line that's read is printed once, before the next is read.
-  claim before print_line(_, _, line, _) {
-    print_line.calls.size + 1 == read_text_line.calls.size
-      and last read_text_line(_, end_mark) returned some(next)
+  claim before print_line(_, _, line) {
+    print_line.calls.size + 1 == Reader.next_line.calls.size
+      and last Reader.next_line returned some(next)
       and line == next
   }
 
-  claim before read_text_line(_, _) { print_line.calls.size == read_text_line.calls.size }
+  claim before Reader.next_line(source, _) {
+    print_line.calls.size == Reader.next_line.calls.size and source.end_mark == end_mark
+  }
 
   // The caller is told `done` only if the text wasn't cut short, and every page was sent.
   claim before send_done(_, finished, _) {
-    last read_text_line(_, end_mark) returned none
+    last Reader.next_line returned none
       and print_line never failed
       and send_pages never failed
       and finished.layout == agreed
@@ -103,25 +103,21 @@ fn paginate(edit connection: listener.Connection, agreed: Layout, end_mark: Text
 
   claim if succeeds { send_done.calls.size == 1 }
 
-  var paginator = Paginator(agreed), interruption: listener.EndReason? = none
-  var follows_form_feed = false
-  spec var lines: List<TextLine> = []
+  var reader = Reader(end_mark), paginator = Paginator(agreed)
+  var interruption: listener.EndReason? = none
   connection.idle_timeout = text_timeout
   loop {
-    invariant paginator.inputs == inputs_of(lines)
-    invariant follows_form_feed == input.ends_with_form_feed(lines)
+    invariant paginator.inputs == inputs_of(reader.lines) and reader.end_mark == end_mark
 
     connection.mark_idle()  // A shutdown can't wait for the end of an endless text.
-    next = read_text_line(edit connection, end_mark) catch reason {
+    next = reader.next_line(edit connection) catch reason {
       if reason is :aborted { fail reason }
       interruption = reason
       break
     }
 
     line = next else break
-    spec lines += [line]
-    print_line(edit connection, edit paginator, line, follows_form_feed)
-    follows_form_feed = line.ending == form_feed
+    print_line(edit connection, edit paginator, line)
   }
 
   paginator.end(:text)
@@ -136,7 +132,7 @@ fn paginate(edit connection: listener.Connection, agreed: Layout, end_mark: Text
     fail reason
   }
 
-  send_done(edit connection, paginator, proof_only(lines))
+  send_done(edit connection, paginator, proof_only(reader.lines))
   connection.idle_timeout = options.idle_timeout
 }
 
@@ -156,107 +152,27 @@ fn send_done(
   connection.send("done pages={paginator.page_count()}\n")
 }
 
-// Returns none at the end mark, or if there isn't one, when the caller has stopped sending.
-fn read_text_line(edit connection: listener.Connection, end_mark: Text?) -> TextLine? {
-  spec before = (old connection).consumed
-
-  // It takes nothing from the connection but that line, or the mark.
-  claim if succeeds {
-    taken = connection.consumed[before.size..]
-    before.is_prefix_of(connection.consumed) and match (result, end_mark) {
-      (some(line), _) => input.is_sent_as(line, taken)
-        and (end_mark is not some(mark) or line.bytes != mark.bytes or line.ending == form_feed)
-      (none, some(mark)) => is_one_line(taken, mark.bytes)
-      (none, none) => taken.is_empty()
-    }
-  }
-
-  // It stops short of a line ending only at a close. If there's a mark, such a line isn't printed.
-  claim if succeeds and input.has_no_ending(connection.consumed[before.size..]) {
-    listener.Connection.fill_buffer failed :closed and (result is none or end_mark is none)
-  }
-
-  claim if succeeds and result is some(line) { line.bytes.size <= max_line_size }
-
-  line = line_of(read_to_ending(edit connection))
-  if line.bytes.size > max_line_size { fail listener.EndReason.too_long }
-  mark = end_mark else {
-    return if line.ending is none and line.bytes.is_empty() { none } else { line }
-  }
-
-  if line.bytes == mark.bytes and line.ending != form_feed { return none }
-  if line.ending is none { fail listener.EndReason.closed }
-  line
-}
-
-// `taken` is `text` and an LF or a CR LF, if it has one.
-spec fn is_one_line(taken: [u8], text: [u8]) -> Bool {
-  taken == text or taken == text + "\n".bytes or taken == text + "\r\n".bytes
-}
-
-// Reads up to and including the next LF or form feed, or all that's left if the caller closes
-// first.
-fn read_to_ending(edit connection: listener.Connection) -> List<u8> {
-  claim if succeeds {
-    connection.consumed == (old connection).consumed + result
-      and input.has_no_ending(result[..max(result.size - 1, 0)])
-  }
-
-  claim if succeeds and input.has_no_ending(result) {
-    listener.Connection.fill_buffer failed :closed
-  }
-
-  var sent = List<u8>()
-  loop {
-    invariant connection.consumed == (old connection).consumed + sent and input.has_no_ending(sent)
-
-    if connection.buffered().is_empty() {
-      connection.fill_buffer() catch :closed { return sent }
-    }
-
-    ending_at = connection.buffered().find_in(line_endings)
-    part =
-      connection.read_some(if ending_at is some(at) { at + 1 } else { connection.buffered_size() })
-    if sent.is_empty() { sent = part } else { sent.append(part) }
-    if line_endings.has(sent[sent.size - 1]) { return sent }
-
-    // One byte over the limit may be the CR of a line ending.
-    if sent.size > max_line_size + 1 { fail listener.EndReason.too_long }
-  }
-}
-
-fn line_of(take sent: List<u8>) -> TextLine {
-  proved require input.has_no_ending(sent[..max(sent.size - 1, 0)])
-  claim input.is_sent_as(result, old sent)
-
-  ending = if sent.last() is some(last) and line_endings.has(last) { sent.pop() } else { none }
-  if ending is not none and sent.last() == '\r' { _ = sent.pop() }
-  TextLine { bytes: sent, ending }
-}
-
 // It's inline, since a call for each line had to grow the task's stack, which slowed every text.
 inline fn print_line(
   edit connection: listener.Connection,
   edit paginator: Paginator,
   line: TextLine,
-  follows_form_feed: Bool,
 ) {
   proved require paginator.needs_text()
   claim paginator.layout == (old paginator).layout
   claim if succeeds { send_pages never failed }
   claim if succeeds {
     paginator.needs_text()
-      and paginator.inputs == (old paginator).inputs + input.inputs_of_line(line, follows_form_feed)
+      and paginator.inputs
+        == (old paginator).inputs + input.inputs_of_line(line, line.follows_form_feed)
   }
 
-  ends_page = line.ending == form_feed
-  text = line.bytes.strip_prefix(byte_order_mark) else line.bytes
-  if not text.is_empty() or not (follows_form_feed or ends_page) {
+  if line.text() is some(text) {
     paginator.add(text)
     send_pages(edit connection, edit paginator)
   }
 
-  if ends_page {
+  if line.terminator is :form_feed {
     paginator.end(:page)
     send_pages(edit connection, edit paginator)
   }
