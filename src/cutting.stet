@@ -13,15 +13,18 @@ pub spec fn pieces_of(line: [Glyph], room: Int, wraps: Bool) -> List<List<Glyph>
 }
 
 // The first piece has the text's own indent, and the others have `hang`. If the text doesn't fit,
-// both are cut to under half of the room.
+// neither is deeper than `deepest_indent`.
 pub spec fn hung(text: [Glyph], hang: Int, room: Int) -> List<List<Glyph>> {
   require room >= min_text_width, hang >= 0
   claim result.size > 0 and ink_of_pieces(result) == ink(text)
 
   if width(text) <= room { return [text] }
-  most = (room - 1) / 2
+  most = deepest_indent(room)
   wrapped(trim_start(text), min(text.size - trim_start(text).size, most), min(hang, most), room)
 }
+
+// An indent is cut to under half of the room, so that it can't crowd out the words.
+spec fn deepest_indent(room: Int) -> Int { (room - 1) / 2 }
 
 // Only the spaces that would end a piece are dropped, so what follows a cut stays lined up.
 pub spec fn folded(text: [Glyph], room: Int) -> List<List<Glyph>> {
@@ -128,7 +131,7 @@ pub proof fn only_last_grows(text: [Glyph], more: [Glyph], hang: Int, room: Int)
   claim grows(hung(text, hang, room), hung(text + more, hang, room), more, hang, room)
 
   if width(text) > room {
-    indent = min(text.size - trim_start(text).size, (room - 1) / 2)
+    indent = min(text.size - trim_start(text).size, deepest_indent(room))
     prove trim_start(text + more) == trim_start(text) + more
     prove every glyph in trim_start(text) { not glyph.is_unsafe_to_print() }
     wrapped_grows(trim_start(text), more, indent, hang, room)
@@ -148,10 +151,10 @@ pub spec fn grows(
 }
 
 proof fn wrapped_grows(text: [Glyph], more: [Glyph], indent: Int, hang: Int, room: Int) {
-  require room >= min_text_width, hang >= 0, 0 <= indent <= (room - 1) / 2
+  require room >= min_text_width, hang >= 0, 0 <= indent <= deepest_indent(room)
   require is_trimmed(text), ends_in_word(more)
 
-  spec later = min(hang, (room - 1) / 2)
+  spec later = min(hang, deepest_indent(room))
   claim grows(
     wrapped(text, indent, later, room),
     wrapped(text + more, indent, later, room),
@@ -206,7 +209,7 @@ pub proof fn pieces_are_unchanged(line: [Glyph], room: Int, wraps: Bool) {
 
   text = trim_end(line)
   start = text.size - trim_start(text).size
-  indent = min(start, (room - 1) / 2)
+  indent = min(start, deepest_indent(room))
   folded_parts(line, 0, text.size, room)
   wrapped_parts(line, start, text.size, indent, indent, room)
 }
@@ -217,7 +220,7 @@ pub proof fn hung_pieces_are_unchanged(text: [Glyph], hang: Int, room: Int) {
   claim every piece in hung(text, hang, room) { is_part(trim_start(piece), text) }
 
   start = text.size - trim_start(text).size
-  most = (room - 1) / 2
+  most = deepest_indent(room)
   wrapped_parts(text, start, text.size, min(start, most), min(hang, most), room)
 }
 

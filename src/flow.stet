@@ -84,7 +84,7 @@ pub fn Flow.release_blank(edit self, later: ProofOnly<List<Line>>) -> Column? {
 // break. The heading has to move if more text follows, but not if there are only blank lines.
 fn is_undecided(held: [Line], rows: Int) -> Bool {
   if held.size + 1 < rows + lookahead { return false }
-  count = due_count(held, :text)
+  count = size_to_foot(held)
   1 <= count <= rows and held[count - 1].kind() is :heading
 }
 
@@ -120,7 +120,7 @@ pub fn Flow.drop_padding(edit self) {
   claim @waiting() == to_foot((old self).waiting())
   claim ink_of_lines(@held) == ink_of_lines(old @held)
 
-  @held.truncate(due_count(@held, :text))
+  @held.truncate(size_to_foot(@held))
   @blanks = 0
 }
 
@@ -140,12 +140,16 @@ fn due_count(held: [Line], ending: Ending) -> Size {
   claim result <= held.size
   claim if ending is :page and result > 0 { held[result - 1].kind() is :body }
 
-  foot = held.find_last_where(line => line.kind() is not :blank) else return 0
-  if ending is :text or (ending is :statement and held[foot].role is :tall_heading) {
-    return foot + 1
-  }
+  size = size_to_foot(held)
+  if size == 0 or ending is :text { return size }
+  if ending is :statement and held[size - 1].role is :tall_heading { return size }
 
   if held.find_last_where(line => line.kind() is :body) is some(at) { at + 1 } else { 0 }
+}
+
+// How many lines there are, down to the last that isn't blank.
+fn size_to_foot(held: [Line]) -> Size {
+  if held.find_last_where(line => line.kind() is not :blank) is some(foot) { foot + 1 } else { 0 }
 }
 
 // Removes a column from the first `count` lines, and the blank lines that would top the next one.

@@ -68,7 +68,7 @@ fn section_name(heading: [Glyph], mark: [Glyph], room: PageSize) -> List<Glyph> 
   proved require not mark.is_empty() and mark.is_prefix_of(heading)
 
   var start = 0
-  if not is_word(mark) {
+  if not is_part_of_name(mark) {
     start = mark.size
     while heading.get(start) == mark.last() { start += 1 }
   }
@@ -77,7 +77,9 @@ fn section_name(heading: [Glyph], mark: [Glyph], room: PageSize) -> List<Glyph> 
   glyphs.shortened(words.join([' ']), room)
 }
 
-fn is_word(mark: [Glyph]) -> Bool {
+// This isn't `has_letter_or_digit`, which takes the digits of any script. The rule for marks counts
+// only 0 to 9, so the mark 2027 stays in a name, and the same year in wide digits doesn't.
+fn is_part_of_name(mark: [Glyph]) -> Bool {
   mark.any(glyph => unicode.is_letter(glyph) or glyph.is_digit())
 }
 
