@@ -12,22 +12,28 @@ pub data Heading {
 // What a request's headings begin with.
 pub fn mark_of(request: Request) -> Str { request.given_mark else "#" }
 
-// A request's marks, decoded once so that each line of a text can be compared with them.
+// A request's marks, decoded once so that each line of a text can be compared with them. It
+// keeps no copy of the request, since with one, each line had to grow the task's stack.
 pub type Marks {
-  pub readonly request: Request,
   heading: List<Glyph>,
-  new_page: List<Glyph>,  // what the headings that `newpage` picks begin with
+  is_given: Bool,          // The caller chose the heading mark.
+  new_page: List<Glyph>?,  // what the headings that `newpage` picks begin with
+  longest_name: PageSize,
+  pub readonly request: ProofOnly<Request>,
 }
-  claim @heading == decoded(mark_of(@request), 1)
-  claim @new_page == decoded(@request.new_page else "", 1)
+  claim @heading == decoded(mark_of(@request), 1) and @is_given == (@request.given_mark is not none)
+  claim (@new_page is none) == (@request.new_page is none)
+  claim if @new_page is some(start) { start == decoded(@request.new_page else "", 1) }
 
 pub fn Marks.new(request: Request) -> Marks {
   claim result.request == request
 
   Marks {
-    request,
     heading: glyphs.decode(mark_of(request)),
-    new_page: glyphs.decode(request.new_page else ""),
+    is_given: request.given_mark is not none,
+    new_page: if request.new_page is some(start) { glyphs.decode(start) } else { none },
+    longest_name: request.width,
+    request: proof_only(request),
   }
 }
 
@@ -41,8 +47,8 @@ pub fn Marks.judge(self, line: [Glyph]) -> Heading? {
 
   if not @is_heading(line) { return none }
   Heading {
-    is_picked: @request.new_page is not none and line.starts_with(@new_page),
-    section: if is_banner(line) { none } else { section_name(line, @heading, @request.width) },
+    is_picked: @new_page is some(start) and line.starts_with(start),
+    section: if is_banner(line) { none } else { section_name(line, @heading, @longest_name) },
   }
 }
 
@@ -51,7 +57,7 @@ pub fn Marks.judge(self, line: [Glyph]) -> Heading? {
 fn Marks.is_heading(self, line: [Glyph]) -> Bool {
   claim result == is_heading_line(line, @request)
 
-  if @request.given_mark is none and line is ['#', '0'..='9', ..] { return false }
+  if not @is_given and line is ['#', '0'..='9', ..] { return false }
   not @heading.is_empty() and line.starts_with(@heading) and line.any(glyph => glyph != ' ')
 }
 
