@@ -164,7 +164,11 @@ pub fn Paginator.add(edit self, bytes: [u8]) {
     @latest.start_body(cut(line, @layout))
   }
 
-  spec added = @let_in()
+  prove ink_of_columns(@sheet.columns) + ink_of_lines(@flow.held)
+    == ink_of_columns(old @sheet.columns) + ink_of_lines(old @flow.held)
+  prove @ended.pieces.pending() + @latest.pieces.pending() + @passage.pending()
+    == (old @passage).pending() + ink(text)
+  spec added: [Line] = if @ending is none { @latest.lines() } else { [] }
   proof filling.columns_stay_next(@sheet.columns, @sheet.lines, @layout.rows, added, @ending)
   proof filling.from_top_joins(@flow.waiting() + @ended.lines(), added)
   @sheet.lines = proof_only(@sheet.lines + added)
@@ -176,6 +180,9 @@ pub fn Paginator.add(edit self, bytes: [u8]) {
 
 // Cuts a line that isn't refilled.
 fn cut(line: [Glyph], layout: Layout) -> Pieces {
+  claim result.room == layout.text_width and result.pending() == ink(line)
+  claim result.remaining() == pieces_of(line, layout.text_width, layout.request.wraps)
+
   room = layout.text_width
   if layout.request.wraps { wrapping.wrap(line, room) } else { wrapping.fold(line, room) }
 }
@@ -303,12 +310,14 @@ pub spec fn is_next_page(next: Page?, before: Progress, after: Paginator) -> Boo
 
 fn Paginator.fill_page(edit self) -> Page? {
   claim @layout == old @layout and @ending == old @ending
+  claim if @ending is not none { @latest == old @latest }
   claim ink_of_page(result) + @pending() == (old self).pending()
   claim @inputs == old @inputs and @printed() == (old self).printed() + ink_of_page(result)
   claim if result is some(page) {
     page_fits(page, @layout) and is_next_page(result, (old self).progress(), self)
   } else {
     @is_all_cut()
+      and @sheet.columns.size >= (old @sheet.columns).size
       and @pending_lines() == (old self).pending_lines()
       and @page_count() == (old self).page_count()
       and @to_heading() == count_down((old self).to_heading(), @sheet.columns)
@@ -321,6 +330,8 @@ fn Paginator.fill_page(edit self) -> Page? {
     invariant @printed() == (old self).printed()
     invariant @sheet.lines == old @sheet.lines and @page_count() == (old self).page_count()
     invariant @to_heading() == count_down((old self).to_heading(), @sheet.columns)
+    invariant @sheet.columns.size >= (old @sheet.columns).size
+    invariant if @ending is not none { @latest == old @latest }
     decreases (@ended.pieces.most_left() + @latest.pieces.most_left(), @flow.blanks)
 
     if @is_all_cut() { return none }

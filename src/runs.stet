@@ -13,6 +13,9 @@ pub spec fn Run.lines(self) -> [Line] { lines_of(@pieces.remaining(), @role, @ou
 
 // Goes on to body text, which is in the same section.
 pub fn Run.start_body(edit self, take pieces: Pieces) {
+  claim @pieces == old pieces and @role is :body
+  claim @outline.section == old @outline.section and not @outline.is_banner
+
   @pieces = pieces
   @role = :body
   @outline.is_banner = false
@@ -25,6 +28,11 @@ pub fn Run.start_heading(
   take section: List<Glyph>?,
   rows: PageSize,
 ) {
+  claim @pieces == old pieces and @role is not :body
+  claim (@role is :short_heading) == (@pieces.remaining().size + 2 <= rows)
+  claim @outline.is_banner == (old section is none)
+  claim if @outline.is_banner { @outline.section == old @outline.section }
+
   @role = if pieces.count() + 2 <= rows { :short_heading } else { :tall_heading }
   @pieces = pieces
   @outline.is_banner = section is none
