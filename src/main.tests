@@ -14,6 +14,47 @@ fn send(connection: Str, text: [u8]) -> Text {
   write_bytes(connection, text, 1s).bytes().utf8_lossy()
 }
 
+// These pages as they're sent, numbered from `first` and each filled out to `height` lines. If
+// there are `headers`, each page has one that's `width` wide and names that section.
+fn pages_with(
+  height: Int,
+  bodies: [List<Str>],
+  headers: [Str] = [],
+  width: Int = 30,
+  first: Int = 1,
+) -> Text {
+  var sent = ""
+  for at, body in bodies {
+    var lines = body.map(line => copy line)
+    if not headers.is_empty() {
+      label = "Page {first + at}"
+      gap = " ".repeat(width - model.width(headers[at]) - label.size)
+      lines = ["{headers[at]}{gap}{label}", ""] + lines
+    }
+
+    sent.add("page {first + at}\n{lines.join("\n")}\n{"\n".repeat(height - lines.size)}")
+  }
+
+  sent
+}
+
+// The same, as the last pages of a text.
+fn reply_with(
+  height: Int,
+  bodies: [List<Str>],
+  headers: [Str] = [],
+  width: Int = 30,
+  first: Int = 1,
+) -> Text {
+  "{pages_with(height, bodies, headers, width, first)}done pages={first - 1 + bodies.size}\n"
+}
+
+test "the pages that tests expect are spelled as the protocol says" {
+  expect reply_with(3, [["a", "b"], ["c"]]) == "page 1\na\nb\n\npage 2\nc\n\n\ndone pages=2\n"
+  expect pages_with(4, [["a"]], headers: ["日"], width: 14, first: 2)
+    == "page 2\n日      Page 2\n\na\n\n"
+}
+
 test "a caller can ask again after a conflict" with scenarios {
   with_server(() => {
     expect send("a", "layout 1x60\n") == "conflict the width is 1, but 2 is needed: 2 for text\n"
@@ -33,15 +74,15 @@ test "a line that isn't a command closes the connection" with scenarios {
 test "pages come back while the text is still arriving" with scenarios {
   with_server(() => {
     expect send("a", "layout 5x3\ntext END\n1\n2\n3\n4\n") == "ok width=5 rows=3\n"
-    expect send("a", "too long\n") == "page 1\n1\n2\n3\n"
-    expect send("a", "# Two\nEND\n") == "page 2\n4\ntoo l\nong\npage 3\n# Two\n\n\ndone pages=3\n"
+    expect send("a", "too long\n") == pages_with(3, [["1", "2", "3"]])
+    expect send("a", "# Two\nEND\n") == reply_with(3, [["4", "too l", "ong"], ["# Two"]], first: 2)
   })
 }
 
 test "a layout lasts for later texts, which start at page 1" with scenarios {
   with_server(() => {
-    expect send("a", "layout 9x1\ntext .\na\r\n.\r\n").ends_with("page 1\na\ndone pages=1\n")
-    expect send("a", "text END\n.\nEND\n") == "page 1\n.\ndone pages=1\n"
+    expect send("a", "layout 9x1\ntext .\na\r\n.\r\n").ends_with(reply_with(1, [["a"]]))
+    expect send("a", "text END\n.\nEND\n") == reply_with(1, [["."]])
     expect send("a", "text END\nEND\n") == "done pages=0\n"
   })
 }
@@ -62,7 +103,7 @@ test "callers at the same time each get their own pages" with scenarios {
     }))
 
     for i, reply in replies {
-      expect reply == "ok width={i + 2} rows=2\npage 1\n{i}\n{i}\ndone pages=1\n"
+      expect reply == "ok width={i + 2} rows=2\n" + reply_with(2, [["{i}", "{i}"]])
     }
   })
 }
@@ -79,7 +120,7 @@ test "a shutdown doesn't wait for an idle caller" with scenarios {
 }
 
 const held_text = "layout 9x3\ntext END\nheld\n"
-const held_page = "page 1\nheld\n\n\n"
+const held_page = pages_with(3, [["held"]])
 
 test "a shutdown sends the text that was held, and doesn't say done" with scenarios {
   with_server(() => {
@@ -103,7 +144,7 @@ test "a text may be quiet for an hour, and then what was held is sent" with scen
 test "a caller may be silent for only a minute between commands, even after a text" with scenarios {
   with_server(() => {
     expect send("a", "layout 9x3\ntext END\na\nEND\n")
-      == "ok width=9 rows=3\npage 1\na\n\n\ndone pages=1\n"
+      == "ok width=9 rows=3\n" + reply_with(3, [["a"]])
     wait(58s)
     expect send("a", "") == ""
     reply = write_bytes("a", "", 2s)
@@ -278,12 +319,15 @@ fn send_and_close(job: Str) -> Text {
 test "a line that's cut short before the end mark isn't printed" with scenarios {
   with_server(() => {
     text = "# Ann\nPaper 12.00\nTotal 12"
-    top = "ok width=20 rows=3\npage 1\n# Ann\nPaper 12.00\n"
+    ok = "ok width=20 rows=3\n"
     stopped = "error the text stopped before its end mark\n"
-    expect send_and_close("layout 20x3\ntext END\n{text}") == "{top}\n{stopped}"
-    expect send_and_close("layout 20x3\ntext END\n{text}\u{c}") == "{top}Total 12\n{stopped}"
+    page: List<Str> = ["# Ann", "Paper 12.00", "Total 12"]
+    expect send_and_close("layout 20x3\ntext END\n{text}")
+      == ok + pages_with(3, [["# Ann", "Paper 12.00"]]) + stopped
+    expect send_and_close("layout 20x3\ntext END\n{text}\u{c}")
+      == ok + pages_with(3, [page]) + stopped
     whole = each("text\n{text}", "text END\n{text}\nEND", "text END\n{text}\u{c}END")
-    expect send_and_close("layout 20x3\n{whole}") == "{top}Total 12\ndone pages=1\n"
+    expect send_and_close("layout 20x3\n{whole}") == ok + reply_with(3, [page])
   })
 }
 
@@ -325,16 +369,17 @@ test "wherever and however a text is cut short, just its whole lines are printed
   })
 }
 
+// The longest line of one letter, as it's printed on the widest page.
+fn longest_line_of(letter: Str) -> Text { "{letter.repeat(500)}\n".repeat(131) + letter.repeat(36) }
+
 test "a last line with no line ending has the same limit as any other" with scenarios {
   with_server(() => {
     opening = "layout 500x500\ntext\na\n"
-    first = "ok width=500 rows=500\npage 1\na\n"
+    ok = "ok width=500 rows=500\n"
     expect send_and_close(opening + "x".repeat(65_537))
-      == "{first}{"\n".repeat(499)}error a line is longer than 65536 bytes\n"
-
-    rows = "{"x".repeat(500)}\n".repeat(131) + "x".repeat(36) + "\n"
+      == "{ok}{pages_with(500, [["a"]])}error a line is longer than 65536 bytes\n"
     expect send_and_close(opening + "x".repeat(65_536))
-      == "{first}{rows}{"\n".repeat(367)}done pages=1\n"
+      == ok + reply_with(500, ["a\n{longest_line_of("x")}".lines()])
   })
 }
 
@@ -356,15 +401,15 @@ test "text that looks like HTTP is still text" with scenarios {
   with_server(() => {
     _ = send("a", "layout 20x2\ntext END\n")
     expect send("a", "POST / HTTP/1.1\r\nHost: a\r\nEND\n")
-      == "page 1\nPOST / HTTP/1.1\nHost: a\ndone pages=1\n"
+      == reply_with(2, [["POST / HTTP/1.1", "Host: a"]])
   })
 }
 
 test "a form feed sends the page at once, and never makes an empty one" with scenarios {
   with_server(() => {
     _ = send("a", "layout 8x2 columns=2\ntext END\n\u{c}a\n")
-    expect send("a", each("\u{c}\nb\n", "\n\u{c}\u{c}b\n")) == "page 1\na\n\n"
-    expect send("a", "c\u{c}d\u{c}\nEND\n") == "page 2\nb\nc\npage 3\nd\n\ndone pages=3\n"
+    expect send("a", each("\u{c}\nb\n", "\n\u{c}\u{c}b\n")) == pages_with(2, [["a"]])
+    expect send("a", "c\u{c}d\u{c}\nEND\n") == reply_with(2, [["b", "c"], ["d"]], first: 2)
   })
 }
 
@@ -372,13 +417,13 @@ test "a page that ends with a form feed doesn't wait for an LF" with scenarios {
   with_server(() => {
     _ = send("a", "layout 20x3\ntext END\n")
     expect send("a", "# Ann\r\nPaper 12.00\r\nTotal 12.00\r\u{c}")
-      == "page 1\n# Ann\nPaper 12.00\nTotal 12.00\n"
+      == pages_with(3, [["# Ann", "Paper 12.00", "Total 12.00"]])
     if each(false, true) {
       send_sigterm()
       wait(4s)
       expect send("a", "") == "error the server is shutting down\n"
     } else {
-      expect send("a", "\r\nb\nEND\n") == "page 2\nb\n\n\ndone pages=2\n"
+      expect send("a", "\r\nb\nEND\n") == reply_with(3, [["b"]], first: 2)
     }
   })
 }
@@ -391,17 +436,16 @@ test "a line ending after a form feed makes no blank line, however late it comes
       expect send("a", [byte]) == ""
     }
 
-    expect send("a", "a\n\nb\nEND\n") == "page 1\n# H\na\n\nb\ndone pages=1\n"
+    expect send("a", "a\n\nb\nEND\n") == reply_with(4, [["# H", "a", "", "b"]])
   })
 }
 
 test "the limit on a line starts afresh after a form feed" with scenarios {
   with_server(() => {
     opening = "layout 500x500\ntext\n{"x".repeat(65_536)}\r\u{c}"
-    page = "{"x".repeat(500)}\n".repeat(131) + "x".repeat(36) + "\n".repeat(369)
-    first = "ok width=500 rows=500\npage 1\n{page}"
+    first = "ok width=500 rows=500\n" + pages_with(500, [longest_line_of("x").lines()])
     expect send_and_close("{opening}{"y".repeat(65_536)}\n")
-      == "{first}page 2\n{page.replace("x", "y")}done pages=2\n"
+      == first + reply_with(500, [longest_line_of("y").lines()], first: 2)
     expect send_and_close("{opening}{"y".repeat(65_537)}\n")
       == "{first}error a line is longer than 65536 bytes\n"
   })
@@ -411,7 +455,7 @@ test "an end mark just after a form feed ends the text" with scenarios {
   with_server(() => {
     _ = send("a", "layout 20x3\ntext END\n")
     expect send("a", "a\n\u{c}END\nlayout 30x3\ntext END\nb\nEND\n")
-      == "page 1\na\n\n\ndone pages=1\nok width=30 rows=3\npage 1\nb\n\n\ndone pages=1\n"
+      == reply_with(3, [["a"]]) + "ok width=30 rows=3\n" + reply_with(3, [["b"]])
   })
 }
 
@@ -419,7 +463,7 @@ test "an end mark has to be a whole line, with no form feed after it" with scena
   with_server(() => {
     _ = send("a", "layout 20x3\ntext END\n")
     expect send("a", "ENDORSED by Ann\nEND\u{c}ENDS\nEND\n")
-      == "page 1\nENDORSED by Ann\nEND\n\npage 2\nENDS\n\n\ndone pages=2\n"
+      == reply_with(3, [["ENDORSED by Ann", "END"], ["ENDS"]])
   })
 }
 
@@ -427,9 +471,9 @@ test "one CR just before a form feed is a line ending" with scenarios {
   with_server(() => {
     _ = send("a", "layout 20x2\n")
     expect send("a", "text END\nTotal 12\r\u{c}Next\r\n\r\u{c}a\rb\nEND\n")
-      == "page 1\nTotal 12\n\npage 2\nNext\n\npage 3\na<U+000D>b\n\ndone pages=3\n"
+      == reply_with(2, [["Total 12"], ["Next"], ["a<U+000D>b"]])
     expect send("a", "text END\na\r\r\u{c}\rb\r\r\nEND\n")
-      == "page 1\na<U+000D>\n\npage 2\n<U+000D>b<U+000D>\n\ndone pages=2\n"
+      == reply_with(2, [["a<U+000D>"], ["<U+000D>b<U+000D>"]])
   })
 }
 
@@ -437,8 +481,7 @@ test "a heading just above a form feed goes to the next page" with scenarios {
   with_server(() => {
     _ = send("a", "layout 8x3\ntext END\n")
     heading = each("# H", "\u{feff}# H")
-    expect send("a", "a\n{heading}\n\u{c}\nb\nEND\n")
-      == "page 1\na\n\n\npage 2\n# H\nb\n\ndone pages=2\n"
+    expect send("a", "a\n{heading}\n\u{c}\nb\nEND\n") == reply_with(3, [["a"], ["# H", "b"]])
   })
 }
 
@@ -446,19 +489,19 @@ test "a document that follows a form feed may begin with a byte order mark" with
   with_server(() => {
     _ = send("a", "layout 14x4 header\ntext END\n")
     expect send("a", "\u{feff}# One\na\n\u{c}\u{feff}# Two\nb\nEND\n")
-      == "page 1\nOne     Page 1\n\n# One\na\npage 2\nTwo     Page 2\n\n# Two\nb\ndone pages=2\n"
+      == reply_with(4, [["# One", "a"], ["# Two", "b"]], headers: ["One", "Two"], width: 14)
   })
 }
-
-fn header_line(section: Str, page: Int) -> Text { "{section.pad_end(24)}Page {page}\n\n" }
 
 test "a title between banner rows is named in the header" with scenarios {
   with_server(() => {
     _ = send("a", "layout 30x7 header\ntext END\n")
     expect send("a", "####\n# Sales\n####\na\nb\nc\nd\n\u{c}\n####\n# Costs\n####\ne\nEND\n")
-      == "page 1\nSales{" ".repeat(19)}Page 1\n\n####\n# Sales\n####\na\nb\n"
-        + "page 2\n{header_line("Sales", 2)}c\nd\n\n\n\n"
-        + "page 3\n{header_line("Costs", 3)}####\n# Costs\n####\ne\n\ndone pages=3\n"
+      == reply_with(
+        7,
+        [["####", "# Sales", "####", "a", "b"], ["c", "d"], ["####", "# Costs", "####", "e"]],
+        headers: ["Sales", "Sales", "Costs"],
+      )
   })
 }
 
@@ -466,10 +509,8 @@ test "a banner row neither starts nor ends a section" with scenarios {
   with_server(() => {
     _ = send("a", "layout 30x4 header\n")
     expect send("a", "text END\n# Sales\na\n\n#  #\nb\nEND\n")
-      == "page 1\n{header_line("Sales", 1)}# Sales\na\n"
-        + "page 2\n{header_line("Sales", 2)}#  #\nb\ndone pages=2\n"
-    expect send("a", "text END\n####\na\nEND\n")
-      == "page 1\n{header_line("", 1)}####\na\ndone pages=1\n"
+      == reply_with(4, [["# Sales", "a"], ["#  #", "b"]], headers: ["Sales", "Sales"])
+    expect send("a", "text END\n####\na\nEND\n") == reply_with(4, [["####", "a"]], headers: [""])
   })
 }
 
@@ -478,7 +519,7 @@ test "blank lines that pad a page don't follow its last heading past the form fe
     _ = send("a", "layout 8x4\ntext END\n")
     padding = "\n".repeat(each(1, 2, 3, 60))
     expect send("a", "a\n# H\n{padding}\u{c}b\nc\nEND\n")
-      == "page 1\na\n\n\n\npage 2\n# H\nb\nc\n\ndone pages=2\n"
+      == reply_with(4, [["a"], ["# H", "b", "c"]])
   })
 }
 
@@ -486,7 +527,7 @@ test "blank lines at the end of a text don't move its last heading" with scenari
   with_server(() => {
     _ = send("a", "layout 9x3\ntext END\n")
     blanks = "\n".repeat(each(0, 1, 2, 9))
-    expect send("a", "a\nb\n# H\n{blanks}END\n") == "page 1\na\nb\n# H\ndone pages=1\n"
+    expect send("a", "a\nb\n# H\n{blanks}END\n") == reply_with(3, [["a", "b", "# H"]])
   })
 }
 
@@ -503,16 +544,6 @@ test "refill needs wrap, and takes no room" with scenarios {
 fn reply_for(layout: Str, lines: [Str]) -> Text {
   expect send("a", "layout {layout}\n").starts_with("ok ")
   send("a", "text END\n{lines.join("\n")}\nEND\n")
-}
-
-// The reply that has these pages, each filled out to `rows`.
-fn reply_with(rows: Int, bodies: [List<Str>]) -> Text {
-  var reply = ""
-  for at, body in bodies {
-    reply.add("page {at + 1}\n{body.join("\n")}\n{"\n".repeat(rows - body.size)}")
-  }
-
-  "{reply}done pages={bodies.size}\n"
 }
 
 test "a refilled passage keeps its first indent, and its printed lines are numbered"
@@ -608,7 +639,7 @@ test "pages come back in the middle of a passage" with scenarios {
 test "a passage that's cut short is printed before the error" with scenarios {
   with_server(() => {
     opening = "layout 20x3 wrap refill=5\ntext END\none two three\nfour five six\n"
-    page = "page 1\none two three four\nfive six\n\n"
+    page = pages_with(3, [["one two three four", "five six"]])
     expect send_and_close(opening)
       == "ok width=20 rows=3\n{page}error the text stopped before its end mark\n"
     expect send_and_close(opening + long_lines)
@@ -627,9 +658,9 @@ test "a passage that's cut short is printed before the error" with scenarios {
 test "a passage that a heading ends stays in its own section" with scenarios {
   with_server(() => {
     expect reply_for("30x3 wrap refill=1 header", ["# Sales", "a", "b", "# Costs", "c"])
-      == "page 1\n{header_line("Sales", 1)}# Sales\npage 2\n{header_line("Sales", 2)}a b\n"
-        + "page 3\n{header_line("Costs", 3)}# Costs\npage 4\n{header_line("Costs", 4)}c\n"
-        + "done pages=4\n"
+      == reply_with(3, [["# Sales"], ["a b"], ["# Costs"], ["c"]], headers: [
+        "Sales", "Sales", "Costs", "Costs",
+      ])
   })
 }
 
@@ -665,10 +696,12 @@ test "newpage leaves spare columns empty" with scenarios {
     expect send("a", "layout 40x5 number columns=2 header headings=\"Account \" newpage\n")
       == "ok width=16 rows=3\n"
     expect send("a", "text END\nAccount 17\nPaper 12.00\nAccount 18\nInk 9.50\nEND\n")
-      == reply_with(5, [
-        ["Account 17                        Page 1", "", "1  Account 17", "2  Paper 12.00"],
-        ["Account 18                        Page 2", "", "1  Account 18", "2  Ink 9.50"],
-      ])
+      == reply_with(
+        5,
+        [["1  Account 17", "2  Paper 12.00"], ["1  Account 18", "2  Ink 9.50"]],
+        headers: ["Account 17", "Account 18"],
+        width: 40,
+      )
   })
 }
 
@@ -699,8 +732,8 @@ test "the page before a picked heading is sent as soon as that arrives" with sce
     _ = send("a", "layout 20x4 newpage\ntext END\n")
     (early, late) = each(("", "Ink 9.50"), ("Ink", " 9.50"))
     expect send("a", "# North\nPaper 12.00\n# South\n{early}")
-      == "page 1\n# North\nPaper 12.00\n\n\n"
-    expect send("a", "{late}\nEND\n") == "page 2\n# South\nInk 9.50\n\n\ndone pages=2\n"
+      == pages_with(4, [["# North", "Paper 12.00"]])
+    expect send("a", "{late}\nEND\n") == reply_with(4, [["# South", "Ink 9.50"]], first: 2)
   })
 }
 
@@ -764,35 +797,26 @@ test "an item's number doesn't make its line a heading, unless the layout gives 
 test "newpage doesn't pick a numbered item, and no header names one" with scenarios {
   with_server(() => {
     text = ["# Ann", "#1041 Paper 12.00", "# Bob", "#1042 Ink 9.50"]
-    expect reply_for("40x8 header newpage", text) == reply_with(8, [
-      ["Ann                               Page 1", "", "# Ann", "#1041 Paper 12.00"],
-      ["Bob                               Page 2", "", "# Bob", "#1042 Ink 9.50"],
-    ])
+    expect reply_for("40x8 header newpage", text) == reply_with(
+      8,
+      [["# Ann", "#1041 Paper 12.00"], ["# Bob", "#1042 Ink 9.50"]],
+      headers: ["Ann", "Bob"],
+      width: 40,
+    )
   })
-}
-
-// The reply at 30x7 that has these pages, each with the section that its header names.
-fn reply_with_headers(pages: [(Str, List<Str>)]) -> Text {
-  var reply = ""
-  for at, (section, body) in pages {
-    reply.add("page {at + 1}\n{header_line(section, at + 1)}")
-    reply.add("{body.join("\n")}\n{"\n".repeat(5 - body.size)}")
-  }
-
-  "{reply}done pages={pages.size}\n"
 }
 
 test "a header passes over the headings that moved with a picked one" with scenarios {
   with_server(() => {
     text: List<Str> = ["Account 17", "", "Account 18", "Ink 9.50"]
     expect reply_for(`40x7 header headings="Account " newpage`, text)
-      == reply_with(7, [["Account 18                        Page 1", ""] + text])
+      == reply_with(7, [text], headers: ["Account 18"], width: 40)
 
     (layout, section) = each(("30x7 header newpage", "Late"), (`30x7 header newpage="# "`, "North"))
     late: List<Str> = ["# North", "## Late", "a"]
-    expect reply_for(layout, late) == reply_with_headers([(section, late)])
+    expect reply_for(layout, late) == reply_with(7, [late], headers: [section])
     titled: List<Str> = ["####", "# Ann", "####", "a"]
-    expect reply_for(layout, titled) == reply_with_headers([("Ann", titled)])
+    expect reply_for(layout, titled) == reply_with(7, [titled], headers: ["Ann"])
   })
 }
 
@@ -800,9 +824,9 @@ test "a header passes over the headings that moved past a form feed, if the page
     with scenarios {
   with_server(() => {
     expect reply_for("30x7 header", ["# Ann", "a", "# Bob", "\u{c}", "# Cy", "b"])
-      == reply_with_headers([("Ann", ["# Ann", "a"]), ("Cy", ["# Bob", "# Cy", "b"])])
+      == reply_with(7, [["# Ann", "a"], ["# Bob", "# Cy", "b"]], headers: ["Ann", "Cy"])
     expect reply_for("30x7 header", ["# Ann", "a", "# Bob", "\u{c}"])
-      == reply_with_headers([("Ann", ["# Ann", "a"]), ("Bob", ["# Bob"])])
+      == reply_with(7, [["# Ann", "a"], ["# Bob"]], headers: ["Ann", "Bob"])
   })
 }
 
@@ -810,45 +834,43 @@ test "a ruled line doesn't take the section's name" with scenarios {
   with_server(() => {
     rule = "#-------#"
     expect reply_for("30x7 header", [rule, "# Sales", rule, "a", "b", "c", "d"])
-      == reply_with_headers([("Sales", [rule, "# Sales", rule, "a", "b"]), ("Sales", ["c", "d"])])
+      == reply_with(7, [[rule, "# Sales", rule, "a", "b"], ["c", "d"]], headers: ["Sales", "Sales"])
     expect reply_for("30x7 header", ["# Sales", "# -----", "a", "b", "c", "d", "e"])
-      == reply_with_headers([
-        ("Sales", ["# Sales", "# -----", "a", "b", "c"]),
-        ("Sales", ["d", "e"]),
+      == reply_with(7, [["# Sales", "# -----", "a", "b", "c"], ["d", "e"]], headers: [
+        "Sales", "Sales",
       ])
     expect reply_for("30x7 header", ["# ２０２７", "a"])
-      == reply_with(7, [["２０２７                Page 1", "", "# ２０２７", "a"]])
+      == reply_with(7, [["# ２０２７", "a"]], headers: ["２０２７"])
   })
 }
 
 test "only a letter, or a digit from 0 to 9, keeps a mark in its section's name" with scenarios {
   with_server(() => {
     expect reply_for("30x4 header headings=2027", ["2027年 売上", "a"])
-      == reply_with(4, [["2027年 売上             Page 1", "", "2027年 売上", "a"]])
+      == reply_with(4, [["2027年 売上", "a"]], headers: ["2027年 売上"])
     expect reply_for("30x4 header headings=２０２７", ["２０２７年 売上", "a"])
-      == reply_with(4, [["年 売上                 Page 1", "", "２０２７年 売上", "a"]])
+      == reply_with(4, [["２０２７年 売上", "a"]], headers: ["年 売上"])
     expect reply_for("30x4 header headings=２０２７", ["２０２７", "a"])
-      == reply_with(4, [["                        Page 1", "", "２０２７", "a"]])
+      == reply_with(4, [["２０２７", "a"]], headers: [""])
   })
 }
 
 test "a statement whose heading has only signs keeps the earlier header" with scenarios {
   with_server(() => {
-    expect reply_for("30x6 header newpage", ["# Ann", "a", "# ★", "b"]) == reply_with(6, [
-      ["Ann                     Page 1", "", "# Ann", "a"],
-      ["Ann                     Page 2", "", "# ★", "b"],
-    ])
+    expect reply_for("30x6 header newpage", ["# Ann", "a", "# ★", "b"])
+      == reply_with(6, [["# Ann", "a"], ["# ★", "b"]], headers: ["Ann", "Ann"])
   })
 }
 
 test "a banner row that closes a statement moves to the next page" with scenarios {
   with_server(() => {
     text = ["####", "# Ann", "####", "a", "####", "####", "# Bob", "####", "b", "####"]
-    expect reply_for("30x8 header newpage", text) == reply_with(8, [
-      ["Ann                     Page 1", "", "####", "# Ann", "####", "a"],
-      ["Bob                     Page 2", "", "####", "####", "# Bob", "####", "b"],
-      ["Bob                     Page 3", "", "####"],
-    ])
+    expect reply_for("30x8 header newpage", text)
+      == reply_with(
+        8,
+        [["####", "# Ann", "####", "a"], ["####", "####", "# Bob", "####", "b"], ["####"]],
+        headers: ["Ann", "Bob", "Bob"],
+      )
   })
 }
 
@@ -856,9 +878,7 @@ test "a stray CR or Ctrl-Z before a heading hides it" with scenarios {
   with_server(() => {
     (stray, shown) = each(("\r", "<U+000D>"), ("\u{1a}", "<U+001A>"))
     expect reply_for("30x6 header newpage", ["# Ann", "Paper 12.00", "{stray}# Bob", "Ink 9.50"])
-      == reply_with(6, [
-        ["Ann                     Page 1", "", "# Ann", "Paper 12.00", "{shown}# Bob", "Ink 9.50"],
-      ])
+      == reply_with(6, [["# Ann", "Paper 12.00", "{shown}# Bob", "Ink 9.50"]], headers: ["Ann"])
   })
 }
 
@@ -885,7 +905,7 @@ test "a CR just before a close isn't a line ending" with scenarios {
     expect send_and_close("layout 20x3\ntext\na\r")
       == "ok width=20 rows=3\n" + reply_with(3, [["a<U+000D>"]])
     expect send_and_close("layout 20x3\ntext END\na\nEND\r")
-      == "ok width=20 rows=3\npage 1\na\n\n\nerror the text stopped before its end mark\n"
+      == "ok width=20 rows=3\n{pages_with(3, [["a"]])}error the text stopped before its end mark\n"
   })
 }
 
