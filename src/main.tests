@@ -1110,18 +1110,30 @@ fn random_text(edit rng: random.Rng, mark: Str) -> List<u8> {
   text
 }
 
-test "every byte of the pages is as the model has it, spaces and blank lines included" (seed: u64)
-    with scenarios {
-  set_time_limit(120s)
+// Runs the server on some texts in turn, and compares each reply with the model's. `draw` returns
+// the stages and the text for a round.
+fn compare_with_model(
+  seed: u64,
+  rounds: Int,
+  draw: fn(edit random.Rng, Int) -> (Stages, List<u8>),
+) {
   var rng = random.new(seed)
   with_server(
-    () => for _ in 0..20 {
-      stages = random_stages(edit rng)
-      text = random_text(edit rng, stages.mark)
+    () => for round in 0..rounds {
+      (stages, text) = draw(edit rng, round)
       expect send("a", stages.command()) == "ok width={stages.room()} rows={stages.rows}\n"
       expect send("a", concat(["text END\n", text, "END\n"])) == model.reply_to(text, stages)
     }
   )
+}
+
+test "every byte of the pages is as the model has it, spaces and blank lines included" (seed: u64)
+    with scenarios {
+  set_time_limit(120s)
+  compare_with_model(seed, 20, (rng, _) => {
+    stages = random_stages(edit rng)
+    (stages, random_text(edit rng, stages.mark))
+  })
 }
 
 const indents: List<Text> = ["", "", "", "", " ", "  ", "  ", "\t", "               "]
@@ -1150,41 +1162,23 @@ fn random_prose(edit rng: random.Rng, mark: Str) -> List<u8> {
 
 test "every byte of refilled pages is as the model has it" (seed: u64) with scenarios {
   set_time_limit(120s)
-  var rng = random.new(seed)
-  with_server(
-    () => for round in 0..10 {
-      stages = Stages { ..random_stages(edit rng), wraps: true, refill: 1 + rng.below(16) }
-      text = if round == 0 {
-        random_text(edit rng, stages.mark)
-      } else {
-        random_prose(edit rng, stages.mark)
-      }
-
-      expect send("a", stages.command()) == "ok width={stages.room()} rows={stages.rows}\n"
-      expect send("a", concat(["text END\n", text, "END\n"])) == model.reply_to(text, stages)
-    }
-  )
+  compare_with_model(seed, 10, (rng, round) => {
+    stages = Stages { ..random_stages(edit rng), wraps: true, refill: 1 + rng.below(16) }
+    if round == 0 { return (stages, random_text(edit rng, stages.mark)) }
+    (stages, random_prose(edit rng, stages.mark))
+  })
 }
 
 test "every byte of the pages is as the model has it with newpage" (seed: u64) with scenarios {
   set_time_limit(120s)
-  var rng = random.new(seed)
-  with_server(
-    () => for round in 0..10 {
-      var stages = random_stages(edit rng)
-      if stages.mark.is_empty() { stages.mark = "#" }
-      stages.new_page = pick(edit rng, ["", copy stages.mark, "{stages.mark}to", "{stages.mark} "])
-      text = if round < 3 {
-        stages = Stages { ..stages, wraps: true, refill: 1 + rng.below(16) }
-        random_prose(edit rng, stages.mark)
-      } else {
-        random_text(edit rng, stages.mark)
-      }
-
-      expect send("a", stages.command()) == "ok width={stages.room()} rows={stages.rows}\n"
-      expect send("a", concat(["text END\n", text, "END\n"])) == model.reply_to(text, stages)
-    }
-  )
+  compare_with_model(seed, 10, (rng, round) => {
+    var stages = random_stages(edit rng)
+    if stages.mark.is_empty() { stages.mark = "#" }
+    stages.new_page = pick(edit rng, ["", copy stages.mark, "{stages.mark}to", "{stages.mark} "])
+    if round >= 3 { return (stages, random_text(edit rng, stages.mark)) }
+    stages = Stages { ..stages, wraps: true, refill: 1 + rng.below(16) }
+    (stages, random_prose(edit rng, stages.mark))
+  })
 }
 
 // None of these ends a text whose mark is END.
