@@ -1,111 +1,15 @@
-// These tests run the real main on a simulated network and clock.
+// The tests in scenes/ run the real main on a simulated network and clock, a file for each subject.
 import net
 import random
 import tasks
 import server/scenarios { checkpoint, send_sigterm, wait, write_bytes }
 import ./model { Stages }
+import ./scenes/caller {
+  long_lines, pages_with, read_to_end, reply_for, reply_with, send, send_and_close,
+}
 
-fn with_server(scenario: fn()) {
+pub fn with_server(scenario: fn()) {
   scenarios.run(main, settings: ["--listen", "127.0.0.1:8090"], scenario)
-}
-
-// Sends text on the named connection, which stays open, and returns what arrives within a second.
-fn send(connection: Str, text: [u8]) -> Text {
-  write_bytes(connection, text, 1s).bytes().utf8_lossy()
-}
-
-// These pages as they're sent, numbered from `first` and each filled out to `height` lines. If
-// there are `headers`, each page has one that's `width` wide and names that section.
-fn pages_with(
-  height: Int,
-  bodies: [List<Str>],
-  headers: [Str] = [],
-  width: Int = 30,
-  first: Int = 1,
-) -> Text {
-  var sent = ""
-  for at, body in bodies {
-    var lines = body.map(line => copy line)
-    if not headers.is_empty() {
-      label = "Page {first + at}"
-      gap = " ".repeat(width - model.width(headers[at]) - label.size)
-      lines = ["{headers[at]}{gap}{label}", ""] + lines
-    }
-
-    sent.add("page {first + at}\n{lines.join("\n")}\n{"\n".repeat(height - lines.size)}")
-  }
-
-  sent
-}
-
-// The same, as the last pages of a text.
-fn reply_with(
-  height: Int,
-  bodies: [List<Str>],
-  headers: [Str] = [],
-  width: Int = 30,
-  first: Int = 1,
-) -> Text {
-  "{pages_with(height, bodies, headers, width, first)}done pages={first - 1 + bodies.size}\n"
-}
-
-test "the pages that tests expect are spelled as the protocol says" {
-  expect reply_with(3, [["a", "b"], ["c"]]) == "page 1\na\nb\n\npage 2\nc\n\n\ndone pages=2\n"
-  expect pages_with(4, [["a"]], headers: ["日"], width: 14, first: 2)
-    == "page 2\n日      Page 2\n\na\n\n"
-}
-
-test "a caller can ask again after a conflict" with scenarios {
-  with_server(() => {
-    expect send("a", "layout 1x60\n") == "conflict the width is 1, but 2 is needed: 2 for text\n"
-    expect send("a", "layout 72x60\r\n") == "ok width=72 rows=60\n"
-  })
-}
-
-test "a line that isn't a command closes the connection" with scenarios {
-  with_server(() => {
-    line = each("print", "", "layout\t72x60", "layout 72x60\twrap", "layout 72x60 \u{1b}[2J")
-    reply = write_bytes("a", "{line}\nlayout 72x60\n", 1s)
-    expect reply.bytes() == "error unknown command\n"
-    expect reply.is_closed()
-  })
-}
-
-test "pages come back while the text is still arriving" with scenarios {
-  with_server(() => {
-    expect send("a", "layout 5x3\ntext END\n1\n2\n3\n4\n") == "ok width=5 rows=3\n"
-    expect send("a", "too long\n") == pages_with(3, [["1", "2", "3"]])
-    expect send("a", "# Two\nEND\n") == reply_with(3, [["4", "too l", "ong"], ["# Two"]], first: 2)
-  })
-}
-
-test "a layout lasts for later texts, which start at page 1" with scenarios {
-  with_server(() => {
-    expect send("a", "layout 9x1\ntext .\na\r\n.\r\n").ends_with(reply_with(1, [["a"]]))
-    expect send("a", "text END\n.\nEND\n") == reply_with(1, [["."]])
-    expect send("a", "text END\nEND\n") == "done pages=0\n"
-  })
-}
-
-test "text is refused unless the latest layout was agreed" with scenarios {
-  with_server(() => {
-    _ = send("a", each("", "layout 72x60\nlayout 1x60\n"))
-    reply = write_bytes("a", "text END\nlayout 72x60\nEND\n", 1s)
-    expect reply.bytes() == "error no layout has been agreed\n"
-    expect reply.is_closed()
-  })
-}
-
-test "callers at the same time each get their own pages" with scenarios {
-  with_server(() => {
-    replies = simulate(only: [], () => tasks.map_index(3, i => {
-      send("c{i}", "layout {i + 2}x2\ntext END\n{i}\n") + send("c{i}", "{i}\nEND\n")
-    }))
-
-    for i, reply in replies {
-      expect reply == "ok width={i + 2} rows=2\n" + reply_with(2, [["{i}", "{i}"]])
-    }
-  })
 }
 
 test "a shutdown doesn't wait for an idle caller" with scenarios {
@@ -180,8 +84,6 @@ table Sequel  | mark: Str | bytes: Str    | closes: Bool | last_line: Str {
   quiet       | " END"    | ""            | false        | "error nothing arrived for too long"
 }
 
-const long_lines = "x".repeat(200_000) + "\nEND\n"
-
 // The simulated network holds 32 KB at each end. So the server never has to wait to send the pages
 // of this many kilobytes, but the last of them only leave when the caller reads.
 const buffered_report = 45
@@ -209,15 +111,6 @@ fn read_until_done(socket: net.Conn) -> Text {
   }
 
   reply.utf8_lossy()
-}
-
-// Takes up to `step` bytes after each pause, until the connection ends.
-fn read_to_end(socket: net.Conn, step: Int, pause: Duration) -> Text {
-  var reply = List<u8>()
-  loop {
-    _ = tasks.sleep(pause)
-    if Net.read(socket, edit reply, step) is not :ok(_) { return reply.utf8_lossy() }
-  }
 }
 
 test "a caller that reads nothing for 50 minutes still gets all of its pages" with scenarios {
@@ -303,19 +196,6 @@ test "a line that's too long ends the text, after the lines before it" with scen
   })
 }
 
-// Sends `job`, closes the sending side, and returns the whole reply.
-fn send_and_close(job: Str) -> Text {
-  socket = net.connect("127.0.0.1", scenarios.port)
-  (_, reply) = tasks.all(
-    () => {
-      socket.add(job)
-      Net.shutdown(socket)
-    },
-    () => read_to_end(socket, 64 << 10, 0s),
-  )
-  reply
-}
-
 test "a line that's cut short before the end mark isn't printed" with scenarios {
   with_server(() => {
     text = "# Ann\nPaper 12.00\nTotal 12"
@@ -369,42 +249,6 @@ test "wherever and however a text is cut short, just its whole lines are printed
   })
 }
 
-// The longest line of one letter, as it's printed on the widest page.
-fn longest_line_of(letter: Str) -> Text { "{letter.repeat(500)}\n".repeat(131) + letter.repeat(36) }
-
-test "a last line with no line ending has the same limit as any other" with scenarios {
-  with_server(() => {
-    opening = "layout 500x500\ntext\na\n"
-    ok = "ok width=500 rows=500\n"
-    expect send_and_close(opening + "x".repeat(65_537))
-      == "{ok}{pages_with(500, [["a"]])}error a line is longer than 65536 bytes\n"
-    expect send_and_close(opening + "x".repeat(65_536))
-      == ok + reply_with(500, ["a\n{longest_line_of("x")}".lines()])
-  })
-}
-
-test "a line is refused just if it's over the limit, however it ends" with scenarios {
-  size = each(65_535, 65_536, 65_537, 65_538)
-  (last, ending) =
-    each(("x", each("", "\n", "\r\n", "\u{c}", "\r\u{c}")), ("\r", each("", "\r\n", "\r\u{c}")))
-  mark = each("", " END")
-  opening = "layout 500x500\ntext{mark}\n{each("", "\u{c}")}"
-  is_whole = mark == "" or ending != ""
-  with_server(() => {
-    reply = send_and_close("{opening}{"x".repeat(size - 1)}{last}{ending}")
-    expect reply.ends_with("error a line is longer than 65536 bytes\n") == (size > 65_536)
-    expect reply.contains("page 1\n") == (size <= 65_536 and is_whole)
-  })
-}
-
-test "text that looks like HTTP is still text" with scenarios {
-  with_server(() => {
-    _ = send("a", "layout 20x2\ntext END\n")
-    expect send("a", "POST / HTTP/1.1\r\nHost: a\r\nEND\n")
-      == reply_with(2, [["POST / HTTP/1.1", "Host: a"]])
-  })
-}
-
 test "a form feed sends the page at once, and never makes an empty one" with scenarios {
   with_server(() => {
     _ = send("a", "layout 8x2 columns=2\ntext END\n\u{c}a\n")
@@ -428,68 +272,11 @@ test "a page that ends with a form feed doesn't wait for an LF" with scenarios {
   })
 }
 
-test "a line ending after a form feed makes no blank line, however late it comes" with scenarios {
-  with_server(() => {
-    _ = send("a", "layout 9x4\ntext END\n# H\n\u{c}")
-    for byte in each("\n", "\r\n", "\u{feff}\r\n").bytes {
-      wait(10m)
-      expect send("a", [byte]) == ""
-    }
-
-    expect send("a", "a\n\nb\nEND\n") == reply_with(4, [["# H", "a", "", "b"]])
-  })
-}
-
-test "the limit on a line starts afresh after a form feed" with scenarios {
-  with_server(() => {
-    opening = "layout 500x500\ntext\n{"x".repeat(65_536)}\r\u{c}"
-    first = "ok width=500 rows=500\n" + pages_with(500, [longest_line_of("x").lines()])
-    expect send_and_close("{opening}{"y".repeat(65_536)}\n")
-      == first + reply_with(500, [longest_line_of("y").lines()], first: 2)
-    expect send_and_close("{opening}{"y".repeat(65_537)}\n")
-      == "{first}error a line is longer than 65536 bytes\n"
-  })
-}
-
-test "an end mark just after a form feed ends the text" with scenarios {
-  with_server(() => {
-    _ = send("a", "layout 20x3\ntext END\n")
-    expect send("a", "a\n\u{c}END\nlayout 30x3\ntext END\nb\nEND\n")
-      == reply_with(3, [["a"]]) + "ok width=30 rows=3\n" + reply_with(3, [["b"]])
-  })
-}
-
-test "an end mark has to be a whole line, with no form feed after it" with scenarios {
-  with_server(() => {
-    _ = send("a", "layout 20x3\ntext END\n")
-    expect send("a", "ENDORSED by Ann\nEND\u{c}ENDS\nEND\n")
-      == reply_with(3, [["ENDORSED by Ann", "END"], ["ENDS"]])
-  })
-}
-
-test "one CR just before a form feed is a line ending" with scenarios {
-  with_server(() => {
-    _ = send("a", "layout 20x2\n")
-    expect send("a", "text END\nTotal 12\r\u{c}Next\r\n\r\u{c}a\rb\nEND\n")
-      == reply_with(2, [["Total 12"], ["Next"], ["a<U+000D>b"]])
-    expect send("a", "text END\na\r\r\u{c}\rb\r\r\nEND\n")
-      == reply_with(2, [["a<U+000D>"], ["<U+000D>b<U+000D>"]])
-  })
-}
-
 test "a heading just above a form feed goes to the next page" with scenarios {
   with_server(() => {
     _ = send("a", "layout 8x3\ntext END\n")
     heading = each("# H", "\u{feff}# H")
     expect send("a", "a\n{heading}\n\u{c}\nb\nEND\n") == reply_with(3, [["a"], ["# H", "b"]])
-  })
-}
-
-test "a document that follows a form feed may begin with a byte order mark" with scenarios {
-  with_server(() => {
-    _ = send("a", "layout 14x4 header\ntext END\n")
-    expect send("a", "\u{feff}# One\na\n\u{c}\u{feff}# Two\nb\nEND\n")
-      == reply_with(4, [["# One", "a"], ["# Two", "b"]], headers: ["One", "Two"], width: 14)
   })
 }
 
@@ -538,12 +325,6 @@ test "refill needs wrap, and takes no room" with scenarios {
       == "conflict refill needs a number from 1 to 500\n"
     expect send("a", "layout 30x6 refill wrap\n") == "ok width=30 rows=6\n"
   })
-}
-
-// The reply to a whole text, on a connection that stays open.
-fn reply_for(layout: Str, lines: [Str]) -> Text {
-  expect send("a", "layout {layout}\n").starts_with("ok ")
-  send("a", "text END\n{lines.join("\n")}\nEND\n")
 }
 
 test "a refilled passage keeps its first indent, and its printed lines are numbered"
@@ -889,33 +670,6 @@ test "a long row with only two spaces between its columns is joined to the next"
       == reply_with(3, [["{item}  9.50 {total}"]])
     expect reply_for("60x3 wrap refill", ["{item}   9.50", total])
       == reply_with(3, [["{item}   9.50", total]])
-  })
-}
-
-test "an end mark may have spaces inside it, but those around it are left out" with scenarios {
-  with_server(() => {
-    _ = send("a", "layout 20x3\n")
-    expect send("a", "text  THE END \nEND\nTHE END \nTHE END\n")
-      == reply_with(3, [["END", "THE END"]])
-  })
-}
-
-test "a CR just before a close isn't a line ending" with scenarios {
-  with_server(() => {
-    expect send_and_close("layout 20x3\ntext\na\r")
-      == "ok width=20 rows=3\n" + reply_with(3, [["a<U+000D>"]])
-    expect send_and_close("layout 20x3\ntext END\na\nEND\r")
-      == "ok width=20 rows=3\n{pages_with(3, [["a"]])}error the text stopped before its end mark\n"
-  })
-}
-
-test "a command needs a line ending, and has the same limit as any line" with scenarios {
-  with_server(() => {
-    command = "layout 20x3"
-    expect send_and_close(command) == ""
-    expect send_and_close("{command.pad_end(65_536)}\n") == "ok width=20 rows=3\n"
-    expect send_and_close("{command.pad_end(65_537)}\n")
-      == "error a line is longer than 65536 bytes\n"
   })
 }
 
