@@ -1,252 +1,11 @@
 // The tests in scenes/ run the real main on a simulated network and clock, a file for each subject.
-import net
 import random
-import tasks
-import server/scenarios { checkpoint, send_sigterm, wait, write_bytes }
+import server/scenarios { send_sigterm, wait }
 import ./model { Stages }
-import ./scenes/caller {
-  long_lines, pages_with, read_to_end, reply_for, reply_with, send, send_and_close,
-}
+import ./scenes/caller { pages_with, reply_for, reply_with, send }
 
 pub fn with_server(scenario: fn()) {
   scenarios.run(main, settings: ["--listen", "127.0.0.1:8090"], scenario)
-}
-
-test "a shutdown doesn't wait for an idle caller" with scenarios {
-  with_server(() => {
-    expect send("a", "layout 72x60\n") == "ok width=72 rows=60\n"
-    since = checkpoint()
-    send_sigterm()
-    expect since.exit_codes() == [0]
-    elapsed_ms = checkpoint().at - since.at
-    expect elapsed_ms < 1000
-  })
-}
-
-const held_text = "layout 9x3\ntext END\nheld\n"
-const held_page = pages_with(3, [["held"]])
-
-test "a shutdown sends the text that was held, and doesn't say done" with scenarios {
-  with_server(() => {
-    _ = send("a", held_text + each("", "half a li"))
-    send_sigterm()
-    wait(4s)
-    expect send("a", "") == "{held_page}error the server is shutting down\n"
-  })
-}
-
-test "a text may be quiet for an hour, and then what was held is sent" with scenarios {
-  with_server(() => {
-    _ = send("a", held_text)
-    wait(59m)
-    expect send("a", "") == ""
-    wait(2m)
-    expect send("a", "") == "{held_page}error nothing arrived for too long\n"
-  })
-}
-
-test "a caller may be silent for only a minute between commands, even after a text" with scenarios {
-  with_server(() => {
-    expect send("a", "layout 9x3\ntext END\na\nEND\n")
-      == "ok width=9 rows=3\n" + reply_with(3, [["a"]])
-    wait(58s)
-    expect send("a", "") == ""
-    reply = write_bytes("a", "", 2s)
-    expect reply.bytes() == "error nothing arrived for too long\n"
-    expect reply.is_closed()
-  })
-}
-
-test "a text with no end mark isn't done just because it's interrupted" with scenarios {
-  with_server(() => {
-    _ = send("a", "layout 9x3\ntext\nheld\n")
-    is_shutdown = each(true, false)
-    if is_shutdown { send_sigterm() }
-    wait(if is_shutdown { 4s } else { 61m })
-    reason = if is_shutdown {
-      "the server is shutting down"
-    } else {
-      "nothing arrived for too long"
-    }
-
-    expect send("a", "") == "{held_page}error {reason}\n"
-  })
-}
-
-// The ways in which a caller can follow its text. A quiet one says nothing for the hour that it
-// may.
-table Sequel  | mark: Str | bytes: Str    | closes: Bool | last_line: Str {
-  end_mark    | " END"    | "END\n"       | false        | "error nothing arrived for too long"
-  close       | ""        | ""            | true         | "done pages="
-  cut_short   | " END"    | ""            | true         | "error the text stopped before"
-  bad_command | " END"    | "END\nquit\n" | false        | "error unknown command"
-  long_line   | " END"    | long_lines    | false        | "error a line is longer"
-  quiet       | " END"    | ""            | false        | "error nothing arrived for too long"
-}
-
-// The simulated network holds 32 KB at each end. So the server never has to wait to send the pages
-// of this many kilobytes, but the last of them only leave when the caller reads.
-const buffered_report = 45
-
-// Sends a report, while `read` takes the reply, or doesn't.
-fn call<R: Owned>(kilobytes: Int, sequel: Sequel, read: concurrent fn(net.Conn) -> R) -> R {
-  report = "The amount falls due on the last day of a month.\n".repeat(21 * kilobytes)
-  job = "layout 80x66 wrap number\ntext{sequel.mark}\n{report}{sequel.bytes}"
-  socket = net.connect("127.0.0.1", scenarios.port)
-  (_, result) = tasks.all(
-    () => {
-      _ = Net.write_counted(socket, job, forever)
-      if sequel.closes { Net.shutdown(socket) }
-    },
-    () => read(socket),
-  )
-  result
-}
-
-// Returns the reply up to `done`, or all of it if that never comes.
-fn read_until_done(socket: net.Conn) -> Text {
-  var reply = List<u8>()
-  while not reply.last_items(20).contains("done ") {
-    if Net.read(socket, edit reply, 64 << 10) is not :ok(_) { break }
-  }
-
-  reply.utf8_lossy()
-}
-
-test "a caller that reads nothing for 50 minutes still gets all of its pages" with scenarios {
-  with_server(() => {
-    at_once = call(1000, :end_mark, socket => read_until_done(socket))
-    expect at_once.ends_with("\ndone pages=319\n")
-    late = call(1000, :end_mark, socket => {
-      wait(50m)
-      read_until_done(socket)
-    })
-
-    expect late.size == at_once.size and late == at_once
-  })
-}
-
-test "a slow caller gets the same reply as a fast one, however its text ends" with scenarios {
-  set_time_limit(120s)
-  (kilobytes, sequel) = (each(20, buffered_report, 200), each(Sequel.all))
-  (step, pause) = each((1000, 1s), (10_000, 2m), (kilobytes * 400, 59m))
-  with_server(() => {
-    fast = call(kilobytes, sequel, socket => read_to_end(socket, 64 << 10, 0s))
-    expect fast.count("month.") == 21 * kilobytes
-    expect fast.lines().last() is some(line) and line.starts_with(sequel.last_line)
-    slow = call(kilobytes, sequel, socket => read_to_end(socket, step, pause))
-    expect slow.size == fast.size and slow == fast
-  })
-}
-
-test "a caller that was slow to take its pages has a minute to send another command"
-    with scenarios {
-  with_server(() => call(each(buffered_report, 200), :end_mark, socket => {
-    wait(50m)
-    expect read_until_done(socket).lines().last()?.starts_with("done ") == true
-    wait(59s)
-    socket.add("layout 9x3\n")
-    expect read_to_end(socket, 100, 0s) == "ok width=9 rows=3\nerror nothing arrived for too long\n"
-  }))
-}
-
-test "after an error, a caller may finish sending before it takes its pages" with scenarios {
-  with_server(() => {
-    socket = net.connect("127.0.0.1", scenarios.port)
-    lines = "line\n".repeat(buffered_report * 200)
-    socket.add("layout 9x500\ntext END\n{lines}{long_lines}{long_lines}")
-    wait(50m)
-    reply = read_to_end(socket, 64 << 10, 0s)
-    expect reply.count("line\n") == buffered_report * 200
-    expect reply.ends_with("error a line is longer than 65536 bytes\n")
-  })
-}
-
-// If the server closed any sooner, its system would drop the pages after a few minutes.
-test "a caller that never reads is disconnected after an hour" with scenarios {
-  set_time_limit(120s)
-  (kilobytes, sequel) = (each(buffered_report, 1000), each(Sequel.all))
-  with_server(() => call(kilobytes, sequel, socket => {
-    // A quiet caller's last page isn't sent until its hour of silence is over.
-    if kilobytes == buffered_report and sequel is :quiet { wait(1h) }
-    wait(59m)
-    expect Net.peek(socket) is :has_input
-    wait(2m)
-    expect Net.peek(socket) is :broken
-  }))
-}
-
-test "a shutdown doesn't wait long for a caller that isn't reading" with scenarios {
-  set_time_limit(120s)
-  with_server(() => call(each(buffered_report, 1000), each(Sequel.all), _ => {
-    wait(30m)
-    since = checkpoint()
-    send_sigterm()
-    expect since.exit_codes() == [0]
-    elapsed_ms = checkpoint().at - since.at
-    expect elapsed_ms <= 4000
-  }))
-}
-
-test "a line that's too long ends the text, after the lines before it" with scenarios {
-  with_server(() => {
-    _ = send("a", held_text)
-    long_line = "x".repeat(65_537)
-    expect send("a", "{long_line}\nEND\n") == "{held_page}error a line is longer than 65536 bytes\n"
-  })
-}
-
-test "a line that's cut short before the end mark isn't printed" with scenarios {
-  with_server(() => {
-    text = "# Ann\nPaper 12.00\nTotal 12"
-    ok = "ok width=20 rows=3\n"
-    stopped = "error the text stopped before its end mark\n"
-    page: List<Str> = ["# Ann", "Paper 12.00", "Total 12"]
-    expect send_and_close("layout 20x3\ntext END\n{text}")
-      == ok + pages_with(3, [["# Ann", "Paper 12.00"]]) + stopped
-    expect send_and_close("layout 20x3\ntext END\n{text}\u{c}")
-      == ok + pages_with(3, [page]) + stopped
-    whole = each("text\n{text}", "text END\n{text}\nEND", "text END\n{text}\u{c}END")
-    expect send_and_close("layout 20x3\n{whole}") == ok + reply_with(3, [page])
-  })
-}
-
-table Cut  | error: Str {
-  close    | "the text stopped before its end mark"
-  timeout  | "nothing arrived for too long"
-  shutdown | "the server is shutting down"
-}
-
-test "wherever and however a text is cut short, just its whole lines are printed" with scenarios {
-  set_time_limit(120s)
-  stages = Stages {
-    width: 20,
-    rows: 3,
-    columns: 1,
-    gap: 1,
-    tab_stop: 1,
-    mark: "#",
-    wraps: false,
-    numbers: false,
-    title: none,
-  }
-
-  text = "# A\r\n1.5\r\u{c}\r\n日\n\n12\u{c}EN".bytes
-  (arrived, cut) = (text[..each(0..=text.size)], each(Cut.all))
-  whole = arrived[..(arrived.find_last_where(byte => byte is '\n' | 0x0c) else -1) + 1]
-  with_server(() => {
-    socket = net.connect("127.0.0.1", scenarios.port)
-    socket.add(concat(["{stages.command()}text END\n", arrived]))
-    wait(59m)
-    match cut {
-      :close => Net.shutdown(socket)
-      :timeout => wait(2m)
-      :shutdown => send_sigterm()
-    }
-
-    pages = copy model.reply_to(whole, stages).cut_text("done ").0
-    expect read_to_end(socket, 64 << 10, 0s) == "ok width=20 rows=3\n{pages}error {cut.error}\n"
-  })
 }
 
 test "a form feed sends the page at once, and never makes an empty one" with scenarios {
@@ -414,25 +173,6 @@ test "pages come back in the middle of a passage" with scenarios {
   with_server(() => {
     reply = send("a", "layout 12x3 wrap refill=5\ntext END\n{"aaa bbb\n".repeat(100)}")
     expect reply.count("page ") == 21
-  })
-}
-
-test "a passage that's cut short is printed before the error" with scenarios {
-  with_server(() => {
-    opening = "layout 20x3 wrap refill=5\ntext END\none two three\nfour five six\n"
-    page = pages_with(3, [["one two three four", "five six"]])
-    expect send_and_close(opening)
-      == "ok width=20 rows=3\n{page}error the text stopped before its end mark\n"
-    expect send_and_close(opening + long_lines)
-      == "ok width=20 rows=3\n{page}error a line is longer than 65536 bytes\n"
-
-    _ = send("a", opening)
-    wait(61m)
-    expect send("a", "") == "{page}error nothing arrived for too long\n"
-    _ = send("b", opening)
-    send_sigterm()
-    wait(4s)
-    expect send("b", "") == "{page}error the server is shutting down\n"
   })
 }
 
