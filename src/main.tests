@@ -3,6 +3,7 @@ import random
 import server/scenarios { send_sigterm, wait }
 import ./model { Stages }
 import ./scenes/caller { pages_with, reply_for, reply_with, send }
+import ./scenes/random_texts { Few, line_ends, line_starts, pick, random_print_file, random_stages }
 
 pub fn with_server(scenario: fn()) {
   scenarios.run(main, settings: ["--listen", "127.0.0.1:8090"], scenario)
@@ -411,292 +412,6 @@ test "a long row with only two spaces between its columns is joined to the next"
     expect reply_for("60x3 wrap refill", ["{item}   9.50", total])
       == reply_with(3, [["{item}   9.50", total]])
   })
-}
-
-type Few = Int where 0 <= it <= 9
-type Block = heading(words: Few) | paragraph(words: Few) | indented(words: Few) | blank | form_feed
-
-table Mark | text: Str {
-  hash     | "#"
-  section  | "§"
-  word     | "PART "
-}
-
-// Headings are in capitals and the rest isn't, so that a piece of either can be told on the page.
-fn document(blocks: [Block], mark: Mark) -> Text {
-  var text = ""
-  for at, block in blocks {
-    text.add(match block {
-      :heading(words) => "{mark.text} H{" HEADＨ".repeat(words)}\n"
-      :paragraph(words) => "p{at}x{List.filled_by(words, i => " w{i}{"z".repeat(i)}").join("")}\n"
-      :indented(words) => "\ti{at}x{"\t日e\u{301}".repeat(words)}\n"
-      :blank => "\n"
-      :form_feed => "\u{c}"
-    })
-  }
-
-  text + "last\n"
-}
-
-fn is_heading(cell: Str) -> Bool { cell.char_list().any(c => c is '#' | '§' | 'Ｈ' | 'A'..='Z') }
-
-fn without_spaces(text: Str) -> Text { text.replace("\u{c}", "").words().list().join("") }
-
-// What's printed in a column of a row, with the gap after it.
-fn cell_of(row: Str, column: Int, stages: Stages) -> Text {
-  pitch = stages.column_width() + stages.gap
-  var cell = "", position = 0
-  for character in row.chars {
-    if position / pitch == column { cell.push_char(character) }
-    position += model.width("{character}")
-  }
-
-  cell
-}
-
-// Reads the pages as a person would, and knows nothing of how their breaks were chosen.
-test "any text keeps the rules under any stages" (
-  blocks: List<Block>,
-  extra_width: Few,
-  extra_rows: Few,
-  extra_columns: Few,
-  extra_gap: Few,
-  mark: Mark,
-  wraps: Bool,
-  numbers: Bool,
-  has_header: Bool,
-) with scenarios {
-  stages = Stages {
-    width: 24 + extra_width,
-    rows: 1 + extra_rows,
-    columns: 1 + extra_columns % 3,
-    gap: 1 + extra_gap % 3,
-    tab_stop: 4,
-    mark: mark.text,
-    wraps,
-    numbers,
-    title: if has_header { "T" } else { none },
-  }
-
-  (top, rows, margin) = (stages.top(), stages.rows, stages.margin())
-  text = document(blocks, mark)
-  sketch = model.sketch_of(text, stages).replace("f", "")
-  printed_at = List.filled_by(sketch.size, at => at).filter(at => sketch[at] != '.')
-
-  with_server(() => {
-    expect send("a", stages.command()) == "ok width={stages.room()} rows={rows}\n"
-    reply = send("a", "text END\n{text}END\n")
-    lines = reply.lines().map(line => copy line)
-    pages = lines[..lines.size - 1].chunks(1 + top + rows).list()
-    expect lines.last() == "done pages={pages.size}"
-
-    var body = "", earlier = 0
-    for at, page in pages {
-      expect page[0] == "page {at + 1}" and page.size == 1 + top + rows
-      expect page.all(line => model.width(line) <= stages.width)
-      if has_header { expect page[1].ends_with("Page {at + 1}") and page[2] == "" }
-
-      var count = 0
-      for column in 0..stages.columns {
-        cells = page[1 + top..].map(row => cell_of(row, column, stages))
-        filled = cells.filter(cell => not cell.is_blank())
-        for cell in filled {
-          count += 1
-          if numbers { expect cell[..margin].trim() == "{count}" }
-          body.add(cell[margin..])
-        }
-
-        // No line of a stranded heading's paragraph would have fitted in its column.
-        if filled.last() is some(last) and is_heading(last) {
-          expect filled.all(cell => is_heading(cell))
-          expect not sketch[printed_at[earlier]..].first_bytes(rows).has('b')
-        }
-
-        earlier += filled.size
-      }
-    }
-
-    expect without_spaces(body) == without_spaces(text)
-    expect reply == model.reply_to(text, stages)
-  })
-}
-
-const marks: List<Text> = ["#", "# ", "§", "==", "=#", "Part ", "  ", "日", ""]
-const titles: List<Text> = ["", "Tax", "税 due"]
-
-const vocabulary: List<Text> = [
-  "a",
-  "to",
-  "12.50",
-  "overpayments",
-  "cafe\u{301}",
-  "日本語",
-  "２７",
-  "🙂",
-  "#",
-  "==",
-]
-
-const spacing: List<Text> = [" ", " ", " ", "", "   ", "\t", "             "]
-const oddities: List<List<u8>> = [[0xe9], [0x1b], ['\r'], [0x0c], [0x0c], ['\r', 0x0c]]
-
-const line_starts: List<Text> = [
-  "",
-  "",
-  "",
-  "",
-  "",
-  " ",
-  "\t",
-  "\u{feff}",
-  "\u{c}",
-  "\u{c}\u{feff}",
-  "\r\u{c}",
-]
-
-const line_ends: List<Text> = [
-  "\n",
-  "\n",
-  "\n",
-  "\r\n",
-  "\n\n",
-  "\n \n\n\n\n",
-  "\r\u{c}\n",
-  "\r\r\u{c}\n",
-]
-
-fn pick<T: Copy>(edit rng: random.Rng, choices: [T]) -> T { choices[rng.below(choices.size)] }
-
-fn random_stages(edit rng: random.Rng) -> Stages {
-  var stages = Stages {
-    width: 20 + rng.below(12),
-    rows: 1 + rng.below(8),
-    columns: 1 + rng.below(4),
-    gap: 1 + rng.below(5),
-    tab_stop: 1 + rng.below(16),
-    mark: pick(edit rng, marks),
-    wraps: rng.below(2) == 0,
-    numbers: rng.below(2) == 0,
-    title: if rng.below(2) == 0 { pick(edit rng, titles) } else { none },
-  }
-
-  if rng.below(5) == 0 {
-    stages = Stages { ..stages, mark: "#", is_mark_given: false }
-  }
-
-  while stages.room() < 2 { stages.width += 1 }
-  stages
-}
-
-fn random_text(edit rng: random.Rng, mark: Str) -> List<u8> {
-  var text = List<u8>()
-  for _ in 0..rng.below(30) {
-    text.extend(pick(edit rng, line_starts))
-    if rng.below(4) == 0 { text.extend(mark) }
-    for _ in 0..rng.below(5) {
-      text.extend(pick(edit rng, vocabulary) + pick(edit rng, spacing))
-      if rng.below(30) == 0 { text.extend(pick(edit rng, oddities)) }
-    }
-
-    text.extend(pick(edit rng, line_ends))
-  }
-
-  text
-}
-
-// Runs the server on some texts in turn, and compares each reply with the model's. `draw` returns
-// the stages and the text for a round.
-fn compare_with_model(
-  seed: u64,
-  rounds: Int,
-  draw: fn(edit random.Rng, Int) -> (Stages, List<u8>),
-) {
-  var rng = random.new(seed)
-  with_server(
-    () => for round in 0..rounds {
-      (stages, text) = draw(edit rng, round)
-      expect send("a", stages.command()) == "ok width={stages.room()} rows={stages.rows}\n"
-      expect send("a", concat(["text END\n", text, "END\n"])) == model.reply_to(text, stages)
-    }
-  )
-}
-
-test "every byte of the pages is as the model has it, spaces and blank lines included" (seed: u64)
-    with scenarios {
-  set_time_limit(120s)
-  compare_with_model(seed, 20, (rng, _) => {
-    stages = random_stages(edit rng)
-    (stages, random_text(edit rng, stages.mark))
-  })
-}
-
-const indents: List<Text> = ["", "", "", "", " ", "  ", "  ", "\t", "               "]
-const labels: List<Text> = ["- ", "• ", "7. ", "(12)    ", "b)\t", "1234. ", "*", "(a. "]
-const prose_ends: List<Text> = ["\n", "\n", "\n", "  \n", "\t\n", "\r\n"]
-
-// Unlike `random_text`, this is mostly lines that can be joined.
-fn random_prose(edit rng: random.Rng, mark: Str) -> List<u8> {
-  var text = List<u8>(), indent = ""
-  for _ in 0..rng.below(40) {
-    if rng.below(4) == 0 { indent = pick(edit rng, indents) }
-    if rng.below(10) == 0 { text.extend(pick(edit rng, line_starts) + mark) }
-    text.extend(indent)
-    if rng.below(6) == 0 { text.extend(pick(edit rng, labels)) }
-    for _ in 0..rng.below(6) {
-      text.extend(pick(edit rng, vocabulary))
-      text.extend(if rng.below(8) == 0 { pick(edit rng, spacing + ["  ", "|"]) } else { " " })
-      if rng.below(50) == 0 { text.extend(pick(edit rng, oddities)) }
-    }
-
-    text.extend(pick(edit rng, if rng.below(10) == 0 { line_ends } else { prose_ends }))
-  }
-
-  text
-}
-
-test "every byte of refilled pages is as the model has it" (seed: u64) with scenarios {
-  set_time_limit(120s)
-  compare_with_model(seed, 10, (rng, round) => {
-    stages = Stages { ..random_stages(edit rng), wraps: true, refill: 1 + rng.below(16) }
-    if round == 0 { return (stages, random_text(edit rng, stages.mark)) }
-    (stages, random_prose(edit rng, stages.mark))
-  })
-}
-
-test "every byte of the pages is as the model has it with newpage" (seed: u64) with scenarios {
-  set_time_limit(120s)
-  compare_with_model(seed, 10, (rng, round) => {
-    var stages = random_stages(edit rng)
-    if stages.mark.is_empty() { stages.mark = "#" }
-    stages.new_page = pick(edit rng, ["", copy stages.mark, "{stages.mark}to", "{stages.mark} "])
-    if round >= 3 { return (stages, random_text(edit rng, stages.mark)) }
-    stages = Stages { ..stages, wraps: true, refill: 1 + rng.below(16) }
-    (stages, random_prose(edit rng, stages.mark))
-  })
-}
-
-// None of these ends a text whose mark is END.
-const near_marks: List<Text> = [
-  "END\u{c}",
-  "END\r\u{c}",
-  "END\r\r\n",
-  "ENDS\n",
-  "END \n",
-  " END\n",
-  "\u{feff}END\n",
-]
-
-const page_ends: List<Text> = ["", "\u{c}", "\r\u{c}", "to\u{c}", "to\r\u{c}"]
-
-// Its last line ends with an LF or a form feed.
-fn random_print_file(edit rng: random.Rng, mark: Str) -> List<u8> {
-  var text = random_text(edit rng, mark)
-  for _ in 0..rng.below(3) {
-    text.extend(pick(edit rng, page_ends) + pick(edit rng, near_marks))
-  }
-
-  text.extend(pick(edit rng, page_ends))
-  text
 }
 
 test "a form feed sends its page at once, and how the bytes are split makes no difference" (
