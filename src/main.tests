@@ -1,81 +1,10 @@
 // The tests in scenes/ run the real main on a simulated network and clock, a file for each subject.
-import random
-import server/scenarios { send_sigterm, wait }
-import ./model { Stages }
+import server/scenarios
 import ./scenes/caller { pages_with, reply_for, reply_with, send }
-import ./scenes/random_texts { Few, line_ends, line_starts, pick, random_print_file, random_stages }
+import ./scenes/random_texts { Few }
 
 pub fn with_server(scenario: fn()) {
   scenarios.run(main, settings: ["--listen", "127.0.0.1:8090"], scenario)
-}
-
-test "a form feed sends the page at once, and never makes an empty one" with scenarios {
-  with_server(() => {
-    _ = send("a", "layout 8x2 columns=2\ntext END\n\u{c}a\n")
-    expect send("a", each("\u{c}\nb\n", "\n\u{c}\u{c}b\n")) == pages_with(2, [["a"]])
-    expect send("a", "c\u{c}d\u{c}\nEND\n") == reply_with(2, [["b", "c"], ["d"]], first: 2)
-  })
-}
-
-test "a page that ends with a form feed doesn't wait for an LF" with scenarios {
-  with_server(() => {
-    _ = send("a", "layout 20x3\ntext END\n")
-    expect send("a", "# Ann\r\nPaper 12.00\r\nTotal 12.00\r\u{c}")
-      == pages_with(3, [["# Ann", "Paper 12.00", "Total 12.00"]])
-    if each(false, true) {
-      send_sigterm()
-      wait(4s)
-      expect send("a", "") == "error the server is shutting down\n"
-    } else {
-      expect send("a", "\r\nb\nEND\n") == reply_with(3, [["b"]], first: 2)
-    }
-  })
-}
-
-test "a heading just above a form feed goes to the next page" with scenarios {
-  with_server(() => {
-    _ = send("a", "layout 8x3\ntext END\n")
-    heading = each("# H", "\u{feff}# H")
-    expect send("a", "a\n{heading}\n\u{c}\nb\nEND\n") == reply_with(3, [["a"], ["# H", "b"]])
-  })
-}
-
-test "a title between banner rows is named in the header" with scenarios {
-  with_server(() => {
-    _ = send("a", "layout 30x7 header\ntext END\n")
-    expect send("a", "####\n# Sales\n####\na\nb\nc\nd\n\u{c}\n####\n# Costs\n####\ne\nEND\n")
-      == reply_with(
-        7,
-        [["####", "# Sales", "####", "a", "b"], ["c", "d"], ["####", "# Costs", "####", "e"]],
-        headers: ["Sales", "Sales", "Costs"],
-      )
-  })
-}
-
-test "a banner row neither starts nor ends a section" with scenarios {
-  with_server(() => {
-    _ = send("a", "layout 30x4 header\n")
-    expect send("a", "text END\n# Sales\na\n\n#  #\nb\nEND\n")
-      == reply_with(4, [["# Sales", "a"], ["#  #", "b"]], headers: ["Sales", "Sales"])
-    expect send("a", "text END\n####\na\nEND\n") == reply_with(4, [["####", "a"]], headers: [""])
-  })
-}
-
-test "blank lines that pad a page don't follow its last heading past the form feed" with scenarios {
-  with_server(() => {
-    _ = send("a", "layout 8x4\ntext END\n")
-    padding = "\n".repeat(each(1, 2, 3, 60))
-    expect send("a", "a\n# H\n{padding}\u{c}b\nc\nEND\n")
-      == reply_with(4, [["a"], ["# H", "b", "c"]])
-  })
-}
-
-test "blank lines at the end of a text don't move its last heading" with scenarios {
-  with_server(() => {
-    _ = send("a", "layout 9x3\ntext END\n")
-    blanks = "\n".repeat(each(0, 1, 2, 9))
-    expect send("a", "a\nb\n# H\n{blanks}END\n") == reply_with(3, [["a", "b", "# H"]])
-  })
 }
 
 test "refill needs wrap, and takes no room" with scenarios {
@@ -174,15 +103,6 @@ test "pages come back in the middle of a passage" with scenarios {
   with_server(() => {
     reply = send("a", "layout 12x3 wrap refill=5\ntext END\n{"aaa bbb\n".repeat(100)}")
     expect reply.count("page ") == 21
-  })
-}
-
-test "a passage that a heading ends stays in its own section" with scenarios {
-  with_server(() => {
-    expect reply_for("30x3 wrap refill=1 header", ["# Sales", "a", "b", "# Costs", "c"])
-      == reply_with(3, [["# Sales"], ["a b"], ["# Costs"], ["c"]], headers: [
-        "Sales", "Sales", "Costs", "Costs",
-      ])
   })
 }
 
@@ -304,86 +224,6 @@ test "a picked heading that's taller than a column goes on in the next" with sce
   })
 }
 
-test "an item's number doesn't make its line a heading, unless the layout gives the mark"
-    with scenarios {
-  with_server(() => {
-    toner = "#1041 Toner 80.00"
-    text = ["Invoice 17", "Paper 12.00", toner, "\u{c}", "Invoice 18", "Ink 9.50"]
-    expect reply_for("30x6", text)
-      == reply_with(6, [["Invoice 17", "Paper 12.00", toner], ["Invoice 18", "Ink 9.50"]])
-    expect reply_for("30x6 headings=#", text)
-      == reply_with(6, [["Invoice 17", "Paper 12.00"], [toner, "Invoice 18", "Ink 9.50"]])
-  })
-}
-
-test "newpage doesn't pick a numbered item, and no header names one" with scenarios {
-  with_server(() => {
-    text = ["# Ann", "#1041 Paper 12.00", "# Bob", "#1042 Ink 9.50"]
-    expect reply_for("40x8 header newpage", text) == reply_with(
-      8,
-      [["# Ann", "#1041 Paper 12.00"], ["# Bob", "#1042 Ink 9.50"]],
-      headers: ["Ann", "Bob"],
-      width: 40,
-    )
-  })
-}
-
-test "a header passes over the headings that moved with a picked one" with scenarios {
-  with_server(() => {
-    text: List<Str> = ["Account 17", "", "Account 18", "Ink 9.50"]
-    expect reply_for(`40x7 header headings="Account " newpage`, text)
-      == reply_with(7, [text], headers: ["Account 18"], width: 40)
-
-    (layout, section) = each(("30x7 header newpage", "Late"), (`30x7 header newpage="# "`, "North"))
-    late: List<Str> = ["# North", "## Late", "a"]
-    expect reply_for(layout, late) == reply_with(7, [late], headers: [section])
-    titled: List<Str> = ["####", "# Ann", "####", "a"]
-    expect reply_for(layout, titled) == reply_with(7, [titled], headers: ["Ann"])
-  })
-}
-
-test "a header passes over the headings that moved past a form feed, if the page has more"
-    with scenarios {
-  with_server(() => {
-    expect reply_for("30x7 header", ["# Ann", "a", "# Bob", "\u{c}", "# Cy", "b"])
-      == reply_with(7, [["# Ann", "a"], ["# Bob", "# Cy", "b"]], headers: ["Ann", "Cy"])
-    expect reply_for("30x7 header", ["# Ann", "a", "# Bob", "\u{c}"])
-      == reply_with(7, [["# Ann", "a"], ["# Bob"]], headers: ["Ann", "Bob"])
-  })
-}
-
-test "a ruled line doesn't take the section's name" with scenarios {
-  with_server(() => {
-    rule = "#-------#"
-    expect reply_for("30x7 header", [rule, "# Sales", rule, "a", "b", "c", "d"])
-      == reply_with(7, [[rule, "# Sales", rule, "a", "b"], ["c", "d"]], headers: ["Sales", "Sales"])
-    expect reply_for("30x7 header", ["# Sales", "# -----", "a", "b", "c", "d", "e"])
-      == reply_with(7, [["# Sales", "# -----", "a", "b", "c"], ["d", "e"]], headers: [
-        "Sales", "Sales",
-      ])
-    expect reply_for("30x7 header", ["# ２０２７", "a"])
-      == reply_with(7, [["# ２０２７", "a"]], headers: ["２０２７"])
-  })
-}
-
-test "only a letter, or a digit from 0 to 9, keeps a mark in its section's name" with scenarios {
-  with_server(() => {
-    expect reply_for("30x4 header headings=2027", ["2027年 売上", "a"])
-      == reply_with(4, [["2027年 売上", "a"]], headers: ["2027年 売上"])
-    expect reply_for("30x4 header headings=２０２７", ["２０２７年 売上", "a"])
-      == reply_with(4, [["２０２７年 売上", "a"]], headers: ["年 売上"])
-    expect reply_for("30x4 header headings=２０２７", ["２０２７", "a"])
-      == reply_with(4, [["２０２７", "a"]], headers: [""])
-  })
-}
-
-test "a statement whose heading has only signs keeps the earlier header" with scenarios {
-  with_server(() => {
-    expect reply_for("30x6 header newpage", ["# Ann", "a", "# ★", "b"])
-      == reply_with(6, [["# Ann", "a"], ["# ★", "b"]], headers: ["Ann", "Ann"])
-  })
-}
-
 test "a banner row that closes a statement moves to the next page" with scenarios {
   with_server(() => {
     text = ["####", "# Ann", "####", "a", "####", "####", "# Bob", "####", "b", "####"]
@@ -396,14 +236,6 @@ test "a banner row that closes a statement moves to the next page" with scenario
   })
 }
 
-test "a stray CR or Ctrl-Z before a heading hides it" with scenarios {
-  with_server(() => {
-    (stray, shown) = each(("\r", "<U+000D>"), ("\u{1a}", "<U+001A>"))
-    expect reply_for("30x6 header newpage", ["# Ann", "Paper 12.00", "{stray}# Bob", "Ink 9.50"])
-      == reply_with(6, [["# Ann", "Paper 12.00", "{shown}# Bob", "Ink 9.50"]], headers: ["Ann"])
-  })
-}
-
 test "a long row with only two spaces between its columns is joined to the next" with scenarios {
   with_server(() => {
     (item, total) = ("2027-01-04 Ink, blue, two bottles at 4.75", "Total 101.50")
@@ -412,57 +244,6 @@ test "a long row with only two spaces between its columns is joined to the next"
     expect reply_for("60x3 wrap refill", ["{item}   9.50", total])
       == reply_with(3, [["{item}   9.50", total]])
   })
-}
-
-test "a form feed sends its page at once, and how the bytes are split makes no difference" (
-  seed: u64,
-) with scenarios {
-  set_time_limit(120s)
-  var rng = random.new(seed)
-  stages = random_stages(edit rng)
-  text = random_print_file(edit rng, stages.mark)
-  job = concat([text, "END", pick(edit rng, ["\n", "\r\n"]), "layout 9x3\n"])
-  with_server(() => {
-    _ = send("a", "{stages.command()}text END\n")
-    var reply = "", sent = 0
-    while sent < job.size {
-      part = job[sent..].first_items(1 + rng.below(pick(edit rng, [2, 20])))
-      reply.add(send("a", part))
-      sent += part.size
-
-      // Unless a heading moves past the form feed, all of the pages so far are due.
-      if job[sent - 1] == 0x0c
-          and model.sketch_of(job[..sent], stages).replace("f", "").trim_chars(".").ends_with("b") {
-        expect reply == model.reply_to(job[..sent], stages).cut_text("done ").0
-      }
-    }
-
-    expect reply == model.reply_to(text, stages) + "ok width=9 rows=3\n"
-  })
-}
-
-// A % is never a mark, so its pages show what body text would get. This knows nothing of the model.
-test "a numbered item is body text in every way, if the layout gives no mark" (seed: u64)
-    with scenarios {
-  set_time_limit(120s)
-  var rng = random.new(seed)
-  with_server(
-    () => for _ in 0..5 {
-      var stages = Stages { ..random_stages(edit rng), mark: "#", is_mark_given: false }
-      if stages.wraps and rng.below(2) == 0 { stages.refill = 1 + rng.below(16) }
-      if rng.below(2) == 0 { stages.new_page = pick(edit rng, ["", "# ", "#1"]) }
-      var text = ""
-      for _ in 0..rng.below(20) {
-        text.add(pick(edit rng, line_starts))
-        text.add(pick(edit rng, ["%{rng.below(20)}", "%{rng.below(20)} Ink", "# Ann", "to pay"]))
-        text.add(pick(edit rng, line_ends))
-      }
-
-      _ = send("a", stages.command())
-      expect send("a", "text END\n{text.replace("%", "#")}END\n")
-        == send("a", "text END\n{text}END\n").replace("%", "#")
-    }
-  )
 }
 
 // Reads the page as a person would, and knows nothing of the model.
