@@ -1,18 +1,8 @@
-import ./lines { Role }
+import ./sketches { line_for }
 
-// Returns a sketch, as model.tests describes one, with a bar where a column of `rows` rows ends.
+// Returns the sketch with a bar where a column of `rows` rows ends.
 fn broken(sketch: Str, rows: Int) -> Text {
-  sketched = sketch.char_list().map(mark => {
-    role: Role = match mark {
-      'H' => :short_heading
-      'T' => :tall_heading
-      else => :body
-    }
-
-    Line { text: if mark == '.' { [] } else { ['x'] }, role }
-  })
-
-  size = choose(sketched, rows)
+  size = choose(sketch.char_list().map(line_for), rows)
   "{sketch[..size]}|{sketch[size..]}"
 }
 

@@ -1,17 +1,5 @@
 import ./model
-
-// A sketch has a character for each line: H for a heading, b for body text and . for a blank. A T
-// is a line of a heading that's too tall to fit with two more.
-fn line_for(mark: Char) -> Line {
-  Line {
-    text: if mark == '.' { [] } else { [mark] },
-    role: if mark == 'H' { :short_heading } else if mark == 'T' { :tall_heading } else { :body },
-  }
-}
-
-fn sketch_of(column: [Line]) -> Text {
-  glyphs.encode(column.map(line => line.text.first() else '.'))
-}
+import ./sketches { every_sketch, line_for, sketch_of }
 
 fn columns(sketch: Str, rows: PageSize) -> Text {
   var flow = Flow(2, rows), found = List<Text>()
@@ -82,8 +70,7 @@ fn modeled(sketch: Str, rows: Int) -> Text { model.columns_of(sketch, rows).join
 
 test "holding one column gives the same breaks as seeing the whole text" {
   rows = each(1, 2, 3, 4, 5)
-  for code in 0..3.pow(8) {
-    sketch = code.to_radix(3, 8).replace("0", ".").replace("1", "b").replace("2", "H")
+  for sketch in every_sketch([".", "b", "H"], 8) {
     expect columns(sketch + "b", rows) == modeled(sketch + "b", rows)
 
     // Blank lines below the last of the text look the same as empty rows.

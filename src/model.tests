@@ -1,7 +1,5 @@
 // A slow, plain model of NOTES.md, which sees a whole text at once and shares no code with the
-// server. A sketch has a character for each line: H for a heading, b for body text and . for a
-// blank. A T is a line of a heading that's too tall to fit with two more, and an f is a form feed.
-// A p comes before each heading that `newpage` picks.
+// server. sketches.tests says what a sketch is.
 import unicode
 
 pub data Stages {

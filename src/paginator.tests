@@ -1,4 +1,5 @@
 import ./model
+import ./sketches { every_sketch, sketch_of }
 
 // The columns on each page of a sketch, as model.tests describes one.
 fn pages_of(sketch: Str, agreed: Layout) -> List<List<Text>> {
@@ -22,9 +23,7 @@ fn pages_of(sketch: Str, agreed: Layout) -> List<List<Text>> {
 
 fn collect(edit paginator: Paginator, edit found: List<List<Text>>) {
   while paginator.next_page() is some(page) {
-    found.push(page.columns.map(column => {
-      glyphs.encode(column.map(line => line.text.first() else '.'))
-    }))
+    found.push(page.columns.map(column => sketch_of(column)))
   }
 }
 
@@ -48,9 +47,7 @@ test "blank lines just above a form feed make no difference" {
   (rows, columns) = (each(1..=5), each(1, 2))
   agreed = layout_of(rows, columns)
   (padding, below) = (".".repeat(each(1, 2, 7)), each("bb", ".Hb", "fb"))
-  for code in 0..3.pow(5) {
-    above = code.to_radix(3, 5).replace("0", ".").replace("1", "b").replace("2", "H")
-
+  for above in every_sketch([".", "b", "H"], 5) {
     // If the last headings overflow a column, any line may finish it before the form feed comes.
     headings = above[(above.find_last('b') else -1) + 1..].trim_chars(".")
     if headings.size > rows { continue }
@@ -63,9 +60,7 @@ test "every short text with form feeds gets the model's pages" {
   set_time_limit(120s)
   (rows, columns) = each((1, 1), (1, 3), (2, 2), (3, 1), (3, 2), (4, 2))
   agreed = layout_of(rows, columns)
-  for code in 0..4.pow(8) {
-    sketch = code.to_radix(4, 8).replace("0", ".").replace("1", "b").replace("2", "H")
-    text = sketch.replace("3", "f")
+  for text in every_sketch([".", "b", "H", "f"], 8) {
     expect shown(pages_of(text, agreed)) == shown(model.pages_of(text, rows, columns))
   }
 }
@@ -92,9 +87,7 @@ test "every short text with picked headings gets the model's pages, and keeps st
   (rows, columns) = each((1, 1), (1, 3), (2, 2), (3, 1), (3, 2), (4, 2))
   agreed = layout_of(rows, columns, "Hp")
   heading = if rows < 3 { "T" } else { "H" }
-  for code in 0..5.pow(7) {
-    sketch = code.to_radix(5, 7).replace("0", ".").replace("1", "b").replace("2", "H")
-    text = sketch.replace("3", "f").replace("4", "pH")
+  for text in every_sketch([".", "b", "H", "f", "pH"], 7) {
     pages = pages_of(text, agreed)
     expect keeps_statements_apart(text, pages)
     expect shown(pages)

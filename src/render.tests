@@ -1,5 +1,6 @@
 import ./paginator { Paginator }
 import ./request
+import ./sketches { every_sketch }
 
 // Runs `text` through the stages, and returns each page with a bar after each of its lines. A
 // form feed needs a line to itself.
@@ -99,14 +100,14 @@ test "a header names the section of its page's first words, wherever the banners
   set_time_limit(120s)
   (rows, columns) = each((1, 1), (1, 3), (2, 2), (3, 1), (4, 1))
   banner = each("#=", "#= -*#~~#─ ==# #=")  // The longer one is cut in two.
-  for code in 0..4.pow(6) {
+  for sketch in every_sketch(["H", "b", "=", "."], 6) {
     var text = "", section = 0
-    for kind in code.to_radix(4, 6).bytes {
-      if kind == '0' { section += 1 }
+    for kind in sketch.bytes {
+      if kind == 'H' { section += 1 }
       text.add(match kind {
-        '0' => "#=s{section}\n"
-        '1' => "b{section}\n"
-        '2' => "{banner}\n"
+        'H' => "#=s{section}\n"
+        'b' => "b{section}\n"
+        '=' => "{banner}\n"
         else => "\n"
       })
     }
@@ -129,16 +130,16 @@ test "a statement's body text is never under another statement's header" {
   set_time_limit(120s)
   (rows, columns) = each((1, 2), (2, 2), (3, 1), (3, 2), (5, 1))
   tail = each("", " of two lines")
-  for code in 0..6.pow(5) {
+  for sketch in every_sketch(["p", "f", "H", "b", "=", "."], 5) {
     var text = "# s0\n", statement = 0
-    for kind in code.to_radix(6, 5).bytes {
-      if kind is '0' | '1' { statement += 1 }
+    for kind in sketch.bytes {
+      if kind is 'p' | 'f' { statement += 1 }
       text.add(match kind {
-        '0' => "# s{statement}{tail}\n"
-        '1' => "\u{c}\n##s{statement}\n"
-        '2' => "##s{statement} part{tail}\n"
-        '3' => "b{statement}\n"
-        '4' => "##\n"
+        'p' => "# s{statement}{tail}\n"
+        'f' => "\u{c}\n##s{statement}\n"
+        'H' => "##s{statement} part{tail}\n"
+        'b' => "b{statement}\n"
+        '=' => "##\n"
         else => "\n"
       })
     }
