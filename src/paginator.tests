@@ -1,30 +1,33 @@
 import ./model
 import ./sketches { every_sketch, sketch_of }
 
-// The columns on each page of a sketch, as model.tests describes one.
-fn pages_of(sketch: Str, agreed: Layout) -> List<List<Text>> {
-  var paginator = Paginator(agreed), found = List<List<Text>>()
-  for at, mark in sketch.bytes {
-    match mark {
-      'f' => paginator.end(:page)
-      'p' => continue
-      '.' => paginator.add("")
-      'H' if sketch.get(at - 1) == 'p' => paginator.add("Hp")
-      else => paginator.add([mark])
-    }
-
-    collect(edit paginator, edit found)
+// The pages of a whole text. A form feed needs a line to itself.
+pub fn all_pages(text: Str, agreed: Layout) -> List<Page> {
+  var paginator = Paginator(agreed), found = List<Page>()
+  for line in text.lines() {
+    if line == "\u{c}" { paginator.end(:page) } else { paginator.add(line) }
+    while paginator.next_page() is some(page) { found.push(page) }
   }
 
   paginator.end(:text)
-  collect(edit paginator, edit found)
+  while paginator.next_page() is some(page) { found.push(page) }
   found
 }
 
-fn collect(edit paginator: Paginator, edit found: List<List<Text>>) {
-  while paginator.next_page() is some(page) {
-    found.push(page.columns.map(column => sketch_of(column)))
+// The columns on each page of a sketch.
+fn pages_of(sketch: Str, agreed: Layout) -> List<List<Text>> {
+  var text = ""
+  for at, mark in sketch.bytes {
+    text.add(match mark {
+      'f' => "\u{c}\n"
+      'p' => ""
+      '.' => "\n"
+      'H' if sketch.get(at - 1) == 'p' => "Hp\n"
+      else => "{Char(mark)}\n"
+    })
   }
+
+  all_pages(text, agreed).map(page => page.columns.map(column => sketch_of(column)))
 }
 
 // Blank lines at the foot of a column look the same as empty rows.

@@ -1,25 +1,13 @@
-import ./paginator { Paginator }
+import ./paginator { all_pages }
 import ./request
 import ./sketches { every_sketch }
 
-// Runs `text` through the stages, and returns each page with a bar after each of its lines. A
-// form feed needs a line to itself.
+// Runs `text` through the stages, and returns each page with a bar after each of its lines.
 fn pages(arguments: Str, text: Str) -> List<Text> {
-  var paginator = Paginator(layout.agree(request.parse(arguments))), finished = List<Text>()
-  for line in text.lines() {
-    if line == "\u{c}" { paginator.end(:page) } else { paginator.add(line) }
-    collect(edit paginator, edit finished)
-  }
-
-  paginator.end(:text)
-  collect(edit paginator, edit finished)
-  finished
-}
-
-fn collect(edit paginator: Paginator, edit finished: List<Text>) {
-  while paginator.next_page() is some(next) {
-    finished.push(page(next, paginator.layout).map(line => "{glyphs.encode(line)}|").join(""))
-  }
+  agreed = layout.agree(request.parse(arguments))
+  all_pages(text, agreed).map(source => {
+    page(source, agreed).map(line => "{glyphs.encode(line)}|").join("")
+  })
 }
 
 test "a long line is folded unless wrapping was asked for" {
