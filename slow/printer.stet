@@ -2,19 +2,13 @@
 // system drops what's still unsent a few minutes after a close. This takes about ten minutes:
 //
 //     stet build && PROGRAM=tmp/main PORT=9000 stet run slow/printer.stet
-import exec
 import net
-import settings
 import tasks
+import /test/built
 
-fn main() {
-  program = Env.get("PROGRAM") else panic("PROGRAM isn't set")
-  port = settings.port("PORT") else panic("PORT isn't set")
-  command = exec.any_program(program, ["--listen", "127.0.0.1:{port}"])
-  :started(server) = exec.start(command, exec.Start { output: :pipe, error: :inherit })
-    else panic("the server didn't start")
-  if Exec.stream(server, :output)?.next() is none { panic("the server didn't start") }
+fn main() { built.with_server(port => check_slow_callers(port)) }
 
+fn check_slow_callers(port: net.Port) {
   // On Linux, the pages of the shorter report fit in the two systems' buffers.
   var jobs = List<Text>()
   for lines in [5000, 10_000] {
@@ -32,8 +26,6 @@ fn main() {
     if paused != fast { panic("a caller that paused lost pages") }
     if steady != fast { panic("a caller that read steadily lost pages") }
   })
-
-  if exec.stop(server, :term, 10s) is not :exited(0) { panic("the server didn't stop cleanly") }
 }
 
 // Sends `job` and closes the sending side. After `pause`, it takes a kilobyte in each `interval`.

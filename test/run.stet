@@ -1,26 +1,19 @@
-// Runs the built server, for what a simulation can't show: a caller that closes only its sending
-// side, the largest sizes under the real memory limit, and many callers at once.
-import exec
+// Runs the built server, for what a simulation can't show: the system's own sockets, the largest
+// sizes under the real memory limit, and many callers at once.
 import net
-import settings
 import tasks
+import ./built
 
 fn main() {
-  program = Env.get("PROGRAM") else panic("PROGRAM isn't set")
-  port = settings.port("PORT") else panic("PORT isn't set")
-  command = exec.any_program(program, ["--listen", "127.0.0.1:{port}"])
-  :started(server) = exec.start(command, exec.Start { output: :pipe, error: :inherit })
-    else panic("the server didn't start")
-  if Exec.stream(server, :output)?.next() is none { panic("the server didn't start") }
-
-  check_endings(port)
-  check_largest(port)
-  check_endless(port)
-  check_refill(port)
-  check_newpage(port)
-  check_form_feeds(port)
-  check_many_callers(port)
-  if exec.stop(server, :term, 10s) is not :exited(0) { panic("the server didn't stop cleanly") }
+  built.with_server(port => {
+    check_endings(port)
+    check_largest(port)
+    check_endless(port)
+    check_refill(port)
+    check_newpage(port)
+    check_form_feeds(port)
+    check_many_callers(port)
+  })
 }
 
 fn check_endings(port: net.Port) {
