@@ -13,7 +13,8 @@ import ./request
 // A feed may be quiet for a long while, and it loses its page numbers if it has to reconnect.
 const text_timeout = 1h
 
-// An ordinary page takes well under a megabyte. The largest, full of combining marks, took 62 MB.
+// An ordinary page takes well under a megabyte. The largest, full of combining marks, took the
+// whole server to 67 MiB.
 const largest_session = 64 << 20
 
 pub const options: listener.Options = listener.Options {
