@@ -1,5 +1,5 @@
-// A slow, plain model of NOTES.md, which sees a whole text at once and shares no code with the
-// server. sketches.tests says what a sketch is.
+// A slow, plain model of README.md and NOTES.md, which sees a whole text at once and shares no code
+// with the server. sketches.tests says what a sketch is.
 import unicode
 
 pub data Stages {
