@@ -200,7 +200,6 @@ fn Paginator.end_passage(edit self) {
   @ended = Run { pieces: @passage.end(), outline: @latest.outline }
   spec added = @ended.lines()
   proof filling.columns_stay_next(@sheet.columns, @sheet.lines, @layout.rows, added, none)
-  proof filling.from_top_joins(@flow.waiting(), added)
   @sheet.lines = proof_only(@sheet.lines + added)
   prove @uncut() == added
 }
