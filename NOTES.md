@@ -43,7 +43,7 @@ These are the ones that neither SPEC.md nor README.md gives.
 ### Refilling
 - `refill` judges a line as it would be printed, so `<E9>` is four positions wide and has a letter. A label counts toward its line's width, and a tab at the end of a line doesn't make a table row.
 - A label's digits are 0 to 9, while any script's letters and digits keep a line from being a table row. So `7.` alone is prose, and a lone `-` is a table row.
-- Indents are compared before they're cut. If a passage is too wide for one line, both of its indents are cut to under half of the width. Any wrapped line's indent is cut even if it then fits on one line.
+- Indents are compared before they're cut. A passage that's too wide for one line has both of its indents cut to under half of the width. That holds even if it then fits, as it does for any wrapped line.
 
 ### Time
 - A full page is sent once two more lines have come, or a form feed, a heading that `newpage` picks or the end of the text. If only blank lines follow a heading at the foot of a column, its page waits until more text comes or the text ends.
