@@ -19,7 +19,7 @@ pub type Paginator {
   marks: Marks,
   pub readonly passage: Passage,
   ended: Run,  // a passage that has just ended, which goes before `latest`
-  // the caller's latest line. Its outline has the section that's in force.
+  // This is the caller's latest line. Its outline has the section that's in force.
   pub readonly latest: Run,
   flow: Flow,
   sheet: Sheet = Sheet {},
@@ -239,6 +239,7 @@ pub fn Paginator.next_page(edit self) -> Page? {
   }
 
   claim if result is not none and old @ending != :statement { @ending == old @ending }
+  claim if @ending is not none { @latest == old @latest }  // A waiting heading stays as it was cut.
   claim if result is none and old @ending == :text { @pending().is_empty() }
 
   // So no page has body text from both above and below a heading that `newpage` picks.
